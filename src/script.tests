@@ -1,0 +1,60 @@
+fn number(n: Int) -> Expression { :literal(:number(n)) }
+
+fn complaint(text: Str) -> Text {
+  _ = parse(text) catch e { return "{e.column}: {e.message}" }
+  "accepted"
+}
+
+test "each kind of statement is parsed" {
+  prices = Target { name: "price.", is_prefix: true }
+  script = parse(`get *; set price.* = it; delete café/2027-01-05; check sum(price.*) <= count(a);`)
+  expect script.statements == [
+    :get(Target { name: "", is_prefix: true }),
+    :set(prices, :current),
+    :delete(Target { name: "café/2027-01-05" }),
+    :check(:sum(prices), :at_most, :count(Target { name: "a" })),
+  ]
+}
+
+test "products bind more tightly than sums" {
+  product: Expression = :chain(:record("sum"), [(:multiply, number(-2))])
+  expect parse("set a = 1 - sum * -2 + (3)").statements
+    == [:set(Target { name: "a" }, :chain(number(1), [(:subtract, product), (:add, number(3))]))]
+}
+
+test "the source is kept on one line" {
+  expect parse("  get a;\n\tget b\n").source == "get a;  get b"
+}
+
+test "a value that's printed can be typed back in" (value: Value) {
+  if value is :absent { return }
+  if value is :text(text) and text.char_list().any(c => c.is_unsafe_to_print()) {
+    expect parse("set a = {value}") fails scan.ParseError { .. }
+    return
+  }
+
+  expect parse("set a = {value}").statements == [:set(Target { name: "a" }, :literal(value))]
+}
+
+test complaint {
+  ""                            => "1: expected get, set, delete or check"
+  "get a; put b"                => "8: expected get, set, delete or check"
+  "getaway"                     => "1: expected get, set, delete or check"
+  "get 7"                       => "5: expected a key, or a pattern such as price.*"
+  "set it = 1"                  => "7: `it` can't be a key"
+  "set a = "                    => "9: expected a number, a text or a key"
+  "set a = -b"                  => "10: expected a digit"
+  "set a = 9223372036854775808" => "9: the number is too large"
+  `set a = "tea`                => "13: the text has no closing quote"
+  "check it > 0"                => "9: `it` can only be used in a set"
+  "check a = 1"                 => "9: expected ==, !=, <, <=, > or >="
+}
+
+test "what follows a statement has to be another one" {
+  expect parse("get a get b") fails scan.ParseError { column: 7, .. }
+}
+
+test "deep parentheses are refused, and don't overflow the stack" {
+  expect complaint("set a = {"(".repeat(50)}1{")".repeat(50)}") == "accepted"
+  expect complaint("set a = {"(".repeat(100_000)}").ends_with("nested too deeply")
+}
