@@ -1,0 +1,176 @@
+// Runs a script against records in memory, and notes all that it reads and writes.
+import sorted { SortedMap }
+import ./records { Target, Value }
+import ./script { Comparison, Expression, Operator, Script, Statement }
+import ./transaction { Footprint, Scan }
+
+// Records by key. A key that's missing is absent.
+pub type Records = SortedMap<Text, Value>
+
+pub data Outcome {
+  footprint: Footprint,
+  results: List<(Text, Value)>,  // What its `get` statements found.
+}
+
+// Why a transaction was rolled back.
+pub type Refusal =
+  | no_record(Text)
+  | not_a_number(Value)
+  | overflow
+  | division_by_zero
+  | check_failed(Value, Comparison, Value)
+
+pub Refusal is Shown {
+  fn text(self) -> Text {
+    match self {
+      :no_record(key) => "there's no record {key}"
+      :not_a_number(value) => "{value} isn't a number"
+      :overflow => "a number doesn't fit in 64 bits"
+      :division_by_zero => "division by zero"
+      :check_failed(left, comparison, right) => "a check failed: {left} {comparison.symbol} {right}"
+    }
+  }
+}
+
+// A transaction in progress. Only `read_key` and `read_prefix` look at `stored`, and they log it.
+type Run {
+  stored: read Records,
+  reads: Map<Text, Value> = Map(),
+  scans: List<Scan> = [],
+  writes: Records = SortedMap.new(),
+  results: List<(Text, Value)> = [],
+}
+
+fn Run.read_key(edit self, key: Str) -> Value {
+  if @writes.get(key) is some(own) { return own }
+  value = @stored.get(key) else :absent
+  @reads[key] = value
+  value
+}
+
+// Returns the records under a prefix, in order of key.
+fn Run.read_prefix(edit self, prefix: Str) -> List<(Text, Value)> {
+  var found = List<(Text, Value)>(), own_keys = Set<Text>()
+  for entry in sorted.with_prefix(@writes.iter(), prefix) {
+    own_keys.add(entry.key)
+    found.push((entry.key, entry.value))
+  }
+
+  for entry in sorted.with_prefix(@stored.iter(), prefix) {
+    if not own_keys.has(entry.key) { found.push((entry.key, entry.value)) }
+  }
+
+  // An earlier scan that covers this one has read all that this one does.
+  if not @scans.any(earlier => prefix.starts_with(earlier.prefix)) {
+    @scans.push(Scan { prefix, own_keys })
+  }
+
+  found.retain(((_, value)) => value is not :absent)
+  found.sort_by(record => record.0[..])
+  found
+}
+
+// Returns the records that a target matches, which leaves out an absent key.
+fn Run.read_target(edit self, target: Target) -> List<(Text, Value)> {
+  if target.is_prefix { return @read_prefix(target.name) }
+  value = @read_key(target.name)
+  if value is :absent { [] } else { [(target.name, value)] }
+}
+
+fn Run.write(edit self, key: Str, take value: Value) { _ = @writes.put(key, value) }
+
+fn number_in(value: Value) -> Int {
+  :number(number) = value else fail Refusal.not_a_number(value)
+  number
+}
+
+fn calculate(left: Int, operator: Operator, right: Int) -> Int {
+  if operator is :divide and right == 0 { fail Refusal.division_by_zero }
+  answer = match operator {
+    :add => left.checked_add(right)
+    :subtract => left.checked_sub(right)
+    :multiply => left.checked_mul(right)
+    :divide => left.checked_div(right)
+  }
+
+  answer else fail Refusal.overflow
+}
+
+fn compare(left: Value, comparison: Comparison, right: Value) -> Bool {
+  match comparison {
+    :equal => left == right
+    :not_equal => left != right
+    :at_most => number_in(left) <= number_in(right)
+    :at_least => number_in(left) >= number_in(right)
+    :less => number_in(left) < number_in(right)
+    :greater => number_in(left) > number_in(right)
+  }
+}
+
+fn Run.read_existing(edit self, key: Str) -> Value {
+  value = @read_key(key)
+  if value is :absent { fail Refusal.no_record(key) }
+  value
+}
+
+// `subject` is the key that `it` stands for. The parser only allows `it` where there is one.
+fn Run.evaluate(edit self, expression: Expression, subject: Str?) -> Value {
+  match expression {
+    :literal(value) => value
+    :record(key) => @read_existing(key)
+    :current => @read_existing(subject else panic("`it` is outside a set"))
+    :count(target) => :number(@read_target(target).size)
+    :sum(target) => {
+      var total: i128 = 0
+      for (_, value) in @read_target(target) { total += number_in(value) }
+      :number(Int.of(total) else fail Refusal.overflow)
+    }
+    :chain(first, rest) => {
+      var total = number_in(@evaluate(first, subject))
+      for (operator, operand) in rest {
+        total = calculate(total, operator, number_in(@evaluate(operand, subject)))
+      }
+
+      :number(total)
+    }
+  }
+}
+
+// Returns the keys that a `set` or a `delete` writes. One key is written without being read.
+fn Run.keys_to_write(edit self, target: Target) -> List<Text> {
+  if target.is_prefix { @read_prefix(target.name).map(record => record.0) } else { [target.name] }
+}
+
+fn Run.perform(edit self, statement: Statement) {
+  match statement {
+    :get(target) if target.is_prefix => @results.append(@read_prefix(target.name))
+    :get(target) => @results.push((target.name, @read_key(target.name)))
+    :delete(target) => for key in @keys_to_write(target) { @write(key, :absent) }
+    :set(target, expression) => {
+      // Every new value is worked out before any is written, as in SQL.
+      changes = @keys_to_write(target).map(key => (key, @evaluate(expression, key)))
+      for (key, value) in take changes { @write(key, value) }
+    }
+    :check(first, comparison, second) => {
+      left = @evaluate(first, none)
+      right = @evaluate(second, none)
+      if not compare(left, comparison, right) { fail Refusal.check_failed(left, comparison, right) }
+    }
+  }
+}
+
+// Runs a script without changing `stored`.
+pub fn run(script: Script, stored: Records) -> Outcome {
+  var state = Run { stored }
+  for statement in script.statements { state.perform(statement) }
+
+  writes = Map.of_pairs(state.writes.iter().map((key, value) => (key, value)))
+  footprint = Footprint { reads: take state.reads, scans: take state.scans, writes }
+  Outcome { footprint, results: take state.results }
+}
+
+pub fn apply(edit stored: Records, writes: Map<Text, Value>) {
+  for key, value in writes {
+    _ = if value is :absent { stored.remove(key) } else { stored.put(key, value) }
+  }
+}

@@ -1,0 +1,15 @@
+// What the log keeps of a transaction.
+import ./records { Value }
+
+// A read of every key that starts with `prefix`, whether or not it has a record.
+pub data Scan {
+  prefix: Text,
+  own_keys: Set<Text>,  // The transaction had written these itself, so it didn't read them.
+}
+
+// What a transaction read from earlier ones, and what it left for later ones.
+pub data Footprint {
+  reads: Map<Text, Value> = Map(),
+  scans: List<Scan> = [],
+  writes: Map<Text, Value> = Map(),
+}
