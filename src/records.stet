@@ -1,7 +1,10 @@
 // What the store holds, and how a statement names it.
+import bytes { Bytes }
 
 // What a key holds. A delete is a write of `absent`, so it's traced like any other write.
 pub type Value = absent | number(Int) | text(Text)
+
+pub Value is Bytes
 
 pub Value is Shown {
   // A number or a text is written as it would be in a script.

@@ -1,4 +1,5 @@
 // What the log keeps of a transaction.
+import bytes { Bytes }
 import ./records { Value }
 
 // A read of every key that starts with `prefix`, whether or not it has a record.
@@ -13,3 +14,16 @@ pub data Footprint {
   scans: List<Scan> = [],
   writes: Map<Text, Value> = Map(),
 }
+
+// Transactions are numbered from 1, with no gaps.
+pub data Transaction {
+  id: Int,
+  time: Moment,
+  author: Text?,
+  action: Action,
+  footprint: Footprint,
+}
+
+pub Transaction is Bytes { is_saved = true }
+
+pub type Action = script(Text)
