@@ -210,3 +210,35 @@ pub fn parse_target(text: Str) -> Target {
   input.expect_end()
   target
 }
+
+fn Expression.add_reads(self, edit targets: Set<Target>, subject: Target?) {
+  match self {
+    :literal(_) => {}
+    :record(key) => targets.add(Target { name: key })
+    :current => targets.add(subject else panic("`it` is outside a set"))
+    :sum(target) | :count(target) => targets.add(target)
+    :chain(first, rest) => {
+      first.add_reads(edit targets, subject)
+      for (_, operand) in rest { operand.add_reads(edit targets, subject) }
+    }
+  }
+}
+
+// Adds all that the script may read. A script can't compute a key, so that's known before it runs,
+// and the store can fetch it all in one pass.
+pub fn Script.add_reads(self, edit targets: Set<Target>) {
+  for statement in @statements {
+    match statement {
+      :get(target) => targets.add(target)
+      :delete(target) => if target.is_prefix { targets.add(target) }
+      :set(target, expression) => {
+        if target.is_prefix { targets.add(target) }
+        expression.add_reads(edit targets, target)
+      }
+      :check(left, _, right) => {
+        left.add_reads(edit targets, none)
+        right.add_reads(edit targets, none)
+      }
+    }
+  }
+}

@@ -58,3 +58,16 @@ test "deep parentheses are refused, and don't overflow the stack" {
   expect complaint("set a = {"(".repeat(50)}1{")".repeat(50)}") == "accepted"
   expect complaint("set a = {"(".repeat(100_000)}").ends_with("nested too deeply")
 }
+
+fn reads_of(text: Str) -> Text {
+  var targets = Set<Target>()
+  parse(text).add_reads(edit targets)
+  targets.map(target => "{target}").join(" ")
+}
+
+test reads_of {
+  "set a = 1; delete b"          => ""
+  "set a = it + (b * sum(c*))"   => "a b c*"
+  "get a; set b* = 1; delete c*" => "a b* c*"
+  "check count(a) < b; get a"    => "a b"
+}
