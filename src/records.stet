@@ -21,7 +21,9 @@ pub Value is Shown {
 pub data Target { name: Text, is_prefix: Bool = false }
 
 pub Target is Shown {
-  fn text(self) -> Text { if @is_prefix { "{@name}*" } else { @name } }
+  fn text(self) -> Text {
+    if @is_prefix { "{@name}*" } else { @name }
+  }
 }
 
 pub fn Target.matches(self, key: Str) -> Bool {

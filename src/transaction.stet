@@ -16,13 +16,7 @@ pub data Footprint {
 }
 
 // Transactions are numbered from 1, with no gaps.
-pub data Transaction {
-  id: Int,
-  time: Moment,
-  author: Text?,
-  action: Action,
-  footprint: Footprint,
-}
+pub data Transaction { id: Int, time: Moment, author: Text?, action: Action, footprint: Footprint }
 
 pub Transaction is Bytes { is_saved = true }
 
