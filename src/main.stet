@@ -3,20 +3,18 @@ import cli
 import io
 import scan
 import system
+import ./commands
 import ./execute
-import ./records { Target }
-import ./report
-import ./script
-import ./selection { Selection }
-import ./store { Writer }
+import ./store
 
 // A store that logs what each transaction reads and writes, and can undo an old one.
 data Options { store: cli.File, command: Command }
 
 type Command =
-  | init                          // create a store
-  | run(script: Text, Signature)  // run one transaction, such as "set a = it + 1; get a"
-  | list(pattern: Text?)          // print the current records, or those that match
+  | init                                   // create a store
+  | run(script: Text, Signature)           // run one transaction, such as "set a = it + 1; get a"
+  | load(file: cli.FileOrDash, Signature)  // run each line of a file as a transaction
+  | list(pattern: Text?)                   // print the current records, or those that match
 
 data Signature {
   author: Author?,  // who to ask, if this work has to be entered again
@@ -37,34 +35,14 @@ const invalid: u8 = 2
 // A file couldn't be read or written, or is damaged.
 const broken: u8 = 3
 
-fn run(folder: Path, source: Str, author: Text?) {
-  parsed = script.parse(source)
-  var targets = Set<Target>()
-  parsed.add_reads(edit targets)
-
-  var writer = Writer.open(folder)
-  outcome = execute.run(parsed, writer.store.records(Selection.of(targets.keys())))
-  id = writer.add(author, :script(parsed.source), outcome.footprint)
-  writer.commit()
-  io.with_stdout(print => {
-    for (key, value) in outcome.results { print(report.record(key, value)) }
-    print("committed #{id}\n")
-  })
-}
-
-fn list(folder: Path, pattern: Str) {
-  selection = Selection.of([script.parse_target(pattern)])
-  found = store.open(folder).records(selection)
-  io.with_stdout(
-    print => for entry in found.iter() { print(report.record(entry.key, entry.value)) }
-  )
-}
-
 fn perform(folder: Path, command: Command) {
   match command {
     :init => store.create(folder)
-    :run(source, signature) => run(folder, source, signature.author)
-    :list(pattern) => list(folder, pattern else "*")
+    :run(source, signature) => commands.run(folder, source, signature.author)
+    :load(file, signature) => {
+      commands.load(folder, io.reader_or_stdin(file.path()).read_all(), signature.author)
+    }
+    :list(pattern) => commands.list(folder, pattern else "*")
   }
 }
 
@@ -78,6 +56,16 @@ fn main() -> u8 {
     return match e {
       scan.ParseError(error) => complain(invalid, "{error}")
       execute.Refusal(refusal) => complain(refused, "rolled back: {refusal}")
+      commands.BadLine(:not_utf8) => complain(invalid, "the file isn't UTF-8, so nothing was run")
+      commands.BadLine(:malformed(line, error)) => {
+        complain(invalid, "line {line}, column {error.column}: {error.message}; nothing was run")
+      }
+      commands.BadLine(:refused(line, refusal)) => {
+        complain(refused, "line {line} was rolled back, and no later one was run: {refusal}")
+      }
+      commands.OutputLost(lost) => {
+        complain(broken, "output was lost, but all up to #{lost.last_id} is committed")
+      }
       store.Problem(:not_a_store) => complain(invalid, "there's no store here; make one with init")
       store.Problem(:already_a_store) => complain(refused, "there's already a store here")
       store.Problem(:damaged(file, detail)) => complain(broken, "{file} is damaged: {detail}")

@@ -1,6 +1,7 @@
 // These tests run the real main on a simulated machine.
 import server/scenarios {
-  CommandResult, check_all_or_nothing, check_concurrent, read_file_bytes, run_command, write_file,
+  CommandResult, check_all_or_nothing, check_concurrent, read_file_bytes, run_command,
+  start_command, write_file,
 }
 
 // Runs a command on the store db, which has to succeed, and returns what it printed.
@@ -44,6 +45,38 @@ test "a transaction that's refused leaves nothing behind" with scenarios {
       == failure(2, "expected get, set, delete or check, on line 1, column 12")
     expect run_command("db run 'set a = 1' --by 'a\nb'").exit_code == 2
     expect output_of("run 'get a'") == "a is absent\ncommitted #1\n"
+  })
+}
+
+test "load runs each line as a transaction" with scenarios {
+  with_store(() => {
+    write_file("work", "# Monday\nset a = 1\r\n\nset a = it + 1; get a\nset b = sum(*)")
+    expect output_of("load work") == "committed #1\na = 2\ncommitted #2\ncommitted #3\n"
+    expect run_command("db load -", input: "") == CommandResult {}
+    expect output_of("list") == "a = 2\nb = 2\n"
+  })
+}
+
+test "load runs nothing of a malformed file, and stops at a line that's refused" with scenarios {
+  with_store(() => {
+    expect run_command("db load -", input: "set a = 1\nset b 2\n")
+      == failure(2, "line 2, column 7: expected `=`; nothing was run")
+    expect run_command("db load -", input: [0xff])
+      == failure(2, "the file isn't UTF-8, so nothing was run")
+
+    stopped = failure(1, "line 2 was rolled back, and no later one was run: there's no record c")
+    expect run_command("db load -", input: "set a = 1\nset b = c\nset c = 3\n")
+      == CommandResult { ..stopped, stdout: "committed #1\n" }
+    expect output_of("list") == "a = 1\n"
+  })
+}
+
+test "a transaction whose receipt can't be printed is committed all the same" with scenarios {
+  with_store(() => {
+    process = start_command("db run 'set a = 1'")
+    process.close_output()
+    expect process.wait_for_exit(1m) == 3
+    expect output_of("list") == "a = 1\n"
   })
 }
 

@@ -71,6 +71,9 @@ pub fn open(folder: Path) -> Store {
   load(folder)
 }
 
+// Returns the number of the latest transaction, or 0 if there's none.
+pub fn Store.last_id(self) -> Int { @tail.next_id - 1 }
+
 // Returns the current records of the selected keys.
 pub fn Store.records(self, selection: Selection) -> Records {
   var found: Records = SortedMap.new()
@@ -111,6 +114,7 @@ pub fn Writer.add(edit self, author: Text?, take action: Action, take footprint:
 
 // Makes the queued transactions durable. If it fails, drop the Writer.
 pub fn Writer.commit(edit self) {
+  if @pending.is_empty() { return }
   var file = io.open_appender("{@store.folder}/{log_name(1)}")
   file.cut_to(@store.tail.size)  // A crash may have left a torn end.
   file.add(@pending_bytes)

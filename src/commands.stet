@@ -1,0 +1,80 @@
+// The commands that write and read records.
+import io
+import scan
+import ./execute { Refusal }
+import ./records { Target }
+import ./report
+import ./script
+import ./selection { Selection }
+import ./store { Writer }
+
+// Why a file of transactions wasn't run to its end.
+pub type BadLine =
+  | not_utf8
+  | malformed(line_number: Int, scan.ParseError)
+  | refused(line_number: Int, Refusal)
+
+// The work is done, so whoever sees this mustn't repeat it.
+pub data OutputLost { last_id: Int }
+
+// Commits the queued transactions, and only then prints `receipts`, which says that they were.
+fn commit(edit writer: Writer, edit receipts: Text) {
+  writer.commit()
+  io.write_stdout(receipts) catch _ { fail OutputLost { last_id: writer.store.last_id() } }
+  receipts.clear()
+}
+
+pub fn run(folder: Path, source: Str, author: Text?) {
+  parsed = script.parse(source)
+  var targets = Set<Target>()
+  parsed.add_reads(edit targets)
+
+  var writer = Writer.open(folder)
+  outcome = execute.run(parsed, writer.store.records(Selection.of(targets.keys())))
+  id = writer.add(author, :script(parsed.source), outcome.footprint)
+  var receipt = report.receipt(id, outcome.results)
+  commit(edit writer, edit receipt)
+}
+
+fn is_transaction(line: Str) -> Bool { not line.is_blank() and not line.trim().starts_with("#") }
+
+fn parse_line(line: Str, line_number: Int) -> script.Script {
+  script.parse(line) catch error { fail BadLine.malformed(line_number, error) }
+}
+
+// Runs each line as a transaction, up to the first one that's refused.
+pub fn load(folder: Path, input: [u8], author: Text?) {
+  lines = (input.utf8() else fail BadLine.not_utf8).lines()
+
+  // Each line is parsed again when it's run, since a parsed script is many times its size.
+  var targets = Set<Target>()
+  for index, line in lines {
+    if is_transaction(line) { parse_line(line, index + 1).add_reads(edit targets) }
+  }
+
+  selection = Selection.of(targets.keys())
+  var writer = Writer.open(folder)
+  var stored = writer.store.records(selection), receipts = ""
+  for index, line in lines {
+    if not is_transaction(line) { continue }
+    parsed = parse_line(line, index + 1)
+    outcome = execute.run(parsed, stored) catch refusal {
+      commit(edit writer, edit receipts)
+      fail BadLine.refused(index + 1, refusal)
+    }
+
+    execute.apply(edit stored, outcome.footprint.writes)
+    id = writer.add(author, :script(parsed.source), outcome.footprint)
+    receipts.add(report.receipt(id, outcome.results))
+  }
+
+  commit(edit writer, edit receipts)
+}
+
+pub fn list(folder: Path, pattern: Str) {
+  selection = Selection.of([script.parse_target(pattern)])
+  found = store.open(folder).records(selection)
+  io.with_stdout(
+    print => for entry in found.iter() { print(report.record(entry.key, entry.value)) }
+  )
+}
