@@ -24,6 +24,16 @@ fn commit(edit writer: Writer, edit receipts: Text) {
   receipts.clear()
 }
 
+// Makes a command's last commit. Its work is then done, even if the segment can't be sealed.
+fn finish(take writer: Writer, take receipts: Text) {
+  is_due_to_seal = writer.is_due_to_seal()
+  commit(edit writer, edit receipts)
+  if not is_due_to_seal { return }
+  writer.seal() catch e {
+    Log.line("retract: sealing a segment is left to the next write: {e}")
+  }
+}
+
 pub fn run(folder: Path, source: Str, author: Text?) {
   parsed = script.parse(source)
   var targets = Set<Target>()
@@ -32,8 +42,7 @@ pub fn run(folder: Path, source: Str, author: Text?) {
   var writer = Writer.open(folder)
   outcome = execute.run(parsed, writer.store.records(Selection.of(targets.keys())))
   id = writer.add(author, :script(parsed.source), outcome.footprint)
-  var receipt = report.receipt(id, outcome.results)
-  commit(edit writer, edit receipt)
+  finish(writer, report.receipt(id, outcome.results))
 }
 
 fn is_transaction(line: Str) -> Bool { not line.is_blank() and not line.trim().starts_with("#") }
@@ -57,6 +66,11 @@ pub fn load(folder: Path, input: [u8], author: Text?) {
   var stored = writer.store.records(selection), receipts = ""
   for index, line in lines {
     if not is_transaction(line) { continue }
+    if writer.is_due_to_seal() {
+      commit(edit writer, edit receipts)
+      writer.seal()
+    }
+
     parsed = parse_line(line, index + 1)
     outcome = execute.run(parsed, stored) catch refusal {
       commit(edit writer, edit receipts)
@@ -68,7 +82,7 @@ pub fn load(folder: Path, input: [u8], author: Text?) {
     receipts.add(report.receipt(id, outcome.results))
   }
 
-  commit(edit writer, edit receipts)
+  finish(writer, receipts)
 }
 
 pub fn list(folder: Path, pattern: Str) {

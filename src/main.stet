@@ -11,10 +11,14 @@ import ./store
 data Options { store: cli.File, command: Command }
 
 type Command =
-  | init                                   // create a store
+  | init(Layout)                           // create a store
   | run(script: Text, Signature)           // run one transaction, such as "set a = it + 1; get a"
   | load(file: cli.FileOrDash, Signature)  // run each line of a file as a transaction
   | list(pattern: Text?)                   // print the current records, or those that match
+
+data Layout {
+  segment_size: store.SegmentSize = 1_048_576,  // seal a segment once it has this many bytes
+}
 
 data Signature {
   author: Author?,  // who to ask, if this work has to be entered again
@@ -24,6 +28,7 @@ type Author = Text
   where it.char_list().all(c => not c.is_unsafe_to_print()), "can't have a control character"
 
 Options is cli.Cli { store as "STORE", command as "COMMAND" }
+Layout is cli.Cli { segment_size as "--segment-size BYTES" }
 Signature is cli.Cli { author as "--by NAME" }
 
 // The request was understood, and the store says no.
@@ -37,7 +42,7 @@ const broken: u8 = 3
 
 fn perform(folder: Path, command: Command) {
   match command {
-    :init => store.create(folder)
+    :init(layout) => store.create(folder, layout.segment_size)
     :run(source, signature) => commands.run(folder, source, signature.author)
     :load(file, signature) => {
       commands.load(folder, io.reader_or_stdin(file.path()).read_all(), signature.author)

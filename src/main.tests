@@ -1,7 +1,7 @@
 // These tests run the real main on a simulated machine.
 import server/scenarios {
-  CommandResult, check_all_or_nothing, check_concurrent, read_file_bytes, run_command,
-  start_command, write_file,
+  CommandResult, check_all_or_nothing, check_concurrent, power_loss, read_file_bytes, remove_file,
+  run_command, start_command, write_file,
 }
 
 // Runs a command on the store db, which has to succeed, and returns what it printed.
@@ -11,9 +11,13 @@ fn output_of(command: Str) -> Text {
   result.stdout
 }
 
-fn with_store(scene: fn()) {
+// With these sizes, a test's segments are never sealed, or each holds one transaction.
+const large = 1_000_000
+const tiny = 1
+
+fn with_store(segment_size: Int, scene: fn()) {
   scenarios.run(main, autostart: false, () => {
-    expect output_of("init") == ""
+    expect output_of("init --segment-size {segment_size}") == ""
     scene()
   })
 }
@@ -27,7 +31,7 @@ fn contents_of(path: Str) -> List<u8> { read_file_bytes(path) else panic("{path}
 const first_log = "db/000000000001.log"
 
 test "what one run commits, the next one reads" with scenarios {
-  with_store(() => {
+  with_store(each(large, tiny), () => {
     expect output_of(`run 'set p.b = 2; set p.a = 1; set name = "tea"'`) == "committed #1\n"
     expect output_of("run 'set p.* = it * 10; delete name; get p.b; get name' --by ann")
       == "p.b = 20\nname is absent\ncommitted #2\n"
@@ -38,7 +42,7 @@ test "what one run commits, the next one reads" with scenarios {
 }
 
 test "a transaction that's refused leaves nothing behind" with scenarios {
-  with_store(() => {
+  with_store(large, () => {
     expect run_command("db run 'set a = 1; check a > 1'")
       == failure(1, "rolled back: a check failed: 1 > 1")
     expect run_command("db run 'set a = 1; sit b'")
@@ -49,7 +53,7 @@ test "a transaction that's refused leaves nothing behind" with scenarios {
 }
 
 test "load runs each line as a transaction" with scenarios {
-  with_store(() => {
+  with_store(each(large, tiny), () => {
     write_file("work", "# Monday\nset a = 1\r\n\nset a = it + 1; get a\nset b = sum(*)")
     expect output_of("load work") == "committed #1\na = 2\ncommitted #2\ncommitted #3\n"
     expect run_command("db load -", input: "") == CommandResult {}
@@ -58,7 +62,7 @@ test "load runs each line as a transaction" with scenarios {
 }
 
 test "load runs nothing of a malformed file, and stops at a line that's refused" with scenarios {
-  with_store(() => {
+  with_store(each(large, tiny), () => {
     expect run_command("db load -", input: "set a = 1\nset b 2\n")
       == failure(2, "line 2, column 7: expected `=`; nothing was run")
     expect run_command("db load -", input: [0xff])
@@ -72,7 +76,7 @@ test "load runs nothing of a malformed file, and stops at a line that's refused"
 }
 
 test "a transaction whose receipt can't be printed is committed all the same" with scenarios {
-  with_store(() => {
+  with_store(large, () => {
     process = start_command("db run 'set a = 1'")
     process.close_output()
     expect process.wait_for_exit(1m) == 3
@@ -81,7 +85,7 @@ test "a transaction whose receipt can't be printed is committed all the same" wi
 }
 
 test "only init makes a store, and only once" with scenarios {
-  with_store(() => {
+  with_store(large, () => {
     expect run_command("db init") == failure(1, "there's already a store here")
     expect run_command(each("typo list", "typo run 'set a = 1'", ". list"))
       == failure(2, "there's no store here; make one with init")
@@ -89,7 +93,7 @@ test "only init makes a store, and only once" with scenarios {
 }
 
 test "a torn end is dropped, and written over" with scenarios {
-  with_store(() => {
+  with_store(large, () => {
     _ = output_of("run 'set a = 1'")
     write_file(first_log, contents_of(first_log) + List.filled(500, u8(7)))
     expect output_of("run 'set a = it + 1'") == "committed #2\n"
@@ -98,7 +102,7 @@ test "a torn end is dropped, and written over" with scenarios {
 }
 
 test "damage to the latest transaction is reported, and not taken for a torn end" with scenarios {
-  with_store(() => {
+  with_store(large, () => {
     _ = output_of("run 'set a = 1'")
     var data = contents_of(first_log)
     data[30] ^= 1
@@ -109,10 +113,75 @@ test "damage to the latest transaction is reported, and not taken for a torn end
   })
 }
 
+// Makes three sealed segments, and an empty active one.
+fn with_sealed_store(scene: fn()) {
+  with_store(tiny, () => {
+    write_file("work", "set a = 1; set b = 1; set c = 1\nset a = 2\ndelete b")
+    _ = output_of("load work")
+    scene()
+  })
+}
+
+const first_index = "db/000000000001.index"
+
+test "a read of sealed segments only needs their indexes" with scenarios {
+  with_sealed_store(() => {
+    write_file(first_log, "")
+    expect output_of("list") == "a = 2\nc = 1\n"
+  })
+}
+
+test "a damaged index is reported, and one that's removed is made again" with scenarios {
+  with_sealed_store(() => {
+    intact = contents_of(first_index)
+    write_file(first_index, intact[..intact.size - 1])
+    advice = "it doesn't match its log; remove it, and it's made again"
+    expect run_command("db list") == failure(3, "000000000001.index is damaged: {advice}")
+
+    remove_file(first_index)
+    expect output_of("list") == "a = 2\nc = 1\n"
+    _ = output_of("run 'get a'")
+    expect contents_of(first_index) == intact
+  })
+}
+
+test "a missing segment is reported" with scenarios {
+  name = "db/00000000000{each(1..=4)}"
+  with_sealed_store(() => {
+    remove_file("{name}.log")
+    if read_file_bytes("{name}.index") is not none { remove_file("{name}.index") }
+    result = run_command("db list")
+    expect result.exit_code == 3 and result.stdout == "" and result.stderr.contains("is damaged")
+  })
+}
+
 test "whatever fails, a transaction is there whole or not at all" with scenarios {
-  with_store(() => {
+  with_store(each(large, tiny), () => {
     _ = output_of("run 'set a = 10; set b = 0'")
-    check_all_or_nothing("db run 'set a = it - 3; set b = it + 3'", reads: ["db list"])
+    check_all_or_nothing(
+      "db run 'set a = it - 3; set b = it + 3'",
+      reads: ["db list"],
+      // A commit stands even if its mark, or the sealing of its segment, is left undone.
+      ignored_files: ["db/000000000002.log", "db/000000000002.index"],
+    )
+  })
+}
+
+test "whatever fails in a load, no acknowledged transaction is lost" with scenarios {
+  with_store(each(large, 250, tiny), () => {
+    _ = output_of("run 'set a = 0; set b = 0'")
+    var acknowledged = 0
+    simulate(() => {
+      result = run_command("db load -", input: "set a = it + 1; set b = it - 1\n".repeat(3))
+      acknowledged = result.stdout.count("committed")
+    })
+
+    // The next write builds on whatever was left, and has to last as well.
+    lines = output_of("run 'check a + b == 0; set c = a; get a'").lines()
+    survivors = lines[0].trim_prefix("a = ").to_int() else panic("a is a number")
+    expect acknowledged <= survivors <= 3 and lines[1] == "committed #{survivors + 2}"
+    power_loss()
+    expect output_of("list") == "a = {survivors}\nb = {-survivors}\nc = {survivors}\n"
   })
 }
 
@@ -128,7 +197,7 @@ table Concurrent | arguments: Str {
 
 test "two commands at once act as if one ran after the other" with scenarios {
   (first, second) = (each(Concurrent.all), each(Concurrent.all))
-  with_store(() => {
+  with_store(each(large, tiny), () => {
     _ = output_of("run 'set a = 1'")
     check_concurrent(first.arguments, second.arguments, reads: ["db list"])
   })

@@ -2,7 +2,10 @@
 import ./records { Target }
 
 // The targets are sorted and none covers another, so a lookup only has to try one.
-pub type Selection { targets: List<Target> }
+pub type Selection {
+  targets: List<Target>,
+  pub readonly key_count: Size?,  // This is none if there's a prefix, which selects any number.
+}
 
 pub fn Selection.of(take targets: List<Target>) -> Selection {
   targets.sort_by(target => (target.name[..], not target.is_prefix))
@@ -12,7 +15,8 @@ pub fn Selection.of(take targets: List<Target>) -> Selection {
     if not is_covered { kept.push(target) }
   }
 
-  Selection { targets: kept }
+  key_count = if kept.any(target => target.is_prefix) { none } else { kept.size }
+  Selection { targets: kept, key_count }
 }
 
 // Returns true if any key from `first` to `last` is selected.
@@ -21,5 +25,3 @@ pub fn Selection.overlaps(self, first: Str, last: Str) -> Bool {
   nearest = @targets[..count].last() else return false
   nearest.name >= first or nearest.matches(first)
 }
-
-pub fn Selection.has(self, key: Str) -> Bool { @overlaps(key, key) }

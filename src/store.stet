@@ -1,29 +1,47 @@
-// The files of a store. No other module reads or writes them.
+// The files of a store. No other module opens them.
 //
-//   settings          makes the folder a store
-//   000000000001.log  the transactions
+//   settings            makes the folder a store
+//   000000000001.log    a sealed segment, named after its first transaction
+//   000000000001.index  its index, which is made again from the log if it's missing
+//   000000004711.log    the active segment, which is the last one and has no index file
+//
+// Starting the next log is what seals a segment. Its files never change after that.
 import bytes { Bytes }
 import io
 import sorted { SortedMap }
 import ./execute { Records }
 import ./frame
+import ./index { Entry, Span }
 import ./log
+import ./records { Value }
 import ./selection { Selection }
 import ./transaction { Action, Footprint, Transaction }
 
 pub type Problem = not_a_store | already_a_store | damaged(file: Text, detail: Text)
 
-data Settings {}
+pub type SegmentSize = Int where it >= 1
+
+// A segment is sealed once its log has `segment_size` bytes.
+data Settings { segment_size: SegmentSize }
 Settings is Bytes { is_saved = true }
 
 const settings_name = "settings"
 
 fn log_name(first_id: Int) -> Text { "{first_id.zero_pad(12)}.log" }
+fn index_name(first_id: Int) -> Text { "{first_id.zero_pad(12)}.index" }
 
-// The store as it was when it was opened.
-pub type Store { folder: Path, recent: List<Transaction>, tail: log.Tail }
+pub data Segment { span: Span, has_index: Bool }
 
-pub fn create(folder: Path) {
+// The store as it was when it was opened. The active segment is in memory.
+pub type Store {
+  folder: Path,
+  settings: Settings,
+  sealed: List<Segment>,
+  recent: List<Transaction>,
+  tail: log.Tail,
+}
+
+pub fn create(folder: Path, segment_size: SegmentSize) {
   io.make_folders(folder)
   _lock = io.lock("{folder}/")
   if io.exists("{folder}/{settings_name}") { fail Problem.already_a_store }
@@ -31,7 +49,7 @@ pub fn create(folder: Path) {
   // The settings come last, so that a store always has a log.
   _ = io.open_to_write("{folder}/{log_name(1)}")
   var data = List<u8>()
-  _ = frame.put(edit data, bytes.encode(Settings {}), 0)
+  _ = frame.put(edit data, bytes.encode(Settings { segment_size }), 0)
   io.save("{folder}/{settings_name}", data)
 }
 
@@ -58,11 +76,36 @@ fn read_log(folder: Path, first_id: Int) -> log.Contents {
   }
 }
 
+// Returns the numbers, in order, of the files that `name_of` would have named.
+fn numbers_of(names: [Text], name_of: fn(Int) -> Text) -> List<Int> {
+  names
+    .filter_map(name => {
+      number = try name.cut('.').0.parse_digits(10)
+      if name == name_of(number) { number } else { none }
+    })
+    .sorted()
+}
+
 // The caller has to hold the lock.
 fn load(folder: Path) -> Store {
-  _ = read_settings(folder)
-  log.Contents { transactions, tail } = read_log(folder, 1)
-  Store { folder, recent: transactions, tail }
+  settings = read_settings(folder)
+  names = io.list_names(folder)
+  logs = numbers_of(names, log_name)
+  indexes = Set.of(numbers_of(names, index_name))
+  if logs.first() != 1 { fail Problem.damaged(log_name(1), "it's missing") }
+
+  active_id = logs[logs.size - 1]
+  if indexes.any(first_id => first_id >= active_id) {
+    fail Problem.damaged(log_name(active_id), "it was sealed, and the log after it is missing")
+  }
+
+  sealed = List.filled_by(logs.size - 1, at => Segment {
+    span: Span { first_id: logs[at], last_id: logs[at + 1] - 1 },
+    has_index: indexes.has(logs[at]),
+  })
+
+  log.Contents { transactions, tail } = read_log(folder, active_id)
+  Store { folder, settings, sealed, recent: transactions, tail }
 }
 
 // Opens a store to read. That only holds writers up for a moment.
@@ -74,20 +117,73 @@ pub fn open(folder: Path) -> Store {
 // Returns the number of the latest transaction, or 0 if there's none.
 pub fn Store.last_id(self) -> Int { @tail.next_id - 1 }
 
+fn Store.active_span(self) -> Span {
+  Span { first_id: @tail.next_id - @recent.size, last_id: @last_id() }
+}
+
+// Returns all the segments, with the oldest first.
+pub fn Store.segments(self) -> List<Segment> {
+  @sealed + [Segment { span: @active_span(), has_index: false }]
+}
+
+fn Store.read_sealed(self, span: Span) -> List<Transaction> {
+  contents = read_log(@folder, span.first_id)
+  if contents.tail.next_id - 1 != span.last_id {
+    detail =
+      "it ends at #{contents.tail.next_id - 1}, and the next log starts at #{span.last_id + 1}"
+    fail Problem.damaged(log_name(span.first_id), detail)
+  }
+
+  take contents.transactions
+}
+
+// Lends a segment's transactions to `use`.
+pub fn Store.with_transactions<R: Owned, E>(
+  self,
+  segment: Segment,
+  use: fn([Transaction]) -> R fails E,
+) -> R {
+  if segment.span == @active_span() { use(@recent) } else { use(@read_sealed(segment.span)) }
+}
+
+fn damaged_index(span: Span) -> Problem {
+  :damaged(index_name(span.first_id), "it doesn't match its log; remove it, and it's made again")
+}
+
+fn Store.open_index(self, span: Span) -> index.Reader {
+  index.Reader.open(io.open("{@folder}/{index_name(span.first_id)}"), span)
+}
+
+// Returns a segment's index entries for the wanted keys, as `index.entries_of` does.
+pub fn Store.entries(self, segment: Segment, wants: fn(Str, Str) -> Bool) -> List<Entry> {
+  if not segment.has_index {
+    return @with_transactions(segment, transactions => index.entries_of(transactions, wants))
+  }
+
+  @open_index(segment.span).entries(wants) catch index.Damage {} {
+    fail damaged_index(segment.span)
+  }
+}
+
 // Returns the current records of the selected keys.
 pub fn Store.records(self, selection: Selection) -> Records {
-  var found: Records = SortedMap.new()
-  for transaction in @recent {
-    for key, value in transaction.footprint.writes {
-      if selection.has(key) { _ = found.put(key, value) }
+  var latest = Map<Text, Value>()
+  for segment in reverse @segments() {
+    if selection.key_count == latest.size { break }
+    for entry in @entries(segment, (first, last) => selection.overlaps(first, last)) {
+      if entry.versions.last() is some(version) and not latest.has(entry.key) {
+        latest[entry.key] = version.value
+      }
     }
   }
 
-  found.retain((_, value) => value is not :absent)
+  var found: Records = SortedMap.new()
+  execute.apply(edit found, latest)
   found
 }
 
-// The right to add transactions. Other runs wait until it's dropped.
+// The right to add transactions. Other runs wait until it's dropped. If one of its methods fails,
+// it may be behind the files, so don't use it again.
 pub unique type Writer {
   pub readonly store: Store,
   lock: io.Lock,
@@ -97,9 +193,26 @@ pub unique type Writer {
   tail: log.Tail,
 }
 
+fn save_index(folder: Path, span: Span, transactions: [Transaction]) {
+  io.save("{folder}/{index_name(span.first_id)}", index.encode(span, transactions))
+}
+
+fn Store.restore_indexes(edit self) {
+  for at in 0..@sealed.size {
+    Segment { span, has_index } = @sealed[at]
+    if has_index { continue }
+
+    // An index says that there's a later log, so that log's name has to be durable first.
+    io.sync(@folder)
+    save_index(@folder, span, @read_sealed(span))
+    @sealed[at].has_index = true
+  }
+}
+
 pub fn Writer.open(folder: Path) -> Writer {
   held = lock(folder, false)
-  store = load(folder)
+  var store = load(folder)
+  store.restore_indexes()
   Writer { tail: store.tail, store, lock: held }
 }
 
@@ -112,10 +225,10 @@ pub fn Writer.add(edit self, author: Text?, take action: Action, take footprint:
   id
 }
 
-// Makes the queued transactions durable. If it fails, drop the Writer.
+// Makes the queued transactions durable.
 pub fn Writer.commit(edit self) {
   if @pending.is_empty() { return }
-  var file = io.open_appender("{@store.folder}/{log_name(1)}")
+  var file = io.open_appender("{@store.folder}/{log_name(@store.active_span().first_id)}")
   file.cut_to(@store.tail.size)  // A crash may have left a torn end.
   file.add(@pending_bytes)
   file.sync()
@@ -127,4 +240,23 @@ pub fn Writer.commit(edit self) {
   var marked = @tail
   file.add(marked.mark()) catch _ { return }
   (@tail, @store.tail) = (marked, marked)
+}
+
+// Returns true if the queued transactions fill the active segment.
+pub fn Writer.is_due_to_seal(self) -> Bool {
+  not @pending.is_empty() and @tail.size >= @store.settings.segment_size
+}
+
+// Seals the active segment. This has to follow a commit, which has synced all that's in its log.
+pub fn Writer.seal(edit self) {
+  require @pending.is_empty(), not @store.recent.is_empty()
+
+  span = @store.active_span()
+  _ = io.open_to_write("{@store.folder}/{log_name(@tail.next_id)}")
+  save_index(@store.folder, span, @store.recent)
+
+  @tail = log.Tail.of_empty_log(@tail.next_id)
+  @store.tail = @tail
+  @store.sealed.push(Segment { span, has_index: true })
+  @store.recent.clear()
 }

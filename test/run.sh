@@ -2,7 +2,7 @@
 # Runs the built program, $PROGRAM, on a real disk. It starts in an empty folder.
 set -e
 
-"$PROGRAM" db init
+"$PROGRAM" db init --segment-size 1000
 "$PROGRAM" db run 'set counter = 0' > /dev/null
 
 # Four processes add to one counter at the same time, and no update is lost.
