@@ -1,4 +1,4 @@
-// The commands that write and read records.
+// The commands that add transactions.
 import io
 import scan
 import ./execute { Refusal }
@@ -83,12 +83,4 @@ pub fn load(folder: Path, input: [u8], author: Text?) {
   }
 
   finish(writer, receipts)
-}
-
-pub fn list(folder: Path, pattern: Str) {
-  selection = Selection.of([script.parse_target(pattern)])
-  found = store.open(folder).records(selection)
-  io.with_stdout(
-    print => for entry in found.iter() { print(report.record(entry.key, entry.value)) }
-  )
 }

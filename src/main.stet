@@ -5,16 +5,20 @@ import scan
 import system
 import ./commands
 import ./execute
+import ./inspect
 import ./store
 
 // A store that logs what each transaction reads and writes, and can undo an old one.
 data Options { store: cli.File, command: Command }
 
 type Command =
-  | init(Layout)                           // create a store
-  | run(script: Text, Signature)           // run one transaction, such as "set a = it + 1; get a"
+  | init(Layout)  // create a store
+  | run(script: Text, Signature)  // run one transaction, such as "set a = it + 1; get a"
   | load(file: cli.FileOrDash, Signature)  // run each line of a file as a transaction
-  | list(pattern: Text?)                   // print the current records, or those that match
+  | list(pattern: Text?)  // print the current records, or those that match
+  | log(from: Int?)  // print a line for each transaction, or for those from a number on
+  | show(id: Int)  // print what a transaction read and wrote
+  | history(key: Text)  // print the transactions that read or wrote a key
 
 data Layout {
   segment_size: store.SegmentSize = 1_048_576,  // seal a segment once it has this many bytes
@@ -47,7 +51,10 @@ fn perform(folder: Path, command: Command) {
     :load(file, signature) => {
       commands.load(folder, io.reader_or_stdin(file.path()).read_all(), signature.author)
     }
-    :list(pattern) => commands.list(folder, pattern else "*")
+    :list(pattern) => inspect.list(folder, pattern else "*")
+    :log(from) => inspect.log(folder, from else 1)
+    :show(id) => inspect.show(folder, id)
+    :history(key) => inspect.history(folder, key)
   }
 }
 
@@ -73,6 +80,7 @@ fn main() -> u8 {
       }
       store.Problem(:not_a_store) => complain(invalid, "there's no store here; make one with init")
       store.Problem(:already_a_store) => complain(refused, "there's already a store here")
+      store.Problem(:no_transaction(id)) => complain(refused, "there's no transaction #{id}")
       store.Problem(:damaged(file, detail)) => complain(broken, "{file} is damaged: {detail}")
       io.Error(error) => complain(broken, error.unquoted())
     }

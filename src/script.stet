@@ -211,6 +211,15 @@ pub fn parse_target(text: Str) -> Target {
   target
 }
 
+pub fn parse_key(text: Str) -> Text {
+  target = parse_target(text)
+  if target.is_prefix {
+    fail scan.new(text).error("expected one key, and not a pattern")
+  }
+
+  target.name
+}
+
 fn Expression.add_reads(self, edit targets: Set<Target>, subject: Target?) {
   match self {
     :literal(_) => {}

@@ -11,13 +11,17 @@ import io
 import sorted { SortedMap }
 import ./execute { Records }
 import ./frame
-import ./index { Entry, Span }
+import ./index { Entry, Overview, Span }
 import ./log
 import ./records { Value }
 import ./selection { Selection }
 import ./transaction { Action, Footprint, Transaction }
 
-pub type Problem = not_a_store | already_a_store | damaged(file: Text, detail: Text)
+pub type Problem =
+  | not_a_store
+  | already_a_store
+  | no_transaction(Int)
+  | damaged(file: Text, detail: Text)
 
 pub type SegmentSize = Int where it >= 1
 
@@ -163,6 +167,18 @@ pub fn Store.entries(self, segment: Segment, wants: fn(Str, Str) -> Bool) -> Lis
   @open_index(segment.span).entries(wants) catch index.Damage {} {
     fail damaged_index(segment.span)
   }
+}
+
+pub fn Store.overview(self, segment: Segment) -> Overview {
+  if not segment.has_index { return @with_transactions(segment, index.overview_of) }
+  @open_index(segment.span).overview() catch index.Damage {} { fail damaged_index(segment.span) }
+}
+
+pub fn Store.transaction(self, id: Int) -> Transaction {
+  segments = @segments()
+  segment = segments.first_where(each => each.span.first_id <= id <= each.span.last_id)
+    else fail Problem.no_transaction(id)
+  @with_transactions(segment, transactions => copy transactions[id - segment.span.first_id])
 }
 
 // Returns the current records of the selected keys.

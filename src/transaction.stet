@@ -8,6 +8,8 @@ pub data Scan {
   own_keys: Set<Text>,  // The transaction had written these itself, so it didn't read them.
 }
 
+pub fn Scan.has_read(self, key: Str) -> Bool { key.starts_with(@prefix) and not @own_keys.has(key) }
+
 // What a transaction read from earlier ones, and what it left for later ones.
 pub data Footprint {
   reads: Map<Text, Value> = Map(),
