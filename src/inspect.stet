@@ -1,5 +1,6 @@
 // The commands that only look. They aren't transactions, so they aren't logged.
 import io
+import ./preview { Preview }
 import ./report
 import ./script
 import ./selection { Selection }
@@ -54,4 +55,9 @@ pub fn history(folder: Path, key_text: Str) {
       )
     }
   )
+}
+
+pub fn preview_undo(folder: Path, id: Int) {
+  previewed = Preview.of(store.open(folder), id)
+  io.with_stdout(print => print(previewed.text()))
 }

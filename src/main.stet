@@ -19,6 +19,7 @@ type Command =
   | log(from: Int?)  // print a line for each transaction, or for those from a number on
   | show(id: Int)  // print what a transaction read and wrote
   | history(key: Text)  // print the transactions that read or wrote a key
+  | undo(id: Int)  // preview the undoing of a transaction
 
 data Layout {
   segment_size: store.SegmentSize = 1_048_576,  // seal a segment once it has this many bytes
@@ -55,6 +56,7 @@ fn perform(folder: Path, command: Command) {
     :log(from) => inspect.log(folder, from else 1)
     :show(id) => inspect.show(folder, id)
     :history(key) => inspect.history(folder, key)
+    :undo(id) => inspect.preview_undo(folder, id)
   }
 }
 

@@ -247,3 +247,61 @@ test "two commands at once act as if one ran after the other" with scenarios {
     check_concurrent(first.arguments, second.arguments, reads: ["db list"])
   })
 }
+
+// Transaction 2 is the mistake.
+const shop_week = """
+  set price.tea = 3; set price.jam = 5; set stock = 9
+  set price.* = it * 100
+  set order.1 = price.tea * 2
+  set price.jam = 6
+  set order.2 = price.jam
+  set stock = it - 1
+  set takings = sum(order.*)
+  """
+
+fn with_shop(segment_size: Int, scene: fn()) {
+  with_store(segment_size, () => {
+    write_file("work", shop_week)
+    _ = output_of("load work --by ann")
+    scene()
+  })
+}
+
+test "a preview shows the dependents, the writes that stay, and the changes" with scenarios {
+  with_shop(each(large, 400, tiny), () => {
+    before = output_of("list")
+    expect timeless(output_of("undo 2")).starts_with("""
+      To undo: #2 by ann: set price.* = it * 100
+
+      Dependent transactions, which would have to be entered again: 2
+        #3 by ann: set order.1 = price.tea * 2
+          read price.tea from #2
+        #7 by ann: set takings = sum(order.*)
+          read order.1 from #3
+
+      Later transactions that overwrote a tainted record, and stay: 1
+        #4 by ann: set price.jam = 6
+          overwrote price.jam
+
+      Records that would change: 3
+        order.1: 600 -> absent
+        price.tea: 300 -> 3
+        takings: 606 -> absent
+
+      """)
+    expect output_of("list") == before
+    expect run_command("db undo 8") == failure(1, "there's no transaction #8")
+  })
+}
+
+test "a trace doesn't read the log of a segment that the taint never reached" with scenarios {
+  with_shop(tiny, () => {
+    expected = output_of("undo 2")
+    for id in [1, 5, 6] { write_file("db/00000000000{id}.log", "") }
+    expect output_of("undo 2") == expected
+
+    write_file("db/000000000003.log", "")
+    expect run_command("db undo 2")
+      == failure(3, "000000000003.log is damaged: it ends at #2, and the next log starts at #4")
+  })
+}

@@ -182,14 +182,17 @@ pub fn Store.transaction(self, id: Int) -> Transaction {
 }
 
 // Returns the current records of the selected keys.
-pub fn Store.records(self, selection: Selection) -> Records {
+pub fn Store.records(self, selection: Selection) -> Records { @records_without(selection, Set()) }
+
+// Returns the selected records, as they are if the writes of some transactions are left out.
+pub fn Store.records_without(self, selection: Selection, omitted: Set<Int>) -> Records {
   var latest = Map<Text, Value>()
   for segment in reverse @segments() {
     if selection.key_count == latest.size { break }
     for entry in @entries(segment, (first, last) => selection.overlaps(first, last)) {
-      if entry.versions.last() is some(version) and not latest.has(entry.key) {
-        latest[entry.key] = version.value
-      }
+      if latest.has(entry.key) { continue }
+      version = entry.versions.last_where(each => not omitted.has(each.id)) else continue
+      latest[entry.key] = version.value
     }
   }
 
