@@ -2,11 +2,13 @@
 import io
 import scan
 import ./execute { Refusal }
+import ./preview { Obstacle, Preview }
 import ./records { Target }
 import ./report
 import ./script
 import ./selection { Selection }
 import ./store { Writer }
+import ./transaction { Footprint, Undo }
 
 // Why a file of transactions wasn't run to its end.
 pub type BadLine =
@@ -83,4 +85,18 @@ pub fn load(folder: Path, input: [u8], author: Text?) {
   }
 
   finish(writer, receipts)
+}
+
+// Appends the compensating transaction, if `code` is that of the preview as it stands now. The lock
+// is held from the new preview to the commit, so nothing can come in between.
+pub fn confirm(folder: Path, bad_id: Int, code: Str, author: Text?) {
+  var writer = Writer.open(folder)
+  current = Preview.of(writer.store, bad_id)
+  if current.code() != code { fail Obstacle.preview_changed(bad_id) }
+
+  undo = Undo { bad: bad_id, dependents: current.dependents.map(((each, _)) => each.id) }
+  writes = Map.of(current.changes, change => (change.key, change.to))
+  id = writer.add(author, :undo(undo), Footprint { writes })
+  to_redo = report.work_to_redo(current.dependents.map(((each, _)) => each.headline))
+  finish(writer, "committed #{id}, which undoes #{bad_id}\n{to_redo}")
 }

@@ -6,7 +6,7 @@ import bytes { Bytes }
 import io
 import ./frame
 import ./records { Value }
-import ./transaction { Transaction }
+import ./transaction { Transaction, Undo }
 
 const block_size = 4096
 
@@ -21,6 +21,7 @@ pub data Entry { key: Text, readers: List<Int> = [], versions: List<Version> = [
 // What can't be filed under one key.
 pub data Overview {
   scanners: Map<Text, List<Int>> = Map(),  // Who scanned each prefix.
+  undos: Map<Int, Undo> = Map(),           // The compensating transactions, by number.
 }
 
 // Where a frame is, counted from the end of the directory.
@@ -60,6 +61,7 @@ pub fn entries_of(transactions: [Transaction], wants: fn(Str, Str) -> Bool) -> L
 pub fn overview_of(transactions: [Transaction]) -> Overview {
   var overview = Overview {}
   for transaction in transactions {
+    if transaction.action is :undo(undo) { overview.undos[transaction.id] = undo }
     for scan in transaction.footprint.scans {
       overview.scanners.get_or_insert(scan.prefix, []).push(transaction.id)
     }

@@ -4,7 +4,7 @@ import ./preview { Preview }
 import ./report
 import ./script
 import ./selection { Selection }
-import ./store
+import ./store { Store }
 
 pub fn list(folder: Path, pattern: Str) {
   selection = Selection.of([script.parse_target(pattern)])
@@ -16,30 +16,52 @@ pub fn list(folder: Path, pattern: Str) {
 
 pub fn log(folder: Path, from: Int) {
   opened = store.open(folder)
+  undone_by = opened.retracted().undone_by
   io.with_stdout(
     print => for segment in opened.segments() {
       if segment.span.last_id < from { continue }
       opened.with_transactions(
         segment,
         transactions => for transaction in transactions {
-          if transaction.id >= from { print(report.headline(transaction)) }
+          if transaction.id < from { continue }
+          print(report.headline(transaction))
+          print(report.fate(undone_by.get(transaction.id)))
         },
       )
     }
   )
 }
 
+// `ids` has to be in order.
+fn headlines_of(opened: Store, ids: [Int]) -> List<Text> {
+  var headlines = List<Text>()
+  for segment in opened.segments() {
+    wanted = ids[headlines.size..ids.partition_point(id => id <= segment.span.last_id)]
+    if wanted.is_empty() { continue }
+    headlines.append(opened.with_transactions(segment, transactions => {
+      wanted.map(id => report.headline(transactions[id - segment.span.first_id]))
+    }))
+  }
+
+  headlines
+}
+
 pub fn show(folder: Path, id: Int) {
-  transaction = store.open(folder).transaction(id)
-  io.with_stdout(print => {
-    print(report.headline(transaction))
-    print(report.footprint(transaction.footprint))
-  })
+  opened = store.open(folder)
+  transaction = opened.transaction(id)
+  var text = report.headline(transaction) + report.fate(opened.retracted().undone_by.get(id))
+  text.add(report.footprint(transaction.footprint))
+  if transaction.action is :undo(undo) {
+    text.add(report.work_to_redo(headlines_of(opened, undo.dependents)))
+  }
+
+  io.with_stdout(print => print(text))
 }
 
 pub fn history(folder: Path, key_text: Str) {
   key = script.parse_key(key_text)
   opened = store.open(folder)
+  undone_by = opened.retracted().undone_by
   io.with_stdout(
     print => for segment in opened.segments() {
       is_touched = not opened.entries(segment, (first, last) => first <= key <= last).is_empty()
@@ -50,7 +72,8 @@ pub fn history(folder: Path, key_text: Str) {
         segment,
         transactions => for transaction in transactions {
           lines = report.footprint_on(transaction.footprint, key)
-          if not lines.is_empty() { print(report.headline(transaction) + lines) }
+          if lines.is_empty() { continue }
+          print(report.headline(transaction) + report.fate(undone_by.get(transaction.id)) + lines)
         },
       )
     }
@@ -59,5 +82,8 @@ pub fn history(folder: Path, key_text: Str) {
 
 pub fn preview_undo(folder: Path, id: Int) {
   previewed = Preview.of(store.open(folder), id)
-  io.with_stdout(print => print(previewed.text()))
+  io.with_stdout(print => {
+    print(previewed.text())
+    print("\nNothing has changed yet. To go ahead: undo {id} --confirm {previewed.code()}\n")
+  })
 }

@@ -6,6 +6,7 @@ import system
 import ./commands
 import ./execute
 import ./inspect
+import ./preview
 import ./store
 
 // A store that logs what each transaction reads and writes, and can undo an old one.
@@ -19,7 +20,7 @@ type Command =
   | log(from: Int?)  // print a line for each transaction, or for those from a number on
   | show(id: Int)  // print what a transaction read and wrote
   | history(key: Text)  // print the transactions that read or wrote a key
-  | undo(id: Int)  // preview the undoing of a transaction
+  | undo(id: Int, Confirmation)  // preview the undoing of a transaction, or confirm it
 
 data Layout {
   segment_size: store.SegmentSize = 1_048_576,  // seal a segment once it has this many bytes
@@ -29,11 +30,17 @@ data Signature {
   author: Author?,  // who to ask, if this work has to be entered again
 }
 
+data Confirmation {
+  confirm: Text?,   // go ahead, with the code that the preview gave
+  author: Author?,  // who is undoing it
+}
+
 type Author = Text
   where it.char_list().all(c => not c.is_unsafe_to_print()), "can't have a control character"
 
 Options is cli.Cli { store as "STORE", command as "COMMAND" }
 Layout is cli.Cli { segment_size as "--segment-size BYTES" }
+Confirmation is cli.Cli { confirm as "--confirm CODE", author as "--by NAME" }
 Signature is cli.Cli { author as "--by NAME" }
 
 // The request was understood, and the store says no.
@@ -56,7 +63,10 @@ fn perform(folder: Path, command: Command) {
     :log(from) => inspect.log(folder, from else 1)
     :show(id) => inspect.show(folder, id)
     :history(key) => inspect.history(folder, key)
-    :undo(id) => inspect.preview_undo(folder, id)
+    :undo(id, confirmation) => match confirmation.confirm {
+      none => inspect.preview_undo(folder, id)
+      some(code) => commands.confirm(folder, id, code, confirmation.author)
+    }
   }
 }
 
@@ -80,6 +90,7 @@ fn main() -> u8 {
       commands.OutputLost(lost) => {
         complain(broken, "output was lost, but all up to #{lost.last_id} is committed")
       }
+      preview.Obstacle(obstacle) => complain(refused, "{obstacle}")
       store.Problem(:not_a_store) => complain(invalid, "there's no store here; make one with init")
       store.Problem(:already_a_store) => complain(refused, "there's already a store here")
       store.Problem(:no_transaction(id)) => complain(refused, "there's no transaction #{id}")

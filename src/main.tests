@@ -305,3 +305,101 @@ test "a trace doesn't read the log of a segment that the taint never reached" wi
       == failure(3, "000000000003.log is damaged: it ends at #2, and the next log starts at #4")
   })
 }
+
+// Previews an undo, and returns the command that confirms it.
+fn confirmation_of(id: Int) -> Text {
+  output_of("undo {id}").cut_text("To go ahead: ").1?.trim() else panic("there's no code")
+}
+
+test "a confirmed undo appends one transaction, and lists the work to enter again" with scenarios {
+  with_shop(each(large, 400, tiny), () => {
+    log_before = contents_of(first_log)
+    to_redo = """
+      Transactions to enter again: 2
+        #3 by ann: set order.1 = price.tea * 2
+        #7 by ann: set takings = sum(order.*)
+
+      """
+    expect timeless(output_of("{confirmation_of(2)} --by bo"))
+      == "committed #8, which undoes #2\n{to_redo}"
+    expect output_of("list") == "order.2 = 6\nprice.jam = 6\nprice.tea = 3\nstock = 8\n"
+    expect contents_of(first_log).starts_with(log_before)
+
+    headline = "#8 by bo: undo #2 and 2 dependents\n"
+    undone = "#7 by ann: set takings = sum(order.*)\n  undone by #8\n"
+    expect timeless(output_of("log 7")) == undone + headline
+    expect timeless(output_of("history takings"))
+      == "{undone}  wrote 606\n{headline}  wrote absent\n"
+    expect timeless(output_of("show 8"))
+      == "{headline}  wrote order.1: absent\n  wrote price.tea: 3\n  wrote takings: absent\n{to_redo}"
+  })
+}
+
+test "a confirmation is refused once a new transaction has changed the preview" with scenarios {
+  newer = each("set x = price.tea", "get order.*", "set price.tea = 4", "set price.tea = 300")
+  with_shop(each(large, tiny), () => {
+    confirmation = confirmation_of(2)
+    _ = output_of("run '{newer}'")
+    before = output_of("log")
+    expect run_command("db {confirmation}") == failure(
+      1,
+      "the preview has changed, or that isn't its code, so nothing was undone; see undo 2 again",
+    )
+    expect output_of("log") == before
+    expect output_of(confirmation_of(2)).starts_with("committed #9,")
+  })
+}
+
+test "a new transaction that leaves the preview alone doesn't get in the way" with scenarios {
+  with_shop(each(large, tiny), () => {
+    confirmation = confirmation_of(2)
+    _ = output_of("run 'set price.jam = it + stock'")
+    expect run_command("db {confirmation.replace("undo 2", "undo 3")}").exit_code == 1
+    expect output_of(confirmation).starts_with("committed #9,")
+    expect output_of("list price.jam") == "price.jam = 14\n"
+  })
+}
+
+test "nothing is undone twice, and an undo isn't undone" with scenarios {
+  with_shop(each(large, tiny), () => {
+    confirmation = confirmation_of(2)
+    _ = output_of(confirmation)
+    expect run_command("db {confirmation}") == failure(1, "#2 was already undone by #8")
+    expect run_command("db undo 3") == failure(1, "#3 was already undone by #8")
+    expect run_command("db undo 8")
+      == failure(1, "#8 is an undo, which can't be undone; enter its work again instead")
+  })
+}
+
+test "a second undo sees through the first" with scenarios {
+  with_shop(each(large, tiny), () => {
+    _ = output_of(confirmation_of(2))
+
+    // The value that #4 overwrote came from #2, so it mustn't come back.
+    _ = output_of(confirmation_of(4))
+    expect output_of("list") == "price.jam = 5\nprice.tea = 3\nstock = 8\n"
+
+    // This reads what #8 restored, which #1 had written.
+    _ = output_of("run 'set order.3 = price.tea'")
+    _ = output_of(confirmation_of(1))
+    expect output_of("list") == ""
+  })
+}
+
+test "whatever fails, an undo is there whole or not at all" with scenarios {
+  with_shop(
+    each(large, tiny),
+    () => check_all_or_nothing("db {confirmation_of(2)}", reads: ["db list"], ignored_files: [
+      "db/000000000008.log", "db/000000000008.index",
+    ]),
+  )
+}
+
+test "a transaction can't slip in between a confirmation's check and its commit" with scenarios {
+  with_shop(large, () => {
+    confirmation = "db {confirmation_of(2)}"
+    rival = each("db run 'set x = price.tea'", "db run 'set price.tea = 4'", confirmation)
+    (first, second) = each((confirmation, rival), (rival, confirmation))
+    check_concurrent(first, second, reads: ["db list"])
+  })
+}

@@ -1,8 +1,10 @@
 // Works out what undoing a transaction would do, without changing anything.
+import codec
+import sha256
 import ./records { Target }
 import ./report
 import ./selection { Selection }
-import ./store { Segment, Store }
+import ./store { Retracted, Segment, Store }
 import ./trace { Cause, Change, Trace }
 import ./transaction { Transaction }
 
@@ -14,6 +16,24 @@ pub data Preview {
   dependents: List<(Mention, Cause)>,
   survivors: List<(Mention, List<Text>)>,  // Each comes with the tainted keys that it overwrote.
   changes: List<Change>,
+}
+
+// Why a transaction can't be undone.
+pub type Obstacle =
+  | is_an_undo(id: Int)
+  | already_undone(id: Int, by: Int)
+  | preview_changed(id: Int)
+
+pub Obstacle is Shown {
+  fn text(self) -> Text {
+    match self {
+      :is_an_undo(id) => "#{id} is an undo, which can't be undone; enter its work again instead"
+      :already_undone(id, by) => "#{id} was already undone by #{by}"
+      :preview_changed(id) => {
+        "the preview has changed, or that isn't its code, so nothing was undone; see undo {id} again"
+      }
+    }
+  }
 }
 
 fn mention(transaction: Transaction) -> Mention {
@@ -31,14 +51,21 @@ fn is_touched(opened: Store, segment: Segment, traced: Trace) -> Bool {
 
 pub fn Preview.of(opened: Store, bad_id: Int) -> Preview {
   bad = opened.transaction(bad_id)
-  var traced = Trace.from(bad_id, bad.footprint), omitted = Set.of([bad_id])
+  Retracted { undone_by, undos } = opened.retracted()
+  if undos.has(bad_id) { fail Obstacle.is_an_undo(bad_id) }
+  if undone_by.get(bad_id) is some(by) { fail Obstacle.already_undone(bad_id, by) }
+
+  // Earlier undos are left out along with what they omitted. Each only wrote values that surviving
+  // transactions had written, so whoever read one of those depends on its first writer.
+  var omitted = Set.of(undone_by.keys() + undos.keys() + [bad_id])
+  var traced = Trace.from(bad_id, bad.footprint)
   var dependents = List<(Mention, Cause)>(), survivors = List<(Mention, List<Text>)>()
   for segment in opened.segments() {
     if segment.span.last_id <= bad_id or not is_touched(opened, segment, traced) { continue }
     opened.with_transactions(
       segment,
       transactions => for later in transactions {
-        if later.id <= bad_id { continue }
+        if later.id <= bad_id or omitted.has(later.id) { continue }
         match traced.follow(later.id, later.footprint) {
           :depends(cause) => {
             omitted.add(later.id)
@@ -72,3 +99,7 @@ pub fn Preview.text(self) -> Text {
   for change in @changes { text.add("  {change.key}: {change.from} -> {change.to}\n") }
   text
 }
+
+// Returns the code that confirms this preview. It's a hash of all that the preview shows, so a new
+// transaction changes the code exactly when it changes the preview.
+pub fn Preview.code(self) -> Text { codec.hex(sha256.sha256(@text())[..8]) }

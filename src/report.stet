@@ -20,9 +20,22 @@ pub fn headline(transaction: Transaction) -> Text {
   who = if transaction.author is some(author) { " by {author}" } else { "" }
   what = match transaction.action {
     :script(source) => source
+    :undo(undo) =>
+      "undo #{undo.bad} and {undo.dependents.size.with_noun("dependent", "dependents")}"
   }
 
   "#{transaction.id} {when}{who}: {what}\n"
+}
+
+// Returns the line that goes below a headline, if an undo has omitted that transaction.
+pub fn fate(undone_by: Int?) -> Text {
+  if undone_by is some(id) { "  undone by #{id}\n" } else { "" }
+}
+
+pub fn work_to_redo(headlines: [Text]) -> Text {
+  var text = "Transactions to enter again: {headlines.size}\n"
+  for line in headlines { text.add("  {line}") }
+  text
 }
 
 fn scan_line(scan: Scan) -> Text { "  scanned {scan.prefix}*\n" }

@@ -174,6 +174,25 @@ pub fn Store.overview(self, segment: Segment) -> Overview {
   @open_index(segment.span).overview() catch index.Damage {} { fail damaged_index(segment.span) }
 }
 
+// The transactions that aren't part of the history that a replay would run.
+pub data Retracted {
+  undone_by: Map<Int, Int> = Map(),  // Each omitted transaction, and the undo that omitted it.
+  undos: Set<Int> = Set(),
+}
+
+pub fn Store.retracted(self) -> Retracted {
+  var retracted = Retracted {}
+  for segment in @segments() {
+    for id, undo in @overview(segment).undos {
+      retracted.undos.add(id)
+      retracted.undone_by[undo.bad] = id
+      for dependent in undo.dependents { retracted.undone_by[dependent] = id }
+    }
+  }
+
+  retracted
+}
+
 pub fn Store.transaction(self, id: Int) -> Transaction {
   segments = @segments()
   segment = segments.first_where(each => each.span.first_id <= id <= each.span.last_id)

@@ -22,4 +22,7 @@ pub data Transaction { id: Int, time: Moment, author: Text?, action: Action, foo
 
 pub Transaction is Bytes { is_saved = true }
 
-pub type Action = script(Text)
+pub type Action = script(Text) | undo(Undo)
+
+// What a compensating transaction omits from the history.
+pub data Undo { bad: Int, dependents: List<Int> }
