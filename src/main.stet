@@ -8,6 +8,7 @@ import ./execute
 import ./inspect
 import ./preview
 import ./store
+import ./verify
 
 // A store that logs what each transaction reads and writes, and can undo an old one.
 data Options { store: cli.File, command: Command }
@@ -21,6 +22,7 @@ type Command =
   | show(id: Int)  // print what a transaction read and wrote
   | history(key: Text)  // print the transactions that read or wrote a key
   | undo(id: Int, Confirmation)  // preview the undoing of a transaction, or confirm it
+  | verify  // check every file, and compare the records with a replay
 
 data Layout {
   segment_size: store.SegmentSize = 1_048_576,  // seal a segment once it has this many bytes
@@ -67,6 +69,7 @@ fn perform(folder: Path, command: Command) {
       none => inspect.preview_undo(folder, id)
       some(code) => commands.confirm(folder, id, code, confirmation.author)
     }
+    :verify => verify.verify(folder)
   }
 }
 
@@ -95,6 +98,8 @@ fn main() -> u8 {
       store.Problem(:already_a_store) => complain(refused, "there's already a store here")
       store.Problem(:no_transaction(id)) => complain(refused, "there's no transaction #{id}")
       store.Problem(:damaged(file, detail)) => complain(broken, "{file} is damaged: {detail}")
+      verify.Mismatch(:transaction(id)) => complain(broken, "#{id} runs differently in a replay")
+      verify.Mismatch(:records) => complain(broken, "the records differ from those of a replay")
       io.Error(error) => complain(broken, error.unquoted())
     }
   }

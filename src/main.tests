@@ -3,6 +3,9 @@ import server/scenarios {
   CommandResult, check_all_or_nothing, check_concurrent, power_loss, read_file_bytes, remove_file,
   run_command, start_command, write_file,
 }
+import ./index { Span }
+import ./log
+import ./transaction { Action, Footprint, Transaction, Undo }
 
 // Runs a command on the store db, which has to succeed, and returns what it printed.
 fn output_of(command: Str) -> Text {
@@ -401,5 +404,53 @@ test "a transaction can't slip in between a confirmation's check and its commit"
     rival = each("db run 'set x = price.tea'", "db run 'set price.tea = 4'", confirmation)
     (first, second) = each((confirmation, rival), (rival, confirmation))
     check_concurrent(first, second, reads: ["db list"])
+  })
+}
+
+test "verify replays what's left after an undo" with scenarios {
+  with_shop(each(large, 400, tiny), () => {
+    _ = output_of(confirmation_of(2))
+    expect output_of("verify")
+      == "ok: 8 transactions, 3 undone, and every record equals a replay of the rest\n"
+  })
+}
+
+test "verify notices a changed byte in any file" with scenarios {
+  path = each(first_log, first_index, "db/settings")
+  with_sealed_store(() => {
+    var data = contents_of(path)
+    data[data.size / 2] ^= 1
+    write_file(path, data)
+    result = run_command("db verify")
+    expect result.exit_code == 3 and result.stderr.contains("{path.trim_prefix("db/")} is damaged")
+  })
+}
+
+// A transaction that claims to have set a to 2.
+fn forged(action: Action) -> Transaction {
+  footprint = Footprint { writes: Map.of_pairs([("a", :number(2))]) }
+  Transaction { id: 1, time: Moment.epoch(), author: none, action, footprint }
+}
+
+test "verify notices a log that's intact but wrong" with scenarios {
+  (action, message) = each(
+    (Action.script("set a = 1"), "#1 runs differently in a replay"),
+    (Action.script("set a = b"), "#1 runs differently in a replay"),
+    (Action.undo(Undo { bad: 0, dependents: [] }), "the records differ from those of a replay"),
+  )
+
+  with_store(large, () => {
+    var data = List<u8>(), tail = log.Tail.of_empty_log(1)
+    tail.put(edit data, forged(action))
+    write_file(first_log, data)
+    expect run_command("db verify") == failure(3, message)
+  })
+}
+
+test "verify notices an index that's intact but wrong" with scenarios {
+  with_sealed_store(() => {
+    write_file(first_index, index.encode(Span { first_id: 1, last_id: 1 }, [forged(:script(""))]))
+    result = run_command("db verify")
+    expect result.exit_code == 3 and result.stderr.contains("000000000001.index is damaged")
   })
 }

@@ -172,6 +172,8 @@ fn compare(segment_size: Int, steps: [Step]) {
 
       expect output_of("list") == listing(pair.history)
     }
+
+    expect output_of("verify").starts_with("ok: ")
   })
 }
 

@@ -174,6 +174,13 @@ pub fn Store.overview(self, segment: Segment) -> Overview {
   @open_index(segment.span).overview() catch index.Damage {} { fail damaged_index(segment.span) }
 }
 
+// Fails unless a segment's index is the one that its transactions give.
+pub fn Store.check_index(self, segment: Segment, transactions: [Transaction]) {
+  is_right = @overview(segment) == index.overview_of(transactions)
+    and @entries(segment, (_, _) => true) == index.entries_of(transactions, (_, _) => true)
+  if not is_right { fail damaged_index(segment.span) }
+}
+
 // The transactions that aren't part of the history that a replay would run.
 pub data Retracted {
   undone_by: Map<Int, Int> = Map(),  // Each omitted transaction, and the undo that omitted it.
