@@ -95,7 +95,7 @@ pub fn confirm(folder: Path, bad_id: Int, code: Str, author: Text?) {
   if current.code() != code { fail Obstacle.preview_changed(bad_id) }
 
   undo = Undo { bad: bad_id, dependents: current.dependents.map(((each, _)) => each.id) }
-  writes = Map.of(current.changes, change => (change.key, change.to))
+  writes = Map.of_pairs(current.changes.map((key, change) => (key, change.to)))
   id = writer.add(author, :undo(undo), Footprint { writes })
   to_redo = report.work_to_redo(current.dependents.map(((each, _)) => each.headline))
   finish(writer, "committed #{id}, which undoes #{bad_id}\n{to_redo}")

@@ -15,7 +15,7 @@ pub data Preview {
   bad: Mention,
   dependents: List<(Mention, Cause)>,
   survivors: List<(Mention, List<Text>)>,  // Each comes with the tainted keys that it overwrote.
-  changes: List<Change>,
+  changes: Map<Text, Change>,
 }
 
 // Why a transaction can't be undone.
@@ -96,7 +96,7 @@ pub fn Preview.text(self) -> Text {
   }
 
   text.add("\nRecords that would change: {@changes.size}\n")
-  for change in @changes { text.add("  {change.key}: {change.from} -> {change.to}\n") }
+  for key, change in @changes { text.add("  {key}: {change.from} -> {change.to}\n") }
   text
 }
 

@@ -2,6 +2,8 @@
 //
 // A key is tainted while its latest write is from a transaction that the undo omits: the bad one,
 // or one that read a tainted key. Any other write makes the key clean again.
+part proofs/trace
+
 import sorted { SortedMap }
 import ./execute { Records }
 import ./records { Value }
@@ -10,7 +12,42 @@ import ./transaction { Footprint, Scan }
 // A tainted key's latest write.
 data Taint { writer: Int, value: Value }
 
-pub type Trace { tainted: SortedMap<Text, Taint> }
+// The history from the bad transaction on. Only the proofs keep it.
+data Step { footprint: Footprint, is_omitted: Bool }
+
+spec fn has_read(footprint: Footprint, key: Str) -> Bool {
+  footprint.reads.has(key) or any scan in footprint.scans { has_scanned(scan, key) }
+}
+
+spec fn has_scanned(scan: Scan, key: Str) -> Bool {
+  key.starts_with(scan.prefix) and not scan.own_keys.has(key)
+}
+
+spec fn is_tainted(steps: [Step], key: Str) -> Bool {
+  last = steps.last() else return false
+  if last.footprint.writes.has(key) { return last.is_omitted }
+  is_tainted(steps[..steps.size - 1], key)
+}
+
+// A key's value after all the steps, if it was `start` before them.
+spec fn actual(steps: [Step], key: Str, start: Value) -> Value {
+  last = steps.last() else return start
+  last.footprint.writes.get(key) else actual(steps[..steps.size - 1], key, start)
+}
+
+// The same, in a replay that leaves out the omitted steps.
+spec fn in_replay(steps: [Step], key: Str, start: Value) -> Value {
+  last = steps.last() else return start
+  before = in_replay(steps[..steps.size - 1], key, start)
+  if last.is_omitted { before } else { last.footprint.writes.get(key) else before }
+}
+
+pub type Trace { tainted: SortedMap<Text, Taint>, steps: ProofOnly<List<Step>> }
+  claim @tainted.is_valid()
+  claim every key: Text { @tainted.has(key) == is_tainted(@steps, key) }
+  claim every key: Text, start: Value {
+    if @tainted.get(key) is some(latest) { latest.value == actual(@steps, key, start) }
+  }
 
 // A tainted key that a transaction read, and the transaction that had written it.
 pub data Cause { key: Text, writer: Int }
@@ -19,30 +56,80 @@ pub type Verdict =
   | depends(Cause)
   | survives(overwritten: List<Text>)  // The tainted keys that it made clean.
 
-pub data Change { key: Text, from: Value, to: Value }
+pub data Change { from: Value, to: Value }
 
-fn Trace.taint(edit self, writer: Int, writes: Map<Text, Value>) {
-  for key, value in writes { _ = @tainted.put(key, Taint { writer, value }) }
+fn taint(edit tainted: SortedMap<Text, Taint>, writer: Int, writes: Map<Text, Value>) {
+  proved require tainted.is_valid()
+  claim tainted.is_valid()
+  claim every key: Text {
+    tainted.get(key)
+      == if writes.get(key) is some(value) {
+        some(Taint { writer, value })
+      } else {
+        (old tainted).get(key)
+      }
+  }
+
+  for written, value in writes {
+    invariant tainted.is_valid()
+    invariant every key: Text {
+      tainted.get(key)
+        == if writes.get(key) is some(new) and not _rest.has(key) {
+          some(Taint { writer, value: new })
+        } else {
+          (old tainted).get(key)
+        }
+    }
+
+    _ = tainted.put(written, Taint { writer, value })
+  }
 }
 
 // Returns the keys that were tainted.
-fn Trace.clean(edit self, writes: Map<Text, Value>) -> List<Text> {
+fn clean(edit tainted: SortedMap<Text, Taint>, writes: Map<Text, Value>) -> List<Text> {
+  proved require tainted.is_valid()
+  claim tainted.is_valid()
+  claim every key: Text {
+    tainted.get(key) == if writes.has(key) { none } else { (old tainted).get(key) }
+  }
+
   var overwritten = List<Text>()
-  for key, _ in writes {
-    if @tainted.remove(key) is not none { overwritten.push(key) }
+  for written, _ in writes {
+    invariant tainted.is_valid()
+    invariant every key: Text {
+      tainted.get(key)
+        == if writes.has(key) and not _rest.has(key) { none } else { (old tainted).get(key) }
+    }
+
+    if tainted.remove(written) is not none { overwritten.push(written) }
   }
 
   overwritten
 }
 
 pub fn Trace.from(bad_id: Int, bad: Footprint) -> Trace {
-  var trace = Trace { tainted: SortedMap.new() }
-  trace.taint(bad_id, bad.writes)
-  trace
+  claim identical(result.steps, [Step { footprint: bad, is_omitted: true }])
+
+  var tainted = SortedMap<Text, Taint>.new()
+  taint(edit tainted, bad_id, bad.writes)
+  Trace { tainted, steps: proof_only([Step { footprint: bad, is_omitted: true }]) }
 }
 
 fn Trace.cause_in_scan(self, scan: Scan) -> Cause? {
+  claim if result is some(cause) { has_scanned(scan, cause.key) and @tainted.has(cause.key) }
+  claim if result is none {
+    every key: Text { not (has_scanned(scan, key) and @tainted.has(key)) }
+  }
+
+  proof prefix_selects(@tainted.entries(), scan.prefix)
+  spec under = sorted.entries_with_prefix(@tainted.entries(), scan.prefix)
+  spec var done = 0
   for entry in sorted.with_prefix(@tainted.iter(), scan.prefix) {
+    invariant 0 <= done <= under.size and identical(_rest.entries(), under[done..])
+    invariant every i in 0..done { scan.own_keys.has(under[i].key) }
+
+    prove identical(entry, under[done])
+    spec done += 1
     if not scan.own_keys.has(entry.key) {
       return Cause { key: entry.key, writer: entry.value.writer }
     }
@@ -52,8 +139,13 @@ fn Trace.cause_in_scan(self, scan: Scan) -> Cause? {
 }
 
 fn Trace.cause_in(self, footprint: Footprint) -> Cause? {
+  claim if result is some(cause) { has_read(footprint, cause.key) and @tainted.has(cause.key) }
+  claim if result is none {
+    every key: Text { not (has_read(footprint, key) and @tainted.has(key)) }
+  }
+
   for key, _ in footprint.reads {
-    if @tainted.get(key) is some(taint) { return Cause { key, writer: taint.writer } }
+    if @tainted.get(key) is some(latest) { return Cause { key, writer: latest.writer } }
   }
 
   for scan in footprint.scans {
@@ -65,9 +157,43 @@ fn Trace.cause_in(self, footprint: Footprint) -> Cause? {
 
 // Takes in the next transaction. One that neither reads nor writes a tainted key may be left out.
 pub fn Trace.follow(edit self, id: Int, footprint: Footprint) -> Verdict {
-  cause = @cause_in(footprint) else return :survives(@clean(footprint.writes))
-  @taint(id, footprint.writes)
-  :depends(cause)
+  claim identical(@steps, old @steps + [Step { footprint, is_omitted: result is :depends(_) }])
+
+  // A transaction is only omitted if it read something tainted.
+  claim if result is :depends(cause) {
+    has_read(footprint, cause.key) and is_tainted(old @steps, cause.key)
+  }
+
+  // One that survives read nothing tainted, and so would read just the same values in the replay.
+  claim if result is :survives(_) {
+    every key: Text {
+      not (has_read(footprint, key) and is_tainted(old @steps, key))
+    }
+  }
+
+  claim if result is :survives(_) {
+    every key: Text, start: Value {
+      if has_read(footprint, key) {
+        actual(old @steps, key, start) == in_replay(old @steps, key, start)
+      }
+    }
+  }
+
+  prove every key: Text, start: Value {
+    is_tainted(@steps, key) or actual(@steps, key, start) == in_replay(@steps, key, start)
+  } by {
+    clean_keys_agree(@steps, key, start)
+  }
+
+  cause = @cause_in(footprint)
+  @steps = proof_only(@steps + [Step { footprint, is_omitted: cause is not none }])
+  match cause {
+    none => :survives(clean(edit @tainted, footprint.writes))
+    some(found) => {
+      taint(edit @tainted, id, footprint.writes)
+      :depends(found)
+    }
+  }
 }
 
 pub fn Trace.tainted_keys(self) -> List<Text> { @tainted.keys() }
@@ -82,13 +208,50 @@ pub fn Trace.has_taint_under(self, prefix: Str) -> Bool {
 
 // Returns what the compensation has to write, in order of key. `replayed` has the tainted keys'
 // records as the surviving transactions left them.
-pub fn Trace.changes(self, replayed: Records) -> List<Change> {
-  var changes = List<Change>()
-  for entry in @tainted.iter() {
-    to = replayed.get(entry.key) else :absent
-    if to != entry.value.value {
-      changes.push(Change { key: entry.key, from: entry.value.value, to })
+pub fn Trace.changes(self, replayed: Records) -> Map<Text, Change> {
+  // A record whose latest write survives is left alone.
+  claim every key: Text {
+    if result.has(key) { is_tainted(@steps, key) }
+  }
+
+  // Given the right records, the changes leave every key as it is in the replay.
+  claim every key: Text, start: Value {
+    if not is_tainted(@steps, key)
+        or (replayed.get(key) else :absent) == in_replay(@steps, key, start) {
+      (result.get(key)?.to else actual(@steps, key, start)) == in_replay(@steps, key, start)
     }
+  }
+
+  var changes = Map<Text, Change>()
+  spec all = @tainted.entries()
+  spec var done = 0
+  for entry in @tainted.iter() {
+    invariant 0 <= done <= all.size and identical(_rest.entries(), all[done..])
+    invariant every key: Text {
+      if changes.get(key) is some(change) {
+        @tainted.has(key) and change.to == (replayed.get(key) else :absent)
+      }
+    }
+
+    invariant every i in 0..done {
+      changes.has(all[i].key) or all[i].value.value == (replayed.get(all[i].key) else :absent)
+    }
+
+    change = Change { from: entry.value.value, to: replayed.get(entry.key) else :absent }
+    if change.to != change.from { changes[entry.key] = change }
+    spec done += 1
+  }
+
+  prove every key: Text {
+    if @tainted.get(key) is some(latest) {
+      changes.has(key) or latest.value == (replayed.get(key) else :absent)
+    }
+  }
+
+  prove every key: Text, start: Value {
+    is_tainted(@steps, key) or actual(@steps, key, start) == in_replay(@steps, key, start)
+  } by {
+    clean_keys_agree(@steps, key, start)
   }
 
   changes

@@ -42,10 +42,9 @@ test "the changes leave out a key that already has its replayed value" {
   writes: Map<Text, Value> = Map.of_pairs([("c", :absent), ("b", :number(2)), ("a", :number(1))])
   var replayed: Records = SortedMap.new()
   execute.apply(edit replayed, Map.of_pairs([("b", :number(2)), ("c", :number(3))]))
-  expect Trace.from(1, Footprint { writes }).changes(replayed) == [
-    Change { key: "a", from: :number(1), to: :absent },
-    Change { key: "c", from: :absent, to: :number(3) },
-  ]
+  changes = Trace.from(1, Footprint { writes }).changes(replayed)
+  expect changes.map((key, change) => (key, change.from, change.to))
+    == [("a", :number(1), :absent), ("c", :absent, :number(3))]
 }
 
 test "a range or a prefix is tainted if a key in it is" {
