@@ -3,7 +3,7 @@ import io
 import scan
 import ./execute { Refusal }
 import ./preview { Obstacle, Preview }
-import ./records { Target }
+import ./records { Target, Value }
 import ./report
 import ./script
 import ./selection { Selection }
@@ -90,12 +90,22 @@ pub fn load(folder: Path, input: [u8], author: Text?) {
 // Appends the compensating transaction, if `code` is that of the preview as it stands now. The lock
 // is held from the new preview to the commit, so nothing can come in between.
 pub fn confirm(folder: Path, bad_id: Int, code: Str, author: Text?) {
+  // At most one transaction is added. It writes just the changes of a preview that has this code.
+  claim Writer.add.calls.size <= 1
+  claim before Writer.add(_, _, _, footprint) {
+    last Preview.of(_, previewed_id) returned previewed
+      and previewed_id == bad_id
+      and previewed.code() == code
+      and every key: Text { footprint.writes.get(key) == previewed.changes.get(key)?.to }
+  }
+
   var writer = Writer.open(folder)
   current = Preview.of(writer.store, bad_id)
   if current.code() != code { fail Obstacle.preview_changed(bad_id) }
 
   undo = Undo { bad: bad_id, dependents: current.dependents.map(((each, _)) => each.id) }
-  writes = Map.of_pairs(current.changes.map((key, change) => (key, change.to)))
+  var writes = Map<Text, Value>()
+  for key, change in current.changes { writes[key] = change.to }
   id = writer.add(author, :undo(undo), Footprint { writes })
   to_redo = report.work_to_redo(current.dependents.map(((each, _)) => each.headline))
   finish(writer, "committed #{id}, which undoes #{bad_id}\n{to_redo}")

@@ -272,6 +272,8 @@ pub fn Writer.add(edit self, author: Text?, take action: Action, take footprint:
 
 // Makes the queued transactions durable.
 pub fn Writer.commit(edit self) {
+  claim if succeeds and not (old @pending).is_empty() { io.Appender.sync returned _ }
+
   if @pending.is_empty() { return }
   var file = io.open_appender("{@store.folder}/{log_name(@store.active_span().first_id)}")
   file.cut_to(@store.tail.size)  // A crash may have left a torn end.
