@@ -39,6 +39,9 @@ type Run {
   scans: List<Scan> = [],
   writes: Records = SortedMap.new(),
   results: List<(Text, Value)> = [],
+  // The current statement's sums and counts, so that a bulk `set` only works each out once.
+  sums: Map<Target, Int> = Map(),
+  counts: Map<Target, Int> = Map(),
 }
 
 fn Run.read_key(edit self, key: Str) -> Value {
@@ -113,18 +116,30 @@ fn Run.read_existing(edit self, key: Str) -> Value {
   value
 }
 
+fn Run.count(edit self, target: Target) -> Int {
+  if @counts.get(target) is some(known) { return known }
+  count = @read_target(target).size
+  @counts[target] = count
+  count
+}
+
+fn Run.sum(edit self, target: Target) -> Int {
+  if @sums.get(target) is some(known) { return known }
+  var total: i128 = 0
+  for (_, value) in @read_target(target) { total += number_in(value) }
+  sum = Int.of(total) else fail Refusal.overflow
+  @sums[target] = sum
+  sum
+}
+
 // `subject` is the key that `it` stands for. The parser only allows `it` where there is one.
 fn Run.evaluate(edit self, expression: Expression, subject: Str?) -> Value {
   match expression {
     :literal(value) => value
     :record(key) => @read_existing(key)
     :current => @read_existing(subject else panic("`it` is outside a set"))
-    :count(target) => :number(@read_target(target).size)
-    :sum(target) => {
-      var total: i128 = 0
-      for (_, value) in @read_target(target) { total += number_in(value) }
-      :number(Int.of(total) else fail Refusal.overflow)
-    }
+    :count(target) => :number(@count(target))
+    :sum(target) => :number(@sum(target))
     :chain(first, rest) => {
       var total = number_in(@evaluate(first, subject))
       for (operator, operand) in rest {
@@ -142,6 +157,8 @@ fn Run.keys_to_write(edit self, target: Target) -> List<Text> {
 }
 
 fn Run.perform(edit self, statement: Statement) {
+  @sums.clear()
+  @counts.clear()
   match statement {
     :get(target) if target.is_prefix => @results.append(@read_prefix(target.name))
     :get(target) => @results.push((target.name, @read_key(target.name)))

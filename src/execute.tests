@@ -47,6 +47,11 @@ test refusal_of {
   "set p.a = 0; check p.a >= p.b" => "a check failed: 0 >= 4"
 }
 
+test "each statement works out its sums and counts afresh" {
+  both = "sum(p.*) * 10 + count(p.*)"
+  expect footprint_of("set x = {both}; set p.c = 1; set y = {both}") == " | p.* | p.c=1 x=72 y=83"
+}
+
 test "a sum only has to fit at its end" {
   expect refusal_of("set q2 = 1; set q3 = -1; check sum(q*) == q") == "committed"
 }
