@@ -55,7 +55,8 @@ fn parse_line(line: Str, line_number: Int) -> script.Script {
 
 // Runs each line as a transaction, up to the first one that's refused.
 pub fn load(folder: Path, input: [u8], author: Text?) {
-  lines = (input.utf8() else fail BadLine.not_utf8).lines()
+  text = input.utf8() else fail BadLine.not_utf8
+  lines = text.trim_prefix("\u{feff}").lines()  // Some editors start a file with this mark.
 
   // Each line is parsed again when it's run, since a parsed script is many times its size.
   var targets = Set<Target>()

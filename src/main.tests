@@ -57,7 +57,7 @@ test "a transaction that's refused leaves nothing behind" with scenarios {
 
 test "load runs each line as a transaction" with scenarios {
   with_store(each(large, tiny), () => {
-    write_file("work", "# Monday\nset a = 1\r\n\nset a = it + 1; get a\nset b = sum(*)")
+    write_file("work", "\u{feff}# Monday\nset a = 1\r\n\nset a = it + 1; get a\nset b = sum(*)")
     expect output_of("load work") == "committed #1\na = 2\ncommitted #2\ncommitted #3\n"
     expect run_command("db load -", input: "") == CommandResult {}
     expect output_of("list") == "a = 2\nb = 2\n"
