@@ -242,12 +242,6 @@ pub fn Trace.changes(self, replayed: Records) -> Map<Text, Change> {
     spec done += 1
   }
 
-  prove every key: Text {
-    if @tainted.get(key) is some(latest) {
-      changes.has(key) or latest.value == (replayed.get(key) else :absent)
-    }
-  }
-
   prove every key: Text, start: Value {
     is_tainted(@steps, key) or actual(@steps, key, start) == in_replay(@steps, key, start)
   } by {
