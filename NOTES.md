@@ -8,6 +8,9 @@
   every key that it could match, whether or not there's such a record.
 - **Does writing the same value taint a record?** It's taken to. A transaction depends on whoever
   last wrote what it read, and values aren't compared.
+- **What if the newest log loses its end altogether,** as when someone truncates it? That looks like
+  a crash, or like an older store, so it's the one kind of damage that rule 6 can't cover. Noticing
+  it would take a copy of the last transaction's number somewhere else.
 
 ## Rules that must always hold
 1. After an undo, every record is what it would be if the bad transaction and those that depended on
@@ -19,3 +22,25 @@
 5. A transaction that I was told is committed is never lost or rewritten, even by an undo. After a
    crash, any transaction is there whole or not at all.
 6. If a file is damaged, I'm told so, and don't get a wrong answer.
+
+## Other rules
+- A transaction that only reads is logged, and is listed as a dependent if it saw something tainted.
+- `list`, `log`, `show`, `history`, `verify` and a preview aren't transactions, and aren't logged.
+- A transaction that's rolled back isn't logged, so an undo doesn't list one that bad data blocked.
+- A dependent is omitted whole, including its writes that had nothing to do with the tainted read.
+- A transaction that reads back its own write doesn't depend on that key's earlier writer.
+- A new transaction that leaves the preview as it was doesn't stop a confirmation.
+- A transaction can't be undone twice, whether it was the bad one or a dependent.
+- Whoever reads a value that an undo restored depends on the transaction that it came from.
+- Using a missing record in an expression rolls back, but `sum` and `count` give 0 for one.
+- Overflow, division by zero and arithmetic on a text roll back. Division rounds toward zero.
+- A bulk `set` works out all its new values before it writes any, and creates no records.
+- A text can't hold a control character, and its only escapes are `\"` and `\\`. A key can't be `it`,
+  and any printable character outside ASCII counts as a letter. Parentheses nest up to 199 deep.
+- `load` runs nothing if any line is malformed. It stops at the first line that's rolled back, and
+  the earlier ones stay committed.
+- A command that's killed, or exits with 3, may have committed work that it didn't acknowledge. So
+  look at `log` before repeating it.
+- Other commands wait while one is writing, and that includes the whole of a `load`.
+- An index file may be removed. Reads then use its log, and the next write makes it again.
+- History is never discarded, so a store only grows.
