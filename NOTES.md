@@ -8,9 +8,11 @@
   every key that it could match, whether or not there's such a record.
 - **Does writing the same value taint a record?** It's taken to. A transaction depends on whoever
   last wrote what it read, and values aren't compared.
-- **What if the newest log loses its end altogether,** as when someone truncates it? That looks like
-  a crash, or like an older store, so it's the one kind of damage that rule 6 can't cover. Noticing
-  it would take a copy of the last transaction's number somewhere else.
+- **Is rule 6 worth another sync for each commit?** It's taken not to be. A log that has lost its
+  end, by a cut or by zeros, is noticed because a file, `N.committed`, is named after the latest
+  commit. A power cut just after a commit, or a failed rename, can leave that name behind until the
+  next write. If the log's end is also damaged in that time, the loss of the transactions after N
+  looks like a crash. Nor can a store tell that its whole folder was put back to an older copy.
 
 ## Rules that must always hold
 1. After an undo, every record is what it would be if the bad transaction and those that depended on
@@ -43,4 +45,6 @@
   look at `log` before repeating it.
 - Other commands wait while one is writing, and that includes the whole of a `load`.
 - An index file may be removed. Reads then use its log, and the next write makes it again.
+- A store that has lost committed transactions refuses every command, until its log is restored or
+  its `N.committed` file is removed. After a removal, the lost transactions' numbers are used again.
 - History is never discarded, so a store only grows.

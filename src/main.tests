@@ -161,6 +161,55 @@ test "damage to the latest transaction is reported, and not taken for a torn end
   })
 }
 
+test "a newest log that has lost its end is reported, wherever the loss starts" with scenarios {
+  is_zeroed = each(true, false)
+  with_store(large, () => {
+    _ = output_of("run 'set a = 1'")
+    _ = output_of("run 'set a = 2'")
+    intact = contents_of(first_log)
+    last_mark = intact.size - 16
+    for kept in 0..=intact.size {
+      zeros = List.filled(if is_zeroed { intact.size - kept } else { 0 }, u8(0))
+      damaged = intact[..kept] + zeros
+      write_file(first_log, damaged)
+
+      // The last mark holds no transaction, so nothing is lost with it.
+      if damaged.starts_with(intact[..last_mark]) {
+        expect output_of("list") == "a = 2\n"
+      } else {
+        result = run_command("db list")
+        expect result.exit_code == 3 and result.stdout == ""
+        expect result.stderr.starts_with("retract: 000000000001.log is damaged")
+      }
+    }
+  })
+}
+
+test "every command refuses a store that has lost a commit, until that's accepted" with scenarios {
+  with_store(large, () => {
+    _ = output_of("run 'set a = 1'")
+    older = contents_of(first_log)
+    _ = run_command("db load -", input: "set a = 2\nset a = 3")
+    zeroed = older + List.filled(contents_of(first_log).size - older.size, u8(0))
+    write_file(first_log, zeroed)
+
+    loss = "000000000001.log is damaged: it ends at #1, but #3 was committed"
+    advice = "restore it, or remove 000000000003.committed to go on without what's lost"
+    commands = "list,log,show 1,history a,undo 1,verify,run 'get a',load -,undo 1 --confirm 0"
+    for command in commands.split(',') {
+      expect run_command("db {command}") == failure(3, "{loss}; {advice}")
+    }
+
+    expect contents_of(first_log) == zeroed
+
+    // A store with no witness, as an older version left it, gets one at its next write.
+    remove_file("db/000000000003.committed")
+    expect output_of("run 'get a'") == "a = 1\ncommitted #2\n"
+    write_file(first_log, older)
+    expect run_command("db list").exit_code == 3
+  })
+}
+
 // Makes three sealed segments, and an empty active one.
 fn with_sealed_store(scene: fn()) {
   with_store(tiny, () => {
@@ -200,6 +249,14 @@ test "a missing segment is reported" with scenarios {
     if read_file_bytes("{name}.index") is not none { remove_file("{name}.index") }
     result = run_command("db list")
     expect result.exit_code == 3 and result.stdout == "" and result.stderr.contains("is damaged")
+  })
+}
+
+test "the loss of the newest segments is reported, though what's left is whole" with scenarios {
+  with_sealed_store(() => {
+    for name in ["3.log", "3.index", "4.log", "2.index"] { remove_file("db/00000000000{name}") }
+    result = run_command("db list")
+    expect result.exit_code == 3 and result.stderr.contains("it ends at #2, but #3 was committed")
   })
 }
 
@@ -394,6 +451,8 @@ test "whatever fails, an undo is there whole or not at all" with scenarios {
     each(large, tiny),
     () => check_all_or_nothing("db {confirmation_of(2)}", reads: ["db list"], ignored_files: [
       "db/000000000008.log", "db/000000000008.index",
+      // The witness isn't synced, so a power cut may leave it one commit behind.
+      "db/000000000007.committed", "db/000000000008.committed",
     ]),
   )
 }

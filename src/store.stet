@@ -1,11 +1,15 @@
 // The files of a store. No other module opens them.
 //
-//   settings            makes the folder a store
-//   000000000001.log    a sealed segment, named after its first transaction
-//   000000000001.index  its index, which is made again from the log if it's missing
-//   000000004711.log    the active segment, which is the last one and has no index file
+//   settings                makes the folder a store
+//   000000000001.log        a sealed segment, named after its first transaction
+//   000000000001.index      its index, which is made again from the log if it's missing
+//   000000004711.log        the active segment, which is the last one and has no index file
+//   000000004800.committed  the witness: an empty file, named after the latest commit
 //
 // Starting the next log is what seals a segment. Its files never change after that.
+//
+// A log that has lost its end looks like one that a crash tore, so only the witness can tell them
+// apart. It's renamed after each sync, so it may lag behind the log, but is never ahead of it.
 import bytes { Bytes }
 import io
 import sorted { SortedMap }
@@ -33,6 +37,7 @@ const settings_name = "settings"
 
 fn log_name(first_id: Int) -> Text { "{first_id.zero_pad(12)}.log" }
 fn index_name(first_id: Int) -> Text { "{first_id.zero_pad(12)}.index" }
+fn witness_name(last_id: Int) -> Text { "{last_id.zero_pad(12)}.committed" }
 
 pub data Segment { span: Span, has_index: Bool }
 
@@ -43,6 +48,7 @@ pub type Store {
   sealed: List<Segment>,
   recent: List<Transaction>,
   tail: log.Tail,
+  witnessed_id: Int?,
 }
 
 pub fn create(folder: Path, segment_size: SegmentSize) {
@@ -109,7 +115,14 @@ fn load(folder: Path) -> Store {
   })
 
   log.Contents { transactions, tail } = read_log(folder, active_id)
-  Store { folder, settings, sealed, recent: transactions, tail }
+  witnessed_id = numbers_of(names, witness_name).last()
+  if witnessed_id is some(id) and id >= tail.next_id {
+    loss = "it ends at #{tail.next_id - 1}, but #{id} was committed"
+    advice = "restore it, or remove {witness_name(id)} to go on without what's lost"
+    fail Problem.damaged(log_name(active_id), "{loss}; {advice}")
+  }
+
+  Store { folder, settings, sealed, recent: transactions, tail, witnessed_id }
 }
 
 // Opens a store to read. That only holds writers up for a moment.
@@ -270,6 +283,17 @@ pub fn Writer.add(edit self, author: Text?, take action: Action, take footprint:
   id
 }
 
+// This isn't synced, since each commit would then wait for the disk once more.
+fn Store.move_witness(edit self) {
+  path: Path = "{@folder}/{witness_name(@last_id())}"
+  match @witnessed_id {
+    some(id) => io.rename("{@folder}/{witness_name(id)}", path, durable: false)
+    none => _ = io.open_to_write(path, durable: false)
+  }
+
+  @witnessed_id = @last_id()
+}
+
 // Makes the queued transactions durable.
 pub fn Writer.commit(edit self) {
   claim if succeeds and not (old @pending).is_empty() { io.Appender.sync returned _ }
@@ -283,7 +307,11 @@ pub fn Writer.commit(edit self) {
   @store.tail = @tail
   @pending_bytes.clear()
 
-  // The transactions are safe without their mark, so failing to write it mustn't fail the commit.
+  // The transactions are safe without a witness or a mark, so neither may fail the commit.
+  @store.move_witness() catch e {
+    Log.line("retract: noting the latest commit is left to the next write: {e}")
+  }
+
   var marked = @tail
   file.add(marked.mark()) catch _ { return }
   (@tail, @store.tail) = (marked, marked)
