@@ -410,6 +410,13 @@ test "a confirmation is refused once a new transaction has changed the preview" 
   })
 }
 
+test "a survivor is shown with every tainted record that it overwrote" with scenarios {
+  with_shop(each(large, tiny), () => {
+    _ = output_of("run 'set takings = 0; set stock = 0; set price.tea = 4'")
+    expect output_of("undo 2").contains("set price.tea = 4\n    overwrote price.tea, takings\n")
+  })
+}
+
 test "a new transaction that leaves the preview alone doesn't get in the way" with scenarios {
   with_shop(each(large, tiny), () => {
     confirmation = confirmation_of(2)

@@ -36,19 +36,24 @@ fn Operation.source(self) -> Text {
 
 data Work { id: Int, operations: List<Operation> }
 
+// A transaction's read or write of a key, and who had written that key last.
+data Access { id: Int, key: Text, writer: Int }
+
 // What running some transactions from an empty store gives.
 data Replay {
   values: List<Int?> = [none, none, none, none],
   writers: List<Int> = [0, 0, 0, 0],
-  read_from: Set<(Int, Int)> = Set(),  // Each reader, and a writer whose result it read.
+  reads: List<Access> = [],
+  writes: List<Access> = [],
 }
 
 fn Replay.read(edit self, id: Int, slot: Int) -> Int? {
-  @read_from.add((id, @writers[slot]))
+  @reads.push(Access { id, key: keys[slot], writer: @writers[slot] })
   @values[slot]
 }
 
 fn Replay.write(edit self, id: Int, slot: Int, value: Int?) {
+  @writes.push(Access { id, key: keys[slot], writer: @writers[slot] })
   (@values[slot], @writers[slot]) = (value, id)
 }
 
@@ -90,15 +95,40 @@ fn listing(history: [Work]) -> Text {
   text
 }
 
-fn dependents_of(history: [Work], bad: Int) -> List<Int> {
-  read_from = replay(history).read_from
-  var omitted: List<Int> = [bad]
-  for work in history {
-    if work.id > bad and omitted.any(id => read_from.has((work.id, id))) { omitted.push(work.id) }
+// What a preview has to show.
+data Forecast {
+  dependents: List<Int> = [],
+  causes: List<Access> = [],  // Every tainted read. A preview names one for each dependent.
+  survivors: List<(Int, List<Text>)> = [],
+  changes: List<Text> = [],
+}
+
+fn forecast(history: [Work], bad: Int) -> Forecast {
+  before = replay(history)
+  var expected = Forecast {}, omitted = Set.of([bad])
+  for Work { id, .. } in history {
+    if id <= bad { continue }
+    causes = before.reads.filter(access => access.id == id and omitted.has(access.writer))
+    overwritten = before.writes.filter(access => access.id == id and omitted.has(access.writer))
+    if not causes.is_empty() {
+      omitted.add(id)
+      expected.dependents.push(id)
+      expected.causes.append(causes)
+    } else if not overwritten.is_empty() {
+      expected.survivors.push((id, overwritten.map(access => access.key).sorted()))
+    }
   }
 
-  copy omitted[1..]
+  after = replay(history.filter(work => not omitted.has(work.id)))
+  for slot, key in keys {
+    (from, to) = (before.values[slot], after.values[slot])
+    if from != to { expected.changes.push("{key}: {shown(from)} -> {shown(to)}") }
+  }
+
+  expected
 }
+
+fn shown(value: Int?) -> Text { value.map(number => "{number}") else "absent" }
 
 fn output_of(command: Str) -> Text {
   result = run_command("db {command}")
@@ -113,6 +143,33 @@ fn listed_in(receipt: Str) -> List<Int> {
   receipt.lines().filter_map(line => (try line.strip_prefix("  #")).cut(' ').0.to_int())
 }
 
+// Returns the lines of a preview's section, whose heading has to end with `count`.
+fn section_of(preview: Str, number: Int, count: Int) -> List<Text> {
+  lines = preview.split_text("\n\n").list()[number].lines()
+  expect lines[0].ends_with(": {count}")
+  lines[1..].map(line => copy line.trim())
+}
+
+fn check_preview(preview: Str, bad: Int, expected: Forecast) {
+  expect preview.starts_with("To undo: #{bad} ")
+  expect listed_in(preview) == expected.dependents + expected.survivors.map(((id, _)) => id)
+
+  dependent_lines = section_of(preview, 1, expected.dependents.size)
+  for at, id in expected.dependents {
+    expect expected.causes.any(cause => {
+      cause.id == id and dependent_lines[2 * at + 1] == "read {cause.key} from #{cause.writer}"
+    })
+  }
+
+  survivor_lines = section_of(preview, 2, expected.survivors.size)
+  for at, (_, overwritten) in expected.survivors {
+    named = survivor_lines[2 * at + 1].trim_prefix("overwrote ").split_text(", ")
+    expect named.map(key => copy key).sorted() == overwritten
+  }
+
+  expect section_of(preview, 3, expected.changes.size) == expected.changes
+}
+
 type Operations = List<Operation> where 1 <= it.size <= 3
 
 // The model, beside a real store that has had the same commands.
@@ -125,36 +182,35 @@ fn Pair.run(edit self, operations: Operations) {
   @next_id += 1
 }
 
+// Returns the program's preview, which has to agree with the model's, and the model's.
+fn Pair.preview(self, bad: Int) -> (Text, Forecast) {
+  (preview, expected) = (output_of("undo {bad}"), forecast(@history, bad))
+  check_preview(preview, bad, expected)
+  (preview, expected)
+}
+
 // Previews an undo, lets `meanwhile` run, and then confirms it.
 fn Pair.undo(edit self, choice: Int, meanwhile: Operations?) {
   if @history.is_empty() { return }
   bad = @history[choice % @history.size].id
-  (seen, seen_dependents) = (output_of("undo {bad}"), dependents_of(@history, bad))
-  if meanwhile is some(operations) { @run(operations) }
-
-  dependents = dependents_of(@history, bad)
-  is_stale = output_of("undo {bad}") != seen
-  expect is_stale or dependents == seen_dependents
+  (seen, expected) = @preview(bad)
+  var is_stale = false
+  if meanwhile is some(operations) {
+    @run(operations)
+    (preview, expected_now) = @preview(bad)
+    is_stale = expected_now != expected
+    expect is_stale == (preview != seen)
+  }
 
   result = run_command("db undo {bad} --confirm {code_in(seen)}")
   expect result.exit_code == if is_stale { 1 } else { 0 }
   if is_stale { return }
 
-  expect listed_in(result.stdout) == dependents
-  before = replay(@history).values
-  @history.retain(work => work.id != bad and not dependents.has(work.id))
+  expect listed_in(result.stdout) == expected.dependents
+  expect listed_in(output_of("show {@next_id}")) == expected.dependents
+  @history.retain(work => work.id != bad and not expected.dependents.has(work.id))
   @next_id += 1
-
-  // The preview showed each record that changed, and no other.
-  after = replay(@history).values
-  changes = List
-    .filled_by(keys.size, slot => slot)
-    .filter(slot => before[slot] != after[slot])
-    .map(slot => "  {keys[slot]}: {shown(before[slot])} -> {shown(after[slot])}")
-  expect seen.lines().filter(line => line.contains(" -> ")).join("\n") == changes.join("\n")
 }
-
-fn shown(value: Int?) -> Text { value.map(number => "{number}") else "absent" }
 
 type Step = run(Operations) | undo(u8) | undo_after(u8, Operations)
 type Steps = List<Step> where it.size <= 16
@@ -202,9 +258,11 @@ test "the store agrees with a replay through many undos" (seed: u32, size: Small
   var rng = random.new(seed), steps = List<Step>()
   for at in 0..32 {
     operations = List.filled_by(1 + rng.below(2), _ => random_operation(edit rng))
-    steps.push(
-      if at >= 8 and rng.below(3) == 0 { :undo(u8(rng.below(256))) } else { :run(operations) }
-    )
+    steps.push(match if at < 8 { 7 } else { rng.below(8) } {
+      0..=1 => :undo(u8(rng.below(256)))
+      2..=3 => :undo_after(u8(rng.below(256)), operations)
+      else => :run(operations)
+    })
   }
 
   compare(segment_sizes[size], steps)
