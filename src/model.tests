@@ -1,98 +1,183 @@
 // Compares the whole program with a model that's written from the spec's words. The model keeps no
 // log and no compensation. It has a list of transactions, drops some, and runs the rest again.
 import random
-import server/scenarios { run_command }
+import server/scenarios { read_file_bytes, run_command }
 import ./main
 
-// The keys overlap in every way: `p` is also a prefix of the next two, and `q` is outside it.
-const keys: List<Text> = ["p", "p.a", "p.b", "q"]
-const patterns: List<Text> = ["p.*", "p*", "*"]
-const matched: List<List<Int>> = [[1, 2], [0, 1, 2], [0, 1, 2, 3]]
+// The keys that a history uses, in order, and the prefixes of its patterns.
+data World { keys: List<Text>, prefixes: List<Text> }
 
-type Slot = Int where 0 <= it < 4
-type Group = Int where 0 <= it < 3
+// The keys overlap in every way: `p` is also a prefix of the next two, and `q` is outside it.
+const small_world = World { keys: ["p", "p.a", "p.b", "q"], prefixes: ["p.", "p", ""] }
+
+// These keys are so long that an index block only holds four, and each pattern spans two or more.
+const wide_world = World {
+  keys: List.filled_by(36, n => "{["a", "b", "c"][n / 12]}{n % 12 / 6}.{n % 6}{"_".repeat(1020)}"),
+  prefixes: ["a", "a1.", "b0.", "b1.", "c1."],
+}
+
+fn World.keys_under(self, prefix: Str) -> List<Text> {
+  @keys.filter(key => key.starts_with(prefix))
+}
+
+type Cell = absent | number(Int) | text(Small)
 type Small = Int where 0 <= it < 3
 
-type Operation =
-  | put(Slot, Small)
-  | remove(Slot)
-  | look(Slot)
-  | derive(Slot, from: Slot)
-  | total(Slot, of: Group)
-  | raise(Group)
-  | clear(Group)
-
-fn Operation.source(self) -> Text {
+fn Cell.source(self) -> Text {
   match self {
-    :put(slot, number) => "set {keys[slot]} = {number}"
-    :remove(slot) => "delete {keys[slot]}"
-    :look(slot) => "get {keys[slot]}"
-    :derive(slot, from) => "set {keys[slot]} = sum({keys[from]}) + 10"
-    :total(slot, group) => "set {keys[slot]} = sum({patterns[group]})"
-    :raise(group) => "set {patterns[group]} = it + 100"
-    :clear(group) => "delete {patterns[group]}"
+    :absent => "absent"
+    :number(number) => "{number}"
+    :text(number) => "\"t{number}\""
   }
 }
 
-data Work { id: Int, operations: List<Operation> }
+type Verb =
+  // These name keys.
+  | put
+  | label
+  | remove
+  | look
+  | assign
+  | bump
+  | derive
+  | compare
+  // These have a pattern.
+  | survey
+  | total
+  | tally
+  | raise
+  | fill
+  | clear
+  | limit
+
+// A statement. Its numbers choose among a world's keys and prefixes.
+data Operation { verb: Verb, key: u8, other: u8, number: Small }
+
+fn World.operands(self, operation: Operation) -> (Text, Text, Text) {
+  (key, other) = (Int(operation.key), Int(operation.other))
+  (@keys[key % @keys.size], @keys[other % @keys.size], @prefixes[other % @prefixes.size])
+}
+
+fn World.source(self, operation: Operation) -> Text {
+  (key, other, prefix) = @operands(operation)
+  number = operation.number
+  match operation.verb {
+    :put => "set {key} = {number}"
+    :label => "set {key} = {Cell.text(number).source()}"
+    :remove => "delete {key}"
+    :look => "get {key}"
+    :assign => "set {key} = {other}"
+    :bump => "set {key} = it + 1"
+    :derive => "set {key} = sum({other}) + count({key}) + 10"
+    :compare => "check {key} != {other}"
+    :survey => "get {prefix}*"
+    :total => "set {key} = sum({prefix}*)"
+    :tally => "set {key} = count({prefix}*)"
+    :raise => "set {prefix}* = it + 100"
+    :fill => "set {prefix}* = {key}"
+    :clear => "delete {prefix}*"
+    :limit => "check {number} <= count({prefix}*)"
+  }
+}
+
+type Operations = List<Operation> where 1 <= it.size <= 3
+
+data Work { id: Int, operations: Operations }
 
 // A transaction's read or write of a key, and who had written that key last.
 data Access { id: Int, key: Text, writer: Int }
 
+data RolledBack {}
+
 // What running some transactions from an empty store gives.
 data Replay {
-  values: List<Int?> = [none, none, none, none],
-  writers: List<Int> = [0, 0, 0, 0],
+  world: World,
+  id: Int = 0,                            // The transaction that's running.
+  printed: Text = "",                     // What that one has printed.
+  cells: Map<Text, (Cell, Int)> = Map(),  // Each comes with its writer.
   reads: List<Access> = [],
   writes: List<Access> = [],
 }
 
-fn Replay.read(edit self, id: Int, slot: Int) -> Int? {
-  @reads.push(Access { id, key: keys[slot], writer: @writers[slot] })
-  @values[slot]
+fn Replay.cell(self, key: Str) -> Cell { @cells.get(key)?.0 else :absent }
+
+fn Replay.access(self, key: Str) -> Access {
+  Access { id: @id, key, writer: @cells.get(key)?.1 else 0 }
 }
 
-fn Replay.write(edit self, id: Int, slot: Int, value: Int?) {
-  @writes.push(Access { id, key: keys[slot], writer: @writers[slot] })
-  (@values[slot], @writers[slot]) = (value, id)
+fn Replay.read(edit self, key: Str) -> Cell {
+  @reads.push(@access(key))
+  @cell(key)
 }
 
-fn Replay.run(edit self, id: Int, operation: Operation) {
-  match operation {
-    :put(slot, number) => @write(id, slot, number)
-    :remove(slot) => @write(id, slot, none)
-    :look(slot) => _ = @read(id, slot)
-    :derive(slot, from) => @write(id, slot, (@read(id, from) else 0) + 10)
-    :total(slot, group) => {
-      var total = 0
-      for from in matched[group] { total += @read(id, from) else 0 }
-      @write(id, slot, total)
+fn Replay.write(edit self, key: Str, cell: Cell) {
+  @writes.push(@access(key))
+  @cells[key] = (cell, @id)
+}
+
+// Reads all of the keys, and returns those that have a record.
+fn Replay.found(edit self, keys: [Text]) -> List<Text> {
+  keys.filter(key => @read(key) is not :absent)
+}
+
+fn Replay.existing(edit self, key: Str) -> Cell {
+  cell = @read(key)
+  if cell is :absent { fail RolledBack {} }
+  cell
+}
+
+fn Replay.number(edit self, key: Str) -> Int {
+  :number(number) = @read(key) else fail RolledBack {}
+  number
+}
+
+fn Replay.sum(edit self, keys: [Text]) -> Int {
+  var total = 0
+  for key in @found(keys) { total += @number(key) }
+  total
+}
+
+fn Replay.lines(self, keys: [Text]) -> Text {
+  present = keys.filter(key => @cell(key) is not :absent)
+  present.map(key => "{key} = {@cell(key).source()}\n").join("")
+}
+
+fn Replay.perform(edit self, operation: Operation) {
+  (key, other, prefix) = @world.operands(operation)
+  group = @world.keys_under(prefix)
+  match operation.verb {
+    :put => @write(key, :number(operation.number))
+    :label => @write(key, :text(operation.number))
+    :remove => @write(key, :absent)
+    :look => @printed.add(if @read(key) is :absent { "{key} is absent\n" } else { @lines([key]) })
+    :assign => @write(key, @existing(other))
+    :bump => @write(key, :number(@number(key) + 1))
+    :derive => @write(key, :number(@sum([other]) + @found([key]).size + 10))
+    :compare => if @existing(key) == @existing(other) { fail RolledBack {} }
+    :survey => @printed.add(@lines(@found(group)))
+    :total => @write(key, :number(@sum(group)))
+    :tally => @write(key, :number(@found(group).size))
+    :raise => for each in @found(group) { @write(each, :number(@number(each) + 100)) }
+    :fill => for (each, cell) in @found(group).map(each => (copy each, @existing(key))) {
+      @write(each, cell)
     }
-    :raise(group) => for slot in matched[group] {
-      if @read(id, slot) is some(value) { @write(id, slot, value + 100) }
-    }
-    :clear(group) => for slot in matched[group] {
-      if @read(id, slot) is not none { @write(id, slot, none) }
-    }
+    :clear => for each in @found(group) { @write(each, :absent) }
+    :limit => if @found(group).size < operation.number { fail RolledBack {} }
   }
 }
 
-fn replay(history: [Work]) -> Replay {
-  var state = Replay {}
+fn Replay.run(edit self, work: Work) {
+  (@id, @printed) = (work.id, "")
+  for operation in work.operations { @perform(operation) }
+}
+
+fn replay(world: World, history: [Work]) -> Replay {
+  var state = Replay { world }
   for work in history {
-    for operation in work.operations { state.run(work.id, operation) }
+    state.run(work) catch RolledBack {} { panic("#{work.id} survived, but fails in a replay") }
   }
 
   state
-}
-
-fn listing(history: [Work]) -> Text {
-  var text = ""
-  for slot, value in replay(history).values {
-    if value is some(number) { text.add("{keys[slot]} = {number}\n") }
-  }
-
-  text
 }
 
 // What a preview has to show.
@@ -103,8 +188,8 @@ data Forecast {
   changes: List<Text> = [],
 }
 
-fn forecast(history: [Work], bad: Int) -> Forecast {
-  before = replay(history)
+fn forecast(world: World, history: [Work], bad: Int) -> Forecast {
+  before = replay(world, history)
   var expected = Forecast {}, omitted = Set.of([bad])
   for Work { id, .. } in history {
     if id <= bad { continue }
@@ -119,16 +204,16 @@ fn forecast(history: [Work], bad: Int) -> Forecast {
     }
   }
 
-  after = replay(history.filter(work => not omitted.has(work.id)))
-  for slot, key in keys {
-    (from, to) = (before.values[slot], after.values[slot])
-    if from != to { expected.changes.push("{key}: {shown(from)} -> {shown(to)}") }
+  after = replay(world, history.filter(work => not omitted.has(work.id)))
+  for key in world.keys {
+    (from, to) = (before.cell(key), after.cell(key))
+    if from != to {
+      expected.changes.push("{key}: {from.source()} -> {to.source()}")
+    }
   }
 
   expected
 }
-
-fn shown(value: Int?) -> Text { value.map(number => "{number}") else "absent" }
 
 fn output_of(command: Str) -> Text {
   result = run_command("db {command}")
@@ -170,21 +255,41 @@ fn check_preview(preview: Str, bad: Int, expected: Forecast) {
   expect section_of(preview, 3, expected.changes.size) == expected.changes
 }
 
-type Operations = List<Operation> where 1 <= it.size <= 3
-
 // The model, beside a real store that has had the same commands.
-type Pair { history: List<Work> = [], next_id: Int = 1 }
+type Pair { world: World, history: List<Work> = [], next_id: Int = 1 }
+
+// Runs transactions in the model, up to one that's rolled back. Returns the exit code and the
+// output that the program owes for them.
+fn Pair.accept(edit self, batch: [Operations]) -> (Int, Text) {
+  var state = replay(@world, @history), receipts = ""
+  for operations in batch {
+    work = Work { id: @next_id, operations }
+    state.run(work) catch RolledBack {} { return (1, receipts) }
+    receipts.add("{state.printed}committed #{@next_id}\n")
+    @history.push(work)
+    @next_id += 1
+  }
+
+  (0, receipts)
+}
+
+fn Pair.script(self, operations: Operations) -> Text {
+  operations.map(operation => @world.source(operation)).join("; ")
+}
 
 fn Pair.run(edit self, operations: Operations) {
-  source = operations.map(operation => operation.source()).join("; ")
-  expect output_of("run '{source}'").ends_with("committed #{@next_id}\n")
-  @history.push(Work { id: @next_id, operations })
-  @next_id += 1
+  result = run_command("db run '{@script(operations)}'")
+  expect (result.exit_code, result.stdout) == @accept([operations])
+}
+
+fn Pair.load(edit self, batch: [Operations]) {
+  result = run_command("db load -", input: batch.map(each => @script(each)).join("\n"))
+  expect (result.exit_code, result.stdout) == @accept(batch)
 }
 
 // Returns the program's preview, which has to agree with the model's, and the model's.
 fn Pair.preview(self, bad: Int) -> (Text, Forecast) {
-  (preview, expected) = (output_of("undo {bad}"), forecast(@history, bad))
+  (preview, expected) = (output_of("undo {bad}"), forecast(@world, @history, bad))
   check_preview(preview, bad, expected)
   (preview, expected)
 }
@@ -212,58 +317,77 @@ fn Pair.undo(edit self, choice: Int, meanwhile: Operations?) {
   @next_id += 1
 }
 
-type Step = run(Operations) | undo(u8) | undo_after(u8, Operations)
+type Batch = List<Operations> where it.size <= 48
+type Step = run(Operations) | load(Batch) | undo(u8) | undo_after(u8, Operations)
 type Steps = List<Step> where it.size <= 16
 
-fn compare(segment_size: Int, steps: [Step]) {
-  scenarios.run(main.main, autostart: false, () => {
-    _ = output_of("init --segment-size {segment_size}")
-    var pair = Pair {}
-    for step in steps {
-      match step {
-        :run(operations) => pair.run(operations)
-        :undo(choice) => pair.undo(choice, none)
-        :undo_after(choice, operations) => pair.undo(choice, operations)
-      }
+fn Pair.take(edit self, step: Step) {
+  match step {
+    :run(operations) => @run(operations)
+    :load(batch) => @load(batch)
+    :undo(choice) => @undo(choice, none)
+    :undo_after(choice, operations) => @undo(choice, operations)
+  }
 
-      expect output_of("list") == listing(pair.history)
-    }
+  expect output_of("list") == replay(@world, @history).lines(@world.keys)
+}
 
-    expect output_of("verify").starts_with("ok: ")
-  })
+fn compare(world: World, segment_size: Int, steps: [Step]) {
+  _ = output_of("init --segment-size {segment_size}")
+  var pair = Pair { world }
+  for step in steps { pair.take(step) }
+  expect output_of("verify").starts_with("ok: ")
 }
 
 const segment_sizes = [1, 400, 1_000_000]
 
 test "the store agrees with a replay after every step" (steps: Steps, size: Small) with scenarios {
-  compare(segment_sizes[size], steps)
+  scenarios.run(main.main, autostart: false, () => compare(small_world, segment_sizes[size], steps))
 }
 
-fn random_operation(edit rng: random.Rng) -> Operation {
-  (slot, other, group) = (rng.below(4), rng.below(4), rng.below(3))
-  match rng.below(12) {
-    0..=3 => :put(slot, rng.below(3))
-    4 => :remove(slot)
-    5 => :look(slot)
-    6..=8 => :derive(slot, other)
-    9 => :total(slot, group)
-    10 => :raise(group)
-    else => :clear(group)
-  }
+// Blind writes are the commonest, or most transactions would be rolled back or tainted.
+fn random_operations(edit rng: random.Rng) -> Operations {
+  List.filled_by(1 + rng.below(2), _ => Operation {
+    verb: if rng.below(4) == 0 { :put } else { Verb.all[rng.below(Verb.all.size)] },
+    key: u8(rng.below(256)),
+    other: u8(rng.below(256)),
+    number: rng.below(3),
+  })
 }
 
-// Generated lists are mostly short. These histories are long enough for undos to overlap.
-test "the store agrees with a replay through many undos" (seed: u32, size: Small) with scenarios {
-  set_time_limit(120s)
-  var rng = random.new(seed), steps = List<Step>()
-  for at in 0..32 {
-    operations = List.filled_by(1 + rng.below(2), _ => random_operation(edit rng))
-    steps.push(match if at < 8 { 7 } else { rng.below(8) } {
-      0..=1 => :undo(u8(rng.below(256)))
-      2..=3 => :undo_after(u8(rng.below(256)), operations)
-      else => :run(operations)
+// Generated lists are mostly short. These histories are long enough for undos to overlap. They
+// start with a load that gives each key a record.
+fn long_history(world: World, seed: u32) -> List<Step> {
+  first = List.filled_by(world.keys.size, key => {
+    operations: Operations = [Operation { verb: :put, key: u8(key), other: 0, number: 1 }]
+    operations
+  })
+
+  var rng = random.new(seed), steps: List<Step> = [:load(first)]
+  for at in 0..36 {
+    choice = u8(rng.below(256))
+    steps.push(match rng.below(if at < 8 { 4 } else { 8 }) {
+      0..=1 => :run(random_operations(edit rng))
+      2..=3 => :load(List.filled_by(4, _ => random_operations(edit rng)))
+      4..=5 => :undo(choice)
+      else => :undo_after(choice, random_operations(edit rng))
     })
   }
 
-  compare(segment_sizes[size], steps)
+  steps
+}
+
+test "the store agrees with a replay through many undos" (seed: u32, size: Small) with scenarios {
+  set_time_limit(120s)
+  scenarios.run(main.main, autostart: false, () => {
+    compare(small_world, segment_sizes[size], long_history(small_world, seed))
+  })
+}
+
+test "the store agrees with a replay when its indexes have many blocks" (seed: u32) with scenarios {
+  set_time_limit(120s)
+  scenarios.run(main.main, autostart: false, () => {
+    compare(wide_world, 50_000, long_history(wide_world, seed))
+    expect read_file_bytes("db/000000000001.index") is some(index) and index.size > 6 * 4096
+  })
 }
