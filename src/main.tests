@@ -410,6 +410,20 @@ test "a confirmation is refused once a new transaction has changed the preview" 
   })
 }
 
+test "only the whole code confirms an undo" with scenarios {
+  with_shop(large, () => {
+    code = confirmation_of(2).last_bytes(16)
+    for at in 0..16 {
+      altered = "{code[..at]}{if code[at] == '0' { 1 } else { 0 }}{code[at + 1..]}"
+      for wrong in [altered, copy code[..at], "{code}0"] {
+        expect run_command("db undo 2 --confirm '{wrong}'").exit_code == 1
+      }
+    }
+
+    expect output_of("undo 2 --confirm {code}").starts_with("committed #8,")
+  })
+}
+
 test "a survivor is shown with every tainted record that it overwrote" with scenarios {
   with_shop(each(large, tiny), () => {
     _ = output_of("run 'set takings = 0; set stock = 0; set price.tea = 4'")

@@ -102,4 +102,9 @@ pub fn Preview.text(self) -> Text {
 
 // Returns the code that confirms this preview. It's a hash of all that the preview shows, so a new
 // transaction changes the code exactly when it changes the preview.
-pub fn Preview.code(self) -> Text { codec.hex(sha256.sha256(@text())[..8]) }
+pub fn Preview.code(self) -> Text {
+  // With 64 bits, a changed preview won't keep its code by chance.
+  claim result.size == 16
+
+  codec.hex(sha256.sha256(@text())[..8])
+}
