@@ -21,6 +21,9 @@ pub data OutputLost { last_id: Int }
 
 // Commits the queued transactions, and only then prints `receipts`, which says that they were.
 fn commit(edit writer: Writer, edit receipts: Text) {
+  claim before io.write_stdout(text) { text == old receipts and Writer.commit returned _ }
+  claim if succeeds { io.write_stdout returned _ }
+
   writer.commit()
   io.write_stdout(receipts) catch _ { fail OutputLost { last_id: writer.store.last_id() } }
   receipts.clear()
@@ -98,6 +101,24 @@ pub fn confirm(folder: Path, bad_id: Int, code: Str, author: Text?) {
       and previewed_id == bad_id
       and previewed.code() == code
       and every key: Text { footprint.writes.get(key) == previewed.changes.get(key)?.to }
+  }
+
+  // It records the bad transaction and that preview's dependents, which later undos leave out.
+  claim before Writer.add(_, _, action, _) {
+    last Preview.of(_, _) returned previewed
+      and action is :undo(undo)
+      and undo.bad == bad_id
+      and undo.dependents == previewed.dependents.map(((each, _)) => each.id)
+  }
+
+  // It only succeeds once it has added that transaction, and listed each of those dependents.
+  claim if succeeds { Writer.add called and io.write_stdout returned _ }
+  claim before io.write_stdout(text) {
+    last Preview.of(_, _) returned previewed
+      and last Writer.add(_, _, _, _) returned id
+      and text
+        == "committed #{id}, which undoes #{bad_id}\n"
+          + report.work_to_redo(previewed.dependents.map(((each, _)) => each.headline))
   }
 
   var writer = Writer.open(folder)

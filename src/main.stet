@@ -10,6 +10,11 @@ import ./preview
 import ./store
 import ./verify
 
+// No receipt is printed while a transaction that has been queued is still waiting for its commit.
+claim before io.write_stdout(_) {
+  after store.Writer.add returned _ { store.Writer.commit returned _ }
+}
+
 // A store that logs what each transaction reads and writes, and can undo an old one.
 data Options { store: cli.File, command: Command }
 

@@ -32,7 +32,12 @@ pub fn fate(undone_by: Int?) -> Text {
   if undone_by is some(id) { "  undone by #{id}\n" } else { "" }
 }
 
+// Each of the lines once, in order and indented.
+spec fn listing(lines: [Text]) -> [u8] { lines.flat_map(line => "  {line}".bytes) }
+
 pub fn work_to_redo(headlines: [Text]) -> Text {
+  claim result == "Transactions to enter again: {headlines.size}\n" + listing(headlines)
+
   var text = "Transactions to enter again: {headlines.size}\n"
   for line in headlines { text.add("  {line}") }
   text

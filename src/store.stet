@@ -296,7 +296,19 @@ fn Store.move_witness(edit self) {
 
 // Makes the queued transactions durable.
 pub fn Writer.commit(edit self) {
-  claim if succeeds and not (old @pending).is_empty() { io.Appender.sync returned _ }
+  // It only succeeds after a sync that came when the queued bytes, and no others, had been added.
+  claim if succeeds and not (old @pending).is_empty() {
+    any io.Appender.sync(synced) returned _ { synced.added == old @pending_bytes }
+  }
+
+  // It cuts off nothing but what follows the log's intact part, and does that before it adds.
+  claim before io.Appender.cut_to(_, size) {
+    size == old @store.tail.size and not io.Appender.add called
+  }
+
+  // The witness and the mark say that the log was synced, so neither comes before that.
+  claim before Store.move_witness(_) { io.Appender.sync returned _ }
+  claim before io.Appender.add(_, _) { not io.Appender.add called or io.Appender.sync returned _ }
 
   if @pending.is_empty() { return }
   var file = io.open_appender("{@store.folder}/{log_name(@store.active_span().first_id)}")
