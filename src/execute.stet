@@ -1,11 +1,8 @@
 // Runs a script against records in memory, and notes all that it reads and writes.
-import sorted { SortedMap }
-import ./records { Target, Value }
+import ./records { Records, Target, Value }
 import ./script { Comparison, Expression, Operator, Script, Statement }
-import ./transaction { Footprint, Scan }
-
-// Records by key. A key that's missing is absent.
-pub type Records = SortedMap<Text, Value>
+import ./transaction { Footprint }
+import ./workspace { Workspace }
 
 pub data Outcome {
   footprint: Footprint,
@@ -32,55 +29,21 @@ pub Refusal is Shown {
   }
 }
 
-// A transaction in progress. Only `read_key` and `read_prefix` look at `stored`, and they log it.
+// A transaction in progress.
 type Run {
-  stored: read Records,
-  reads: Map<Text, Value> = Map(),
-  scans: List<Scan> = [],
-  writes: Records = SortedMap.new(),
+  workspace: Workspace,
   results: List<(Text, Value)> = [],
   // The current statement's sums and counts, so that a bulk `set` only works each out once.
   sums: Map<Target, Int> = Map(),
   counts: Map<Target, Int> = Map(),
 }
 
-fn Run.read_key(edit self, key: Str) -> Value {
-  if @writes.get(key) is some(own) { return own }
-  value = @stored.get(key) else :absent
-  @reads[key] = value
-  value
-}
-
-// Returns the records under a prefix, in order of key.
-fn Run.read_prefix(edit self, prefix: Str) -> List<(Text, Value)> {
-  var found = List<(Text, Value)>(), own_keys = Set<Text>()
-  for entry in sorted.with_prefix(@writes.iter(), prefix) {
-    own_keys.add(entry.key)
-    found.push((entry.key, entry.value))
-  }
-
-  for entry in sorted.with_prefix(@stored.iter(), prefix) {
-    if not own_keys.has(entry.key) { found.push((entry.key, entry.value)) }
-  }
-
-  // An earlier scan that covers this one has read all that this one does.
-  if not @scans.any(earlier => prefix.starts_with(earlier.prefix)) {
-    @scans.push(Scan { prefix, own_keys })
-  }
-
-  found.retain(((_, value)) => value is not :absent)
-  found.sort_by(record => record.0[..])
-  found
-}
-
 // Returns the records that a target matches, which leaves out an absent key.
 fn Run.read_target(edit self, target: Target) -> List<(Text, Value)> {
-  if target.is_prefix { return @read_prefix(target.name) }
-  value = @read_key(target.name)
+  if target.is_prefix { return @workspace.read_prefix(target.name) }
+  value = @workspace.read_key(target.name)
   if value is :absent { [] } else { [(target.name, value)] }
 }
-
-fn Run.write(edit self, key: Str, take value: Value) { _ = @writes.put(key, value) }
 
 fn number_in(value: Value) -> Int {
   :number(number) = value else fail Refusal.not_a_number(value)
@@ -111,7 +74,7 @@ fn compare(left: Value, comparison: Comparison, right: Value) -> Bool {
 }
 
 fn Run.read_existing(edit self, key: Str) -> Value {
-  value = @read_key(key)
+  value = @workspace.read_key(key)
   if value is :absent { fail Refusal.no_record(key) }
   value
 }
@@ -153,20 +116,24 @@ fn Run.evaluate(edit self, expression: Expression, subject: Str?) -> Value {
 
 // Returns the keys that a `set` or a `delete` writes. One key is written without being read.
 fn Run.keys_to_write(edit self, target: Target) -> List<Text> {
-  if target.is_prefix { @read_prefix(target.name).map(record => record.0) } else { [target.name] }
+  if target.is_prefix {
+    @workspace.read_prefix(target.name).map(record => record.0)
+  } else {
+    [target.name]
+  }
 }
 
 fn Run.perform(edit self, statement: Statement) {
   @sums.clear()
   @counts.clear()
   match statement {
-    :get(target) if target.is_prefix => @results.append(@read_prefix(target.name))
-    :get(target) => @results.push((target.name, @read_key(target.name)))
-    :delete(target) => for key in @keys_to_write(target) { @write(key, :absent) }
+    :get(target) if target.is_prefix => @results.append(@workspace.read_prefix(target.name))
+    :get(target) => @results.push((target.name, @workspace.read_key(target.name)))
+    :delete(target) => for key in @keys_to_write(target) { @workspace.write(key, :absent) }
     :set(target, expression) => {
       // Every new value is worked out before any is written, as in SQL.
       changes = @keys_to_write(target).map(key => (key, @evaluate(expression, key)))
-      for (key, value) in take changes { @write(key, value) }
+      for (key, value) in take changes { @workspace.write(key, value) }
     }
     :check(first, comparison, second) => {
       left = @evaluate(first, none)
@@ -177,16 +144,20 @@ fn Run.perform(edit self, statement: Statement) {
 }
 
 // Runs a script without changing `stored`.
-pub fn run(script: Script, stored: Records) -> Outcome {
-  var state = Run { stored }
-  for statement in script.statements { state.perform(statement) }
+pub fn run(script: Script, stored: records.Records) -> Outcome {
+  // All of the script runs in one workspace, and the footprint is that one's.
+  claim Workspace.over.calls.size <= 1
+  claim if succeeds {
+    last Workspace.into_footprint returned footprint and identical(result.footprint, footprint)
+  }
 
-  writes = Map.of_pairs(state.writes.iter().map((key, value) => (key, value)))
-  footprint = Footprint { reads: take state.reads, scans: take state.scans, writes }
-  Outcome { footprint, results: take state.results }
+  var state = Run { workspace: Workspace.over(stored) }
+  for statement in script.statements { state.perform(statement) }
+  Run { workspace, results, .. } = take state
+  Outcome { footprint: workspace.into_footprint(), results }
 }
 
-pub fn apply(edit stored: Records, writes: Map<Text, Value>) {
+pub fn apply(edit stored: records.Records, writes: Map<Text, Value>) {
   for key, value in writes {
     _ = if value is :absent { stored.remove(key) } else { stored.put(key, value) }
   }

@@ -1,3 +1,5 @@
+import random
+import sorted { SortedMap }
 import ./script
 
 fn run_on_shop(text: Str) -> Outcome {
@@ -73,4 +75,62 @@ test "each comparison is the usual one" {
 test "a get sees the transaction's own writes, in order of key" {
   results = run_on_shop("set p.c = 5; delete p.a; get p.*; get p.a").results
   expect results.map(((key, value)) => "{key}={value}") == ["p.b=4", "p.c=5", "p.a=absent"]
+}
+
+const keys: List<Text> = ["p", "p.a", "p.b", "q", "r"]
+const targets: List<Text> = keys + ["p.*", "p*", "q*", "*"]
+
+fn pick(edit rng: random.Rng, choices: [Text]) -> Text { choices[rng.below(choices.size)] }
+
+fn random_expression(edit rng: random.Rng, allows_it: Bool) -> Text {
+  match rng.below(8) {
+    0 => pick(edit rng, keys)
+    1 => "sum({pick(edit rng, targets)})"
+    2 => "count({pick(edit rng, targets)})"
+    3 if allows_it => "it"
+    4..=5 => {
+      left = random_expression(edit rng, allows_it)
+      "({left} {pick(edit rng, ["+", "-", "*"])} {random_expression(edit rng, allows_it)})"
+    }
+    else => "{rng.below(3)}"
+  }
+}
+
+fn random_statement(edit rng: random.Rng) -> Text {
+  target = pick(edit rng, targets)
+  match rng.below(6) {
+    0 => "get {target}"
+    1 => "delete {target}"
+    2 => "check {random_expression(edit rng, false)} != {random_expression(edit rng, false)}"
+    else => "set {target} = {random_expression(edit rng, true)}"
+  }
+}
+
+// Returns a copy of `stored` in which each key that isn't kept holds something else.
+fn altered(stored: Records, replacement: Value, is_kept: fn(Str) -> Bool) -> Records {
+  var other = copy stored
+  apply(edit other, Map.of(keys.filter(key => not is_kept(key)), key => (copy key, replacement)))
+  other
+}
+
+test "a script's outcome only depends on what it logged, and that was all fetched" (seed: u32) {
+  var rng = random.new(seed), stored: Records = SortedMap.new(), fetched = Set<Target>()
+  for key in keys {
+    if rng.below(4) > 0 { _ = stored.put(key, :number(rng.below(9))) }
+  }
+
+  parsed = script.parse(List.filled_by(1 + rng.below(4), _ => random_statement(edit rng)).join(";"))
+  parsed.add_reads(edit fetched)
+  outcome = run(parsed, stored) catch refusal {
+    partial = altered(stored, :absent, key => fetched.any(target => target.matches(key)))
+    expect run(parsed, partial) fails again and again == refusal
+    return
+  }
+
+  Footprint { reads, scans, .. } = outcome.footprint
+  logged = keys.filter(key => reads.has(key) or scans.any(scan => scan.has_read(key)))
+  expect logged.all(key => fetched.any(target => target.matches(key)))
+  for replacement in [Value.absent, :number(100), :text("other")] {
+    expect run(parsed, altered(stored, replacement, key => logged.has(key))) == outcome
+  }
 }

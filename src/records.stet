@@ -1,5 +1,6 @@
 // What the store holds, and how a statement names it.
 import bytes { Bytes }
+import sorted
 
 // What a key holds. A delete is a write of `absent`, so it's traced like any other write.
 pub type Value = absent | number(Int) | text(Text)
@@ -28,4 +29,19 @@ pub Target is Shown {
 
 pub fn Target.matches(self, key: Str) -> Bool {
   if @is_prefix { key.starts_with(@name) } else { key == @name }
+}
+
+// Records by key. A key that's missing is absent.
+pub type Records = sorted.SortedMap<Text, Value>
+
+pub proof fn prefix_selects<V: Any>(all: [sorted.Entry<Text, V>], prefix: Str) {
+  claim every entry in sorted.entries_with_prefix(all, prefix) {
+    all.has(entry) and entry.key.starts_with(prefix)
+  }
+
+  claim every entry in all {
+    if entry.key.starts_with(prefix) { sorted.entries_with_prefix(all, prefix).has(entry) }
+  }
+
+  if all.size > 0 { prefix_selects(all[1..], prefix) }
 }

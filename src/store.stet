@@ -13,11 +13,11 @@
 import bytes { Bytes }
 import io
 import sorted { SortedMap }
-import ./execute { Records }
+import ./execute
 import ./frame
 import ./index { Entry, Overview, Span }
 import ./log
-import ./records { Value }
+import ./records { Records, Value }
 import ./selection { Selection }
 import ./transaction { Action, Footprint, Transaction }
 

@@ -5,23 +5,14 @@
 part proofs/trace
 
 import sorted { SortedMap }
-import ./execute { Records }
-import ./records { Value }
-import ./transaction { Footprint, Scan }
+import ./records { Records, Value, prefix_selects }
+import ./transaction { Footprint, Scan, has_read, has_scanned }
 
 // A tainted key's latest write.
 data Taint { writer: Int, value: Value }
 
 // The history from the bad transaction on. Only the proofs keep it.
 data Step { footprint: Footprint, is_omitted: Bool }
-
-spec fn has_read(footprint: Footprint, key: Str) -> Bool {
-  footprint.reads.has(key) or any scan in footprint.scans { has_scanned(scan, key) }
-}
-
-spec fn has_scanned(scan: Scan, key: Str) -> Bool {
-  key.starts_with(scan.prefix) and not scan.own_keys.has(key)
-}
 
 spec fn is_tainted(steps: [Step], key: Str) -> Bool {
   last = steps.last() else return false

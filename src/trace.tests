@@ -1,3 +1,4 @@
+import ./execute
 import ./script
 
 // Runs the scripts as transactions 1, 2 and so on, and traces the first. Returns each later one's

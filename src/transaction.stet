@@ -17,6 +17,14 @@ pub data Footprint {
   writes: Map<Text, Value> = Map(),
 }
 
+pub spec fn has_read(footprint: Footprint, key: Str) -> Bool {
+  footprint.reads.has(key) or any scan in footprint.scans { has_scanned(scan, key) }
+}
+
+pub spec fn has_scanned(scan: Scan, key: Str) -> Bool {
+  key.starts_with(scan.prefix) and not scan.own_keys.has(key)
+}
+
 // Transactions are numbered from 1, with no gaps.
 pub data Transaction { id: Int, time: Moment, author: Text?, action: Action, footprint: Footprint }
 

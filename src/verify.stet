@@ -1,8 +1,8 @@
 // Checks a whole store: every checksum, every index, and that its records are those of a replay.
 import io
 import sorted { SortedMap }
-import ./execute { Records }
-import ./records { Target }
+import ./execute
+import ./records { Records, Target }
 import ./script
 import ./selection { Selection }
 import ./store
