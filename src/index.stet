@@ -13,6 +13,11 @@ const block_size = 4096
 // The transactions that a segment holds. It's empty if `last_id` is below `first_id`.
 pub data Span { first_id: Int, last_id: Int }
 
+// The part of a store's history that's in a span.
+pub spec fn Span.of(self, history: [Transaction]) -> [Transaction] {
+  if 0 <= @first_id - 1 <= @last_id <= history.size { history[@first_id - 1..@last_id] } else { [] }
+}
+
 pub data Version { id: Int, value: Value }
 
 // Both lists have the oldest first.
@@ -35,22 +40,63 @@ Directory is Bytes { is_saved = true }
 
 pub data Damage {}
 
+// Each value that the transactions wrote to a key.
+pub spec fn versions_of(transactions: [Transaction], key: Str) -> [Version] {
+  last = transactions.last() else return []
+  before = versions_of(transactions[..transactions.size - 1], key)
+  value = last.footprint.writes.get(key) else return before
+  before + [Version { id: last.id, value }]
+}
+
+// Whether any of the transactions read a key by its name, or wrote it.
+pub spec fn mentions(transactions: [Transaction], key: Str) -> Bool {
+  any each in transactions {
+    each.footprint.reads.has(key) or each.footprint.writes.has(key)
+  }
+}
+
+pub spec fn has_key(entries: [Entry], key: Str) -> Bool {
+  any entry in entries { entry.key == key }
+}
+
+// Whether an overview has each prefix that the transactions scanned, and just their undos.
+pub spec fn is_overview_of(overview: Overview, transactions: [Transaction]) -> Bool {
+  (every each in transactions {
+    every scan in each.footprint.scans { overview.scanners.has(scan.prefix) }
+  })
+    and (every each in transactions {
+      if each.action is :undo(undo) { overview.undos.get(each.id) == undo }
+    })
+    and every id, undo in overview.undos {
+      any each in transactions { each.id == id and each.action == :undo(undo) }
+    }
+}
+
 // Returns the entries of the wanted keys, in order. `wants(first, last)` says whether any key in
 // that range is wanted.
 pub fn entries_of(transactions: [Transaction], wants: fn(Str, Str) -> Bool) -> List<Entry> {
+  claim every entry in result {
+    wants(entry.key, entry.key) and entry.versions == versions_of(transactions, entry.key)
+  }
+
+  claim every key: Text {
+    if wants(key, key) and mentions(transactions, key) { has_key(result, key) }
+  }
+
   var by_key = Map<Text, Entry>()
-  for transaction in transactions {
-    id = transaction.id
-    for key, _ in transaction.footprint.reads {
-      if wants(key, key) {
-        by_key.get_or_insert_by(key, () => Entry { key }).readers.push(id)
-      }
+  for at, transaction in transactions {
+    spec done = transactions[..at]
+
+    invariant every key, entry in by_key { entry.key == key and wants(key, key) }
+    invariant every key: Text {
+      if wants(key, key) { versions_in(by_key, key) == versions_of(done, key) }
     }
 
-    for key, value in transaction.footprint.writes {
-      if not wants(key, key) { continue }
-      by_key.get_or_insert_by(key, () => Entry { key }).versions.push(Version { id, value })
+    invariant every key: Text {
+      if wants(key, key) and mentions(done, key) { by_key.has(key) }
     }
+
+    add_entries(edit by_key, transaction, wants)
   }
 
   var entries = by_key.values()
@@ -58,7 +104,80 @@ pub fn entries_of(transactions: [Transaction], wants: fn(Str, Str) -> Bool) -> L
   entries
 }
 
+spec fn versions_in(by_key: Map<Text, Entry>, key: Str) -> [Version] {
+  if by_key.get(key) is some(entry) { entry.versions } else { [] }
+}
+
+fn add_entries(
+  edit by_key: Map<Text, Entry>,
+  transaction: Transaction,
+  wants: fn(Str, Str) -> Bool,
+) {
+  spec footprint = transaction.footprint
+  claim every key: Text {
+    by_key.has(key)
+      == ((old by_key).has(key)
+        or (wants(key, key) and (footprint.reads.has(key) or footprint.writes.has(key))))
+  }
+
+  claim if every key, entry in old by_key { entry.key == key } {
+    every key, entry in by_key { entry.key == key }
+  }
+
+  claim every key: Text {
+    versions_in(by_key, key)
+      == versions_in(old by_key, key)
+        + if wants(key, key) and footprint.writes.get(key) is some(value) {
+          [Version { id: transaction.id, value }]
+        } else {
+          []
+        }
+  }
+
+  id = transaction.id
+  for key, _ in transaction.footprint.reads {
+    invariant every each: Text {
+      by_key.has(each)
+        == ((old by_key).has(each)
+          or (wants(each, each) and footprint.reads.has(each) and not _rest.has(each)))
+    }
+
+    invariant every each: Text { versions_in(by_key, each) == versions_in(old by_key, each) }
+
+    if wants(key, key) {
+      by_key.get_or_insert_by(key, () => Entry { key }).readers.push(id)
+    }
+  }
+
+  for key, value in transaction.footprint.writes {
+    invariant every each: Text {
+      by_key.has(each)
+        == ((old by_key).has(each)
+          or (wants(each, each)
+            and (footprint.reads.has(each)
+              or (footprint.writes.has(each) and not _rest.has(each)))))
+    }
+
+    invariant every each: Text {
+      versions_in(by_key, each)
+        == versions_in(old by_key, each)
+          + if wants(each, each)
+              and not _rest.has(each)
+              and footprint.writes.get(each) is some(new) {
+                [Version { id, value: new }]
+              } else {
+                []
+              }
+    }
+
+    if not wants(key, key) { continue }
+    by_key.get_or_insert_by(key, () => Entry { key }).versions.push(Version { id, value })
+  }
+}
+
 pub fn overview_of(transactions: [Transaction]) -> Overview {
+  claim if transactions.all_distinct(each => each.id) { is_overview_of(result, transactions) }
+
   var overview = Overview {}
   for transaction in transactions {
     if transaction.action is :undo(undo) { overview.undos[transaction.id] = undo }
@@ -129,18 +248,99 @@ pub fn Reader.overview(self) -> Overview {
   bytes.try_decode<Overview>(@payload_at(@directory.overview)) else fail Damage {}
 }
 
+fn Reader.entries_in(self, block: Block) -> List<Entry> {
+  payload = @payload_at(block.extent)
+  var entries = List<Entry>(), at = 0
+  while at < payload.size {
+    entries.push(bytes.try_decode_at<Entry>(payload, edit at) else fail Damage {})
+  }
+
+  entries
+}
+
+spec fn Block.spans(self, key: Str) -> Bool { @first_key <= key <= @last_key }
+
+// What the proofs take on trust: that each part of an index file which has been read so far is as
+// `encode` should have written it for this history. The tests try that, and so does `verify`.
+pub spec fn files_agree(history: [Transaction]) -> Bool {
+  (every Reader.open(_, span) returned reader { reader.is_for(span, history) })
+    and (every Reader.overview(reader) returned overview {
+      is_overview_of(overview, reader.directory.span.of(history))
+    })
+    and every Reader.entries_in(reader, block) returned entries {
+      is_block_of(entries, block, reader.directory.span.of(history))
+    }
+}
+
+pub spec fn Reader.is_for(self, span: Span, history: [Transaction]) -> Bool {
+  @directory.span == span and every key: Text {
+    if mentions(span.of(history), key) {
+      any block in @directory.blocks { block.spans(key) }
+    }
+  }
+}
+
+spec fn is_block_of(entries: [Entry], block: Block, transactions: [Transaction]) -> Bool {
+  (every entry in entries { entry.versions == versions_of(transactions, entry.key) })
+    and every key: Text {
+      if block.spans(key) and mentions(transactions, key) { has_key(entries, key) }
+    }
+}
+
+// Whether `entries` has the versions of the wanted keys, and of no others. It may leave out a key
+// that the transactions don't mention, or that's in a range which isn't wanted.
+pub spec fn are_entries_of(
+  entries: [Entry],
+  transactions: [Transaction],
+  wants: fn(Str, Str) -> Bool,
+) -> Bool {
+  (every entry in entries {
+    wants(entry.key, entry.key) and entry.versions == versions_of(transactions, entry.key)
+  })
+    and every key: Text {
+      if mentions(transactions, key) and is_wanted(key, wants) { has_key(entries, key) }
+    }
+}
+
+pub spec fn is_wanted(key: Str, wants: fn(Str, Str) -> Bool) -> Bool {
+  every first: Text, last: Text {
+    if first <= key <= last { wants(first, last) }
+  }
+}
+
 // Returns what `entries_of` would.
 pub fn Reader.entries(self, wants: fn(Str, Str) -> Bool) -> List<Entry> {
+  claim every history: List<Transaction> {
+    if succeeds and files_agree(history) and @is_for(@directory.span, history) {
+      are_entries_of(result, @directory.span.of(history), wants)
+    }
+  }
+
   var entries = List<Entry>()
-  for block in @directory.blocks {
+  for at, block in @directory.blocks {
+    invariant every entry in entries { wants(entry.key, entry.key) }
+    invariant every history: List<Transaction> {
+      if files_agree(history) {
+        every entry in entries {
+          entry.versions == versions_of(@directory.span.of(history), entry.key)
+        }
+      }
+    }
+
+    invariant every history: List<Transaction>, key: Text {
+      if files_agree(history)
+          and mentions(@directory.span.of(history), key)
+          and is_wanted(key, wants)
+          and (any i in 0..at { @directory.blocks[i].spans(key) }) {
+        has_key(entries, key)
+      }
+    }
+
     if not wants(block.first_key, block.last_key) { continue }
 
-    payload = @payload_at(block.extent)
-    var at = 0
-    while at < payload.size {
-      entry = bytes.try_decode_at<Entry>(payload, edit at) else fail Damage {}
-      if wants(entry.key, entry.key) { entries.push(entry) }
-    }
+    var found = @entries_in(block)
+    found.retain(entry => wants(entry.key, entry.key))
+    entries.append(found)
   }
 
   entries
