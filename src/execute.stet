@@ -158,7 +158,24 @@ pub fn run(script: Script, stored: records.Records) -> Outcome {
 }
 
 pub fn apply(edit stored: records.Records, writes: Map<Text, Value>) {
+  claim if (old stored).is_valid() {
+    stored.is_valid() and every key: Text {
+      (stored.get(key) else :absent) == (writes.get(key) else (old stored).get(key) else :absent)
+    }
+  }
+
   for key, value in writes {
+    invariant if (old stored).is_valid() {
+      stored.is_valid() and every each: Text {
+        (stored.get(each) else :absent)
+          == if writes.get(each) is some(new) and not _rest.has(each) {
+            new
+          } else {
+            (old stored).get(each) else :absent
+          }
+      }
+    }
+
     _ = if value is :absent { stored.remove(key) } else { stored.put(key, value) }
   }
 }

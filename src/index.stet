@@ -13,9 +13,13 @@ const block_size = 4096
 // The transactions that a segment holds. It's empty if `last_id` is below `first_id`.
 pub data Span { first_id: Int, last_id: Int }
 
+pub spec fn Span.is_in(self, history: [Transaction]) -> Bool {
+  0 <= @first_id - 1 <= @last_id <= history.size
+}
+
 // The part of a store's history that's in a span.
 pub spec fn Span.of(self, history: [Transaction]) -> [Transaction] {
-  if 0 <= @first_id - 1 <= @last_id <= history.size { history[@first_id - 1..@last_id] } else { [] }
+  if @is_in(history) { history[@first_id - 1..@last_id] } else { [] }
 }
 
 pub data Version { id: Int, value: Value }

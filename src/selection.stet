@@ -1,10 +1,10 @@
 // A set of keys that are wanted from the store.
-import ./records { Target }
+import ./records { Target, Value }
 
 // The targets are sorted and none covers another, so a lookup only has to try one.
 pub type Selection {
   targets: List<Target>,
-  pub readonly key_count: Size?,  // This is none if there's a prefix, which selects any number.
+  key_count: Size?,  // This is none if there's a prefix, which selects any number.
 }
   claim are_apart(@targets)
   claim if @key_count is some(count) {
@@ -63,4 +63,19 @@ pub fn Selection.overlaps(self, first: Str, last: Str) -> Bool {
   count = @targets.partition_point(target => target.name <= last)
   nearest = @targets[..count].last() else return false
   nearest.name >= first or nearest.matches(first)
+}
+
+// Returns true if there's nothing more to look for. `found` has to have only selected keys.
+pub fn Selection.is_all_in(self, found: Map<Text, Value>) -> Bool {
+  claim if result and every key, _ in found { @selects(key) } {
+    every key: Text {
+      if @selects(key) { found.has(key) }
+    }
+  }
+
+  proof if @key_count is not none and every key, _ in found { @selects(key) } {
+    pigeonhole(found.keys(), key => key, @targets.map(target => target.name))
+  }
+
+  @key_count == found.size
 }

@@ -10,16 +10,19 @@
 //
 // A log that has lost its end looks like one that a crash tore, so only the witness can tell them
 // apart. It's renamed after each sync, so it may lag behind the log, but is never ahead of it.
+part proofs/store
+
 import bytes { Bytes }
 import io
 import sorted { SortedMap }
 import ./execute
 import ./frame
-import ./index { Entry, Overview, Span }
+import ./history { is_numbered, is_retracted, record, retracts, writer, written }
+import ./index { Entry, Overview, Span, Version }
 import ./log
 import ./records { Records, Value }
 import ./selection { Selection }
-import ./transaction { Action, Footprint, Transaction }
+import ./transaction { Action, Footprint, Transaction, Undo }
 
 pub type Problem =
   | not_a_store
@@ -49,6 +52,37 @@ pub type Store {
   recent: List<Transaction>,
   tail: log.Tail,
   witnessed_id: Int?,
+}
+
+// What the proofs of an undo take on trust: that this store, and all that's been read from its
+// files so far, are true to `history`. That's the job of the formats and their checksums, which are
+// tested.
+pub spec fn Store.holds(self, history: [Transaction]) -> Bool {
+  @was_opened_on(history)
+    and index.files_agree(history)
+    and every Store.read_sealed(_, span) returned read { identical(read, span.of(history)) }
+}
+
+spec fn Store.was_opened_on(self, history: [Transaction]) -> Bool {
+  is_numbered(history)
+    and divides(@segments(), history)
+    and identical(@recent, @active_span().of(history))
+}
+
+// How many transactions there are in the first `count` segments.
+pub spec fn count_in(segments: [Segment], count: Int) -> Int {
+  if 1 <= count <= segments.size { segments[count - 1].span.last_id } else { 0 }
+}
+
+// Whether the segments follow each other with no gap, from the first transaction to the last.
+pub spec fn divides(segments: [Segment], history: [Transaction]) -> Bool {
+  segments.size > 0
+    and segments[0].span.first_id == 1
+    and segments[segments.size - 1].span.last_id == history.size
+    and (every each in segments { each.span.is_in(history) })
+    and every at in 1..segments.size {
+      segments[at].span.first_id == segments[at - 1].span.last_id + 1
+    }
 }
 
 pub fn create(folder: Path, segment_size: SegmentSize) {
@@ -173,6 +207,12 @@ fn Store.open_index(self, span: Span) -> index.Reader {
 
 // Returns a segment's index entries for the wanted keys, as `index.entries_of` does.
 pub fn Store.entries(self, segment: Segment, wants: fn(Str, Str) -> Bool) -> List<Entry> {
+  claim every history: List<Transaction> {
+    if succeeds and @holds(history) {
+      index.are_entries_of(result, segment.span.of(history), wants)
+    }
+  }
+
   if not segment.has_index {
     return @with_transactions(segment, transactions => index.entries_of(transactions, wants))
   }
@@ -183,6 +223,10 @@ pub fn Store.entries(self, segment: Segment, wants: fn(Str, Str) -> Bool) -> Lis
 }
 
 pub fn Store.overview(self, segment: Segment) -> Overview {
+  claim every history: List<Transaction> {
+    if succeeds and @holds(history) { index.is_overview_of(result, segment.span.of(history)) }
+  }
+
   if not segment.has_index { return @with_transactions(segment, index.overview_of) }
   @open_index(segment.span).overview() catch index.Damage {} { fail damaged_index(segment.span) }
 }
@@ -200,20 +244,49 @@ pub data Retracted {
   undos: Set<Int> = Set(),
 }
 
+pub spec fn Retracted.has(self, id: Int) -> Bool { @undos.has(id) or @undone_by.has(id) }
+
+fn Retracted.add(edit self, undos: Map<Int, Undo>) {
+  claim every each: Int {
+    @has(each)
+      == ((old self).has(each)
+        or any id, undo in undos { each == id or each == undo.bad or undo.dependents.has(each) })
+  }
+
+  for id, undo in undos {
+    @undos.add(id)
+    @undone_by[undo.bad] = id
+    for dependent in undo.dependents { @undone_by[dependent] = id }
+  }
+}
+
 pub fn Store.retracted(self) -> Retracted {
+  claim every history: List<Transaction>, id: Int {
+    if succeeds and @holds(history) { result.has(id) == is_retracted(history, id) }
+  }
+
+  segments = @segments()
   var retracted = Retracted {}
-  for segment in @segments() {
-    for id, undo in @overview(segment).undos {
-      retracted.undos.add(id)
-      retracted.undone_by[undo.bad] = id
-      for dependent in undo.dependents { retracted.undone_by[dependent] = id }
+  for at, segment in segments {
+    invariant every history: List<Transaction>, id: Int {
+      if @holds(history) {
+        retracted.has(id) == any i in 0..count_in(segments, at) { retracts(history[i], id) }
+      }
     }
+
+    retracted.add(@overview(segment).undos)
   }
 
   retracted
 }
 
 pub fn Store.transaction(self, id: Int) -> Transaction {
+  claim every history: List<Transaction> {
+    if succeeds and @holds(history) {
+      1 <= id <= history.size and identical(result, history[id - 1])
+    }
+  }
+
   segments = @segments()
   segment = segments.first_where(each => each.span.first_id <= id <= each.span.last_id)
     else fail Problem.no_transaction(id)
@@ -221,18 +294,109 @@ pub fn Store.transaction(self, id: Int) -> Transaction {
 }
 
 // Returns the current records of the selected keys.
-pub fn Store.records(self, selection: Selection) -> Records { @records_without(selection, Set()) }
+pub fn Store.records(self, selection: Selection) -> Records {
+  claim every history: List<Transaction>, key: Text {
+    if succeeds and @holds(history) and selection.selects(key) {
+      (result.get(key) else :absent) == record(history, [], key, history.size)
+    }
+  }
+
+  @records_without(selection, Set())
+}
+
+// Returns the latest of a key's versions that isn't omitted.
+fn latest_of(entry: Entry, omitted: Set<Int>) -> read Version? {
+  claim every history: List<Transaction>, span: Span {
+    if is_numbered(history)
+        and span.is_in(history)
+        and entry.versions == index.versions_of(span.of(history), entry.key) {
+      result?.value == latest_in(history, span, omitted.keys(), entry.key)
+    }
+  }
+
+  prove every history: List<Transaction>, span: Span {
+    if is_numbered(history)
+        and span.is_in(history)
+        and entry.versions == index.versions_of(span.of(history), entry.key) {
+      entry.versions.last_where(each => not omitted.has(each.id))?.value
+        == latest_in(history, span, omitted.keys(), entry.key)
+    }
+  } by {
+    versions_are_writes(history, span, entry.key)
+  }
+
+  entry.versions.last_where(each => not omitted.has(each.id))
+}
+
+// A key's latest value in a span, if a transaction there that isn't left out wrote it.
+spec fn latest_in(history: [Transaction], span: Span, left_out: [Int], key: Str) -> Value? {
+  id = writer(history, left_out, key, span.last_id)
+  if id >= span.first_id { written(history, id, key) } else { none }
+}
+
+// Takes in an older segment's entries, for the keys that have no value yet.
+fn add_older(edit latest: Map<Text, Value>, entries: [Entry], omitted: Set<Int>) {
+  claim every history: List<Transaction>, span: Span, key: Text {
+    if is_numbered(history) and span.is_in(history) and every entry in entries {
+      entry.versions == index.versions_of(span.of(history), entry.key)
+    } {
+      latest.get(key)
+        == if (old latest).has(key) or not index.has_key(entries, key) {
+          (old latest).get(key)
+        } else {
+          latest_in(history, span, omitted.keys(), key)
+        }
+    }
+  }
+
+  for at, entry in entries {
+    invariant every history: List<Transaction>, span: Span, key: Text {
+      if is_numbered(history) and span.is_in(history) and every each in entries {
+        each.versions == index.versions_of(span.of(history), each.key)
+      } {
+        latest.get(key)
+          == if (old latest).has(key) or not index.has_key(entries[..at], key) {
+            (old latest).get(key)
+          } else {
+            latest_in(history, span, omitted.keys(), key)
+          }
+      }
+    }
+
+    if latest.has(entry.key) { continue }
+    if latest_of(entry, omitted) is some(version) { latest[entry.key] = version.value }
+  }
+}
 
 // Returns the selected records, as they are if the writes of some transactions are left out.
 pub fn Store.records_without(self, selection: Selection, omitted: Set<Int>) -> Records {
-  var latest = Map<Text, Value>()
-  for segment in reverse @segments() {
-    if selection.key_count == latest.size { break }
-    for entry in @entries(segment, (first, last) => selection.overlaps(first, last)) {
-      if latest.has(entry.key) { continue }
-      version = entry.versions.last_where(each => not omitted.has(each.id)) else continue
-      latest[entry.key] = version.value
+  spec left_out = omitted.keys()
+  claim every history: List<Transaction>, key: Text {
+    if succeeds and @holds(history) and selection.selects(key) {
+      (result.get(key) else :absent) == record(history, left_out, key, history.size)
     }
+  }
+
+  segments = @segments()
+  var latest = Map<Text, Value>()
+  for at, segment in reverse segments {
+    invariant every history: List<Transaction>, key: Text {
+      if @holds(history) {
+        if latest.get(key) is some(value) {
+          selection.selects(key) and value == record(history, left_out, key, history.size)
+        } else {
+          not selection.selects(key)
+            or writer(history, left_out, key, history.size) <= count_in(segments, at)
+        }
+      }
+    }
+
+    if selection.is_all_in(latest) { break }
+    add_older(
+      edit latest,
+      @entries(segment, (first, last) => selection.overlaps(first, last)),
+      omitted,
+    )
   }
 
   var found: Records = SortedMap.new()

@@ -1,0 +1,43 @@
+// The words in which claims talk about a store's history: the list of all its transactions, with
+// the oldest first. They're written from the spec, and no code uses them.
+import ./records { Value }
+import ./transaction { Transaction }
+
+pub spec fn is_numbered(history: [Transaction]) -> Bool {
+  every at in 0..history.size { history[at].id == at + 1 }
+}
+
+// What the transaction with this number wrote to a key.
+pub spec fn written(history: [Transaction], id: Int, key: Str) -> Value? {
+  if 1 <= id <= history.size { history[id - 1].footprint.writes.get(key) } else { none }
+}
+
+// Who wrote a key last, of the transactions up to `upto` that aren't left out. It's 0 for nobody.
+pub spec fn writer(history: [Transaction], left_out: [Int], key: Str, upto: Int) -> Int {
+  opaque
+
+  claim result == 0
+    or (1 <= result <= upto
+      and not left_out.has(result)
+      and written(history, result, key) is not none)
+  claim every id in result + 1..=upto { left_out.has(id) or written(history, id, key) is none }
+
+  if upto <= 0 { return 0 }
+  if not left_out.has(upto) and written(history, upto, key) is not none { return upto }
+  writer(history, left_out, key, upto - 1)
+}
+
+// A key's record after the transactions up to `upto`, in a replay that leaves some out.
+pub spec fn record(history: [Transaction], left_out: [Int], key: Str, upto: Int) -> Value {
+  written(history, writer(history, left_out, key, upto), key) else :absent
+}
+
+// Whether a transaction is an undo, or was omitted by one. A replay runs all the others.
+pub spec fn is_retracted(history: [Transaction], id: Int) -> Bool {
+  any each in history { retracts(each, id) }
+}
+
+pub spec fn retracts(transaction: Transaction, id: Int) -> Bool {
+  transaction.action is :undo(undo)
+    and (id == transaction.id or id == undo.bad or undo.dependents.has(id))
+}
