@@ -1,7 +1,7 @@
 // The words in which claims talk about a store's history: the list of all its transactions, with
 // the oldest first. They're written from the spec, and no code uses them.
 import ./records { Value }
-import ./transaction { Transaction }
+import ./transaction { Transaction, has_read }
 
 pub spec fn is_numbered(history: [Transaction]) -> Bool {
   every at in 0..history.size { history[at].id == at + 1 }
@@ -40,4 +40,26 @@ pub spec fn is_retracted(history: [Transaction], id: Int) -> Bool {
 pub spec fn retracts(transaction: Transaction, id: Int) -> Bool {
   transaction.action is :undo(undo)
     and (id == transaction.id or id == undo.bad or undo.dependents.has(id))
+}
+
+pub spec fn retracted(history: [Transaction]) -> [Int] {
+  opaque
+
+  claim every id: Int { result.has(id) == is_retracted(history, id) }
+
+  history.flat_map(each => if each.action is :undo(undo) {
+    [each.id, undo.bad] + undo.dependents
+  } else {
+    []
+  })
+}
+
+// Whose write of a key the transaction with this number found there. An undo only restores what
+// surviving transactions wrote, so it's one of those, or 0 for nobody.
+pub spec fn source(history: [Transaction], id: Int, key: Str) -> Int {
+  writer(history, retracted(history), key, id - 1)
+}
+
+pub spec fn was_read(history: [Transaction], id: Int, key: Str) -> Bool {
+  1 <= id <= history.size and has_read(history[id - 1].footprint, key)
 }

@@ -1,21 +1,95 @@
 // Works out what undoing a transaction would do, without changing anything.
+part proofs/preview
+
 import codec
 import sha256
-import ./records { Target }
+import ./history { is_numbered, is_retracted, record, retracted, source, was_read, writer, written }
+import ./index { Span }
+import ./records { Records, Target }
 import ./report
 import ./selection { Selection }
-import ./store { Retracted, Segment, Store }
-import ./trace { Cause, Change, Trace }
+import ./store { Retracted, Segment, Store, count_in }
+import ./trace { Cause, Change, Taint, Trace }
 import ./transaction { Transaction }
 
 // A transaction, as a preview names it.
 pub data Mention { id: Int, headline: Text }
+
+spec fn Mention.names(self, transaction: Transaction) -> Bool {
+  if report.headline(transaction) returns headline { @headline == headline }
+}
 
 pub data Preview {
   bad: Mention,
   dependents: List<(Mention, Cause)>,
   survivors: List<(Mention, List<Text>)>,  // Each comes with the tainted keys that it overwrote.
   changes: Map<Text, Change>,
+}
+
+pub spec fn Preview.dependent_ids(self) -> [Int] { @dependents.map(((each, _)) => each.id) }
+
+pub spec fn Preview.omits(self, id: Int) -> Bool { id == @bad.id or @dependent_ids().has(id) }
+
+// The dependents are just the transactions up to `upto` that read from the bad one or a dependent,
+// and that no earlier undo omitted. Each is listed once, in order, with such a read.
+pub spec fn Preview.has_the_dependents(self, history: [Transaction], upto: Int) -> Bool {
+  (every (dependent, cause) in @dependents {
+    @bad.id < dependent.id <= upto
+      and not is_retracted(history, dependent.id)
+      and was_read(history, dependent.id, cause.key)
+      and cause.writer == source(history, dependent.id, cause.key)
+      and @omits(cause.writer)
+      and dependent.names(history[dependent.id - 1])
+  })
+    and (every at in 1..@dependents.size { @dependents[at - 1].0.id < @dependents[at].0.id })
+    and every id: Int, key: Text {
+      if id <= upto
+          and not is_retracted(history, id)
+          and was_read(history, id, key)
+          and @omits(source(history, id, key)) {
+        @dependent_ids().has(id)
+      }
+    }
+}
+
+spec fn Preview.shows_overwrite(self, id: Int, key: Str) -> Bool {
+  any (survivor, keys) in @survivors { survivor.id == id and keys.has(key) }
+}
+
+// The survivors that are shown are just those up to `upto` that overwrote an omitted transaction's
+// write, each with all such keys.
+pub spec fn Preview.has_the_survivors(self, history: [Transaction], upto: Int) -> Bool {
+  every id: Int, key: Text {
+    @shows_overwrite(id, key)
+      == (id <= upto
+        and not is_retracted(history, id)
+        and not @omits(id)
+        and written(history, id, key) is not none
+        and @omits(source(history, id, key)))
+  }
+}
+
+// All that a replay leaves out, once this undo is done.
+pub spec fn Preview.left_out(self, history: [Transaction]) -> [Int] {
+  retracted(history) + [@bad.id] + @dependent_ids()
+}
+
+// The changes are just the differences between two replays: of what has survived so far, and of
+// what survives this undo too.
+pub spec fn Preview.has_the_changes(self, history: [Transaction]) -> Bool {
+  every key: Text {
+    from = record(history, retracted(history), key, history.size)
+    to = record(history, @left_out(history), key, history.size)
+    @changes.get(key) == if from == to { none } else { some(Change { from, to }) }
+  }
+}
+
+pub spec fn Preview.is_exact(self, history: [Transaction]) -> Bool {
+  1 <= @bad.id <= history.size
+    and not is_retracted(history, @bad.id)
+    and @has_the_dependents(history, history.size)
+    and @has_the_survivors(history, history.size)
+    and @has_the_changes(history)
 }
 
 // Why a transaction can't be undone.
@@ -43,43 +117,160 @@ fn mention(transaction: Transaction) -> Mention {
 // Asks the segment's index whether anything in it read or wrote a key that's tainted so far. If
 // not, nothing in it can spread the taint or clean it, and its log needn't be read.
 fn is_touched(opened: Store, segment: Segment, traced: Trace) -> Bool {
+  claim every history: List<Transaction> {
+    if succeeds and not result and opened.holds(history) and segment.span.is_in(history) {
+      is_untouched(history, segment.span, traced)
+    }
+  }
+
   opened.overview(segment).scanners.any((prefix, _) => traced.has_taint_under(prefix))
     or not opened
       .entries(segment, (first, last) => traced.has_taint_between(first, last))
       .is_empty()
 }
 
-pub fn Preview.of(opened: Store, bad_id: Int) -> Preview {
-  bad = opened.transaction(bad_id)
-  Retracted { undone_by, undos } = opened.retracted()
-  if undos.has(bad_id) { fail Obstacle.is_an_undo(bad_id) }
-  if undone_by.get(bad_id) is some(by) { fail Obstacle.already_undone(bad_id, by) }
+// A preview in the making. It has no changes yet.
+type Search { found: Preview, traced: Trace, omitted: Set<Int> }
 
-  // Earlier undos are left out along with what they omitted. Each only wrote values that surviving
-  // transactions had written, so whoever read one of those depends on its first writer.
-  var omitted = Set.of(undone_by.keys() + undos.keys() + [bad_id])
-  var traced = Trace.from(bad_id, bad.footprint)
-  var dependents = List<(Mention, Cause)>(), survivors = List<(Mention, List<Text>)>()
-  for segment in opened.segments() {
-    if segment.span.last_id <= bad_id or not is_touched(opened, segment, traced) { continue }
-    opened.with_transactions(
-      segment,
-      transactions => for later in transactions {
-        if later.id <= bad_id or omitted.has(later.id) { continue }
-        match traced.follow(later.id, later.footprint) {
-          :depends(cause) => {
-            omitted.add(later.id)
-            dependents.push((mention(later), cause))
-          }
-          :survives(keys) => if not keys.is_empty() { survivors.push((mention(later), keys)) }
-        }
-      },
-    )
+fn Search.from(bad: Transaction, earlier: Retracted) -> Search {
+  claim result.found.bad.id == bad.id
+  claim every history: List<Transaction> {
+    if is_numbered(history)
+        and history.has(bad)
+        and not earlier.has(bad.id)
+        and every id: Int { earlier.has(id) == is_retracted(history, id) } {
+      result.has_reached(history, bad.id)
+    }
   }
 
-  tainted = Selection.of(traced.tainted_keys().map(key => Target { name: key }))
-  replayed = opened.records_without(tainted, omitted)
-  Preview { bad: mention(bad), dependents, survivors, changes: traced.changes(replayed) }
+  Search {
+    found: Preview { bad: mention(bad), dependents: [], survivors: [], changes: Map() },
+    traced: Trace.from(bad.id, bad.footprint),
+    // Earlier undos are left out along with what they omitted. Each only wrote values that
+    // surviving transactions had written, so whoever read one of those depends on its first writer.
+    omitted: Set.of(earlier.undone_by.keys() + earlier.undos.keys() + [bad.id]),
+  }
+}
+
+fn Search.follow(edit self, later: Transaction) {
+  claim @found.bad.id == old @found.bad.id
+  claim every history: List<Transaction> {
+    if 1 <= later.id <= history.size
+        and identical(history[later.id - 1], later)
+        and (old self).has_reached(history, max(later.id - 1, @found.bad.id)) {
+      @has_reached(history, max(later.id, @found.bad.id))
+    }
+  }
+
+  if later.id <= @found.bad.id or @omitted.has(later.id) { return }
+  match @traced.follow(later.id, later.footprint) {
+    :depends(cause) => {
+      @omitted.add(later.id)
+      @found.dependents.push((mention(later), cause))
+      prove every history: List<Transaction> {
+        if 1 <= later.id <= history.size
+            and identical(history[later.id - 1], later)
+            and (old self).has_reached(history, later.id - 1) {
+          @has_reached(history, later.id)
+        }
+      } by {
+        passes_dependent(old self, self, history, later.id)
+      }
+    }
+    :survives(keys) => if not keys.is_empty() { @found.survivors.push((mention(later), keys)) }
+  }
+}
+
+fn Search.follow_all(edit self, transactions: [Transaction]) {
+  spec bad_id = old @found.bad.id
+  claim @found.bad.id == bad_id
+  claim every history: List<Transaction>, span: Span {
+    if is_numbered(history)
+        and span.is_in(history)
+        and identical(transactions, span.of(history))
+        and (old self).has_reached(history, max(span.first_id - 1, bad_id)) {
+      @has_reached(history, max(span.last_id, bad_id))
+    }
+  }
+
+  for at, later in transactions {
+    invariant @found.bad.id == bad_id
+    invariant every history: List<Transaction>, span: Span {
+      if is_numbered(history)
+          and span.is_in(history)
+          and identical(transactions, span.of(history))
+          and (old self).has_reached(history, max(span.first_id - 1, bad_id)) {
+        @has_reached(history, max(span.first_id - 1 + at, bad_id))
+      }
+    }
+
+    @follow(later)
+  }
+}
+
+// `replayed` has the tainted keys' records, as the surviving transactions left them.
+fn Search.finish(take self, replayed: Records) -> Preview {
+  claim identical(result, Preview { ..@found, changes: result.changes })
+  claim every history: List<Transaction> {
+    if @has_reached(history, history.size) and @has_replayed(history, replayed) {
+      result.has_the_changes(history)
+    }
+  }
+
+  prove every history: List<Transaction>, key: Text {
+    if @has_reached(history, history.size) { @knows_the_records(history, key) }
+  } by {
+    records_are_known(self, history, key)
+  }
+
+  changes = @traced.changes(replayed)
+  Preview { ..take @found, changes }
+}
+
+pub fn Preview.of(opened: Store, bad_id: Int) -> Preview {
+  claim every history: List<Transaction> {
+    if succeeds and opened.holds(history) { result.bad.id == bad_id and result.is_exact(history) }
+  }
+
+  // It only objects to an undo, or to a transaction that one has omitted.
+  claim every history: List<Transaction> {
+    if fails Obstacle and opened.holds(history) { is_retracted(history, bad_id) }
+  }
+
+  bad = opened.transaction(bad_id)
+  earlier = opened.retracted()
+  if earlier.undos.has(bad_id) { fail Obstacle.is_an_undo(bad_id) }
+  if earlier.undone_by.get(bad_id) is some(by) { fail Obstacle.already_undone(bad_id, by) }
+
+  segments = opened.segments()
+  var search = Search.from(bad, earlier)
+  for at, segment in segments {
+    invariant search.found.bad.id == bad.id
+    invariant every history: List<Transaction> {
+      if opened.holds(history) {
+        search.has_reached(history, max(count_in(segments, at), bad_id))
+      }
+    }
+
+    if segment.span.last_id <= bad_id { continue }
+    if is_touched(opened, segment, search.traced) {
+      opened.with_transactions(segment, transactions => search.follow_all(transactions))
+    } else {
+      prove every history: List<Transaction> {
+        if opened.holds(history) { search.has_reached(history, segment.span.last_id) }
+      } by {
+        passes_untouched(search, history, segment.span, segment.span.last_id)
+      }
+    }
+  }
+
+  tainted = Selection.of(search.traced.tainted_keys().map(key => Target { name: key }))
+  prove every key: Text {
+    if search.traced.taint_of(key) is not none { tainted.selects(key) }
+  }
+
+  replayed = opened.records_without(tainted, search.omitted)
+  search.finish(replayed)
 }
 
 pub fn Preview.text(self) -> Text {

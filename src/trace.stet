@@ -9,7 +9,7 @@ import ./records { Records, Value, prefix_selects }
 import ./transaction { Footprint, Scan, has_read, has_scanned }
 
 // A tainted key's latest write.
-data Taint { writer: Int, value: Value }
+pub data Taint { writer: Int, value: Value }
 
 // The history from the bad transaction on. Only the proofs keep it.
 data Step { footprint: Footprint, is_omitted: Bool }
@@ -39,6 +39,8 @@ pub type Trace { tainted: SortedMap<Text, Taint>, steps: ProofOnly<List<Step>> }
   claim every key: Text, start: Value {
     if @tainted.get(key) is some(latest) { latest.value == actual(@steps, key, start) }
   }
+
+pub spec fn Trace.taint_of(self, key: Str) -> Taint? { @tainted.get(key) }
 
 // A tainted key that a transaction read, and the transaction that had written it.
 pub data Cause { key: Text, writer: Int }
@@ -84,8 +86,16 @@ fn clean(edit tainted: SortedMap<Text, Taint>, writes: Map<Text, Value>) -> List
     tainted.get(key) == if writes.has(key) { none } else { (old tainted).get(key) }
   }
 
+  claim every key: Text {
+    result.has(key) == (writes.has(key) and (old tainted).has(key))
+  }
+
   var overwritten = List<Text>()
   for written, _ in writes {
+    invariant every key: Text {
+      overwritten.has(key) == (writes.has(key) and not _rest.has(key) and (old tainted).has(key))
+    }
+
     invariant tainted.is_valid()
     invariant every key: Text {
       tainted.get(key)
@@ -100,6 +110,14 @@ fn clean(edit tainted: SortedMap<Text, Taint>, writes: Map<Text, Value>) -> List
 
 pub fn Trace.from(bad_id: Int, bad: Footprint) -> Trace {
   claim identical(result.steps, [Step { footprint: bad, is_omitted: true }])
+  claim every key: Text {
+    result.taint_of(key)
+      == if bad.writes.get(key) is some(value) {
+        some(Taint { writer: bad_id, value })
+      } else {
+        none
+      }
+  }
 
   var tainted = SortedMap<Text, Taint>.new()
   taint(edit tainted, bad_id, bad.writes)
@@ -107,7 +125,10 @@ pub fn Trace.from(bad_id: Int, bad: Footprint) -> Trace {
 }
 
 fn Trace.cause_in_scan(self, scan: Scan) -> Cause? {
-  claim if result is some(cause) { has_scanned(scan, cause.key) and @tainted.has(cause.key) }
+  claim if result is some(cause) {
+    has_scanned(scan, cause.key) and @tainted.get(cause.key)?.writer == cause.writer
+  }
+
   claim if result is none {
     every key: Text { not (has_scanned(scan, key) and @tainted.has(key)) }
   }
@@ -130,7 +151,10 @@ fn Trace.cause_in_scan(self, scan: Scan) -> Cause? {
 }
 
 fn Trace.cause_in(self, footprint: Footprint) -> Cause? {
-  claim if result is some(cause) { has_read(footprint, cause.key) and @tainted.has(cause.key) }
+  claim if result is some(cause) {
+    has_read(footprint, cause.key) and @tainted.get(cause.key)?.writer == cause.writer
+  }
+
   claim if result is none {
     every key: Text { not (has_read(footprint, key) and @tainted.has(key)) }
   }
@@ -170,6 +194,22 @@ pub fn Trace.follow(edit self, id: Int, footprint: Footprint) -> Verdict {
     }
   }
 
+  // A dependent's cause names the key's latest writer, and a survivor's keys are just the tainted
+  // ones that it wrote.
+  claim match result {
+    :depends(cause) => (old self).taint_of(cause.key)?.writer == cause.writer
+    :survives(overwritten) => every key: Text {
+      overwritten.has(key) == (footprint.writes.has(key) and (old self).taint_of(key) is not none)
+    }
+  }
+
+  claim every key: Text {
+    @taint_of(key) == match footprint.writes.get(key) {
+      none => (old self).taint_of(key)
+      some(value) => if result is :depends(_) { some(Taint { writer: id, value }) } else { none }
+    }
+  }
+
   prove every key: Text, start: Value {
     is_tainted(@steps, key) or actual(@steps, key, start) == in_replay(@steps, key, start)
   } by {
@@ -187,13 +227,26 @@ pub fn Trace.follow(edit self, id: Int, footprint: Footprint) -> Verdict {
   }
 }
 
-pub fn Trace.tainted_keys(self) -> List<Text> { @tainted.keys() }
+pub fn Trace.tainted_keys(self) -> List<Text> {
+  claim every key: Text { result.has(key) == (@taint_of(key) is not none) }
+
+  @tainted.keys()
+}
 
 pub fn Trace.has_taint_between(self, first: Str, last: Str) -> Bool {
+  claim every key: Text {
+    if first <= key <= last and @taint_of(key) is not none { result }
+  }
+
   @tainted.iter().at_least(first).at_most(last).any((_, _) => true)
 }
 
 pub fn Trace.has_taint_under(self, prefix: Str) -> Bool {
+  claim every key: Text {
+    if key.starts_with(prefix) and @taint_of(key) is not none { result }
+  }
+
+  proof prefix_selects(@tainted.entries(), prefix)
   sorted.with_prefix(@tainted.iter(), prefix).any((_, _) => true)
 }
 
@@ -213,6 +266,17 @@ pub fn Trace.changes(self, replayed: Records) -> Map<Text, Change> {
     }
   }
 
+  // It has just the tainted keys whose records differ, each with both values.
+  claim every key: Text {
+    to = replayed.get(key) else :absent
+    result.get(key)
+      == if @taint_of(key) is some(latest) and latest.value != to {
+        some(Change { from: latest.value, to })
+      } else {
+        none
+      }
+  }
+
   var changes = Map<Text, Change>()
   spec all = @tainted.entries()
   spec var done = 0
@@ -220,7 +284,9 @@ pub fn Trace.changes(self, replayed: Records) -> Map<Text, Change> {
     invariant 0 <= done <= all.size and identical(_rest.entries(), all[done..])
     invariant every key: Text {
       if changes.get(key) is some(change) {
-        @tainted.has(key) and change.to == (replayed.get(key) else :absent)
+        @tainted.get(key)?.value == change.from
+          and change.to == (replayed.get(key) else :absent)
+          and change.to != change.from
       }
     }
 
