@@ -8,7 +8,7 @@ import ./report
 import ./script
 import ./selection { Selection }
 import ./store { Writer }
-import ./transaction { Footprint, Undo }
+import ./transaction { Footprint, Transaction, Undo }
 
 // Why a file of transactions wasn't run to its end.
 pub type BadLine =
@@ -111,6 +111,15 @@ pub fn confirm(folder: Path, bad_id: Int, code: Str, author: Text?) {
       and undo.dependents == previewed.dependents.map(((each, _)) => each.id)
   }
 
+  // That preview is exact for the store that's being written, and so replay.stet's rules apply.
+  claim before Writer.add(adding, _, action, footprint) {
+    last Preview.of(_, _) returned previewed and every history: List<Transaction> {
+      if adding.store.holds(history) {
+        previewed.is_exact(history) and previewed.is_done_by(action, footprint)
+      }
+    }
+  }
+
   // It only succeeds once it has added that transaction, and listed each of those dependents.
   claim if succeeds { Writer.add called and io.write_stdout returned _ }
   claim before io.write_stdout(text) {
@@ -127,7 +136,15 @@ pub fn confirm(folder: Path, bad_id: Int, code: Str, author: Text?) {
 
   undo = Undo { bad: bad_id, dependents: current.dependents.map(((each, _)) => each.id) }
   var writes = Map<Text, Value>()
-  for key, change in current.changes { writes[key] = change.to }
+  for key, change in current.changes {
+    // Stating this keeps the search for the proof short.
+    invariant every each: Text {
+      writes.get(each) == if _rest.has(each) { none } else { current.changes.get(each)?.to }
+    }
+
+    writes[key] = change.to
+  }
+
   id = writer.add(author, :undo(undo), Footprint { writes })
   to_redo = report.work_to_redo(current.dependents.map(((each, _)) => each.headline))
   finish(writer, "committed #{id}, which undoes #{bad_id}\n{to_redo}")

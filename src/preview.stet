@@ -10,7 +10,7 @@ import ./report
 import ./selection { Selection }
 import ./store { Retracted, Segment, Store, count_in }
 import ./trace { Cause, Change, Taint, Trace }
-import ./transaction { Transaction }
+import ./transaction { Action, Footprint, Transaction }
 
 // A transaction, as a preview names it.
 pub data Mention { id: Int, headline: Text }
@@ -90,6 +90,14 @@ pub spec fn Preview.is_exact(self, history: [Transaction]) -> Bool {
     and @has_the_dependents(history, history.size)
     and @has_the_survivors(history, history.size)
     and @has_the_changes(history)
+}
+
+// Whether a transaction records the bad one and its dependents, and writes just the changes.
+pub spec fn Preview.is_done_by(self, action: Action, footprint: Footprint) -> Bool {
+  action is :undo(undo)
+    and undo.bad == @bad.id
+    and undo.dependents == @dependent_ids()
+    and every key: Text { footprint.writes.get(key) == @changes.get(key)?.to }
 }
 
 // Why a transaction can't be undone.

@@ -1,0 +1,129 @@
+// The spec's main rule, proved for any history: after an undo, every record equals a replay that
+// omits exactly the bad transaction and those that depended on it. There's no code here.
+import ./history { is_retracted, record, retracted, retracts, source, was_read, writer, written }
+import ./preview { Preview }
+import ./transaction { Transaction }
+
+// Whether each record, as all the writes in the log leave it, is that of a replay of the survivors.
+spec fn equals_its_replay(history: [Transaction]) -> Bool {
+  (every id: Int {
+    if is_retracted(history, id) { id <= history.size }
+  })
+    and every key: Text {
+      record(history, [], key, history.size)
+        == record(history, retracted(history), key, history.size)
+    }
+}
+
+pub proof fn a_new_store_equals_its_replay() { claim equals_its_replay([]) }
+
+pub proof fn a_script_keeps_the_replay(history: [Transaction], next: Transaction) {
+  require equals_its_replay(history), next.action is :script(_)
+  claim equals_its_replay(history + [next])
+
+  spec after = history + [next]
+  prove every id: Int { is_retracted(after, id) == is_retracted(history, id) }
+  prove every key: Text {
+    record(after, [], key, after.size) == record(after, retracted(after), key, after.size)
+  } by {
+    appends(history, next, [], [], key)
+    appends(history, next, retracted(history), retracted(after), key)
+  }
+}
+
+// `Preview.of` and `commands.confirm` claim what this requires of the preview and of `next`.
+pub proof fn an_undo_gives_the_replay(history: [Transaction], preview: Preview, next: Transaction) {
+  require equals_its_replay(history), preview.is_exact(history)
+  require next.id == history.size + 1, preview.is_done_by(next.action, next.footprint)
+
+  spec after = history + [next]
+
+  claim every key: Text {
+    record(after, [], key, after.size)
+      == record(history, preview.left_out(history), key, history.size)
+  }
+
+  // It retracts nothing else, and so the same goes for the next undo.
+  claim every id: Int {
+    is_retracted(after, id) == (preview.left_out(history).has(id) or id == next.id)
+  }
+
+  claim equals_its_replay(after)
+
+  prove every id: Int {
+    is_retracted(after, id) == (is_retracted(history, id) or retracts(next, id))
+  }
+
+  prove every id: Int {
+    is_retracted(after, id) == (preview.left_out(history).has(id) or id == next.id)
+  }
+
+  prove every key: Text {
+    record(after, [], key, after.size)
+        == record(history, preview.left_out(history), key, history.size)
+      and record(after, retracted(after), key, after.size)
+        == record(history, preview.left_out(history), key, history.size)
+  } by {
+    appends(history, next, [], [], key)
+    appends(history, next, preview.left_out(history), retracted(after), key)
+  }
+}
+
+// `record` applies the logged writes. That's what running the survivors again would give, since
+// each would find the same value, from the same writer, in every key that it read.
+pub proof fn a_survivor_reads_the_same(
+  history: [Transaction],
+  preview: Preview,
+  id: Int,
+  key: Str,
+) {
+  require preview.is_exact(history),
+    not preview.left_out(history).has(id),
+    was_read(history, id, key)
+  claim writer(history, preview.left_out(history), key, id - 1) == source(history, id, key)
+
+  // If it had read from an omitted transaction, it would be a dependent.
+  prove not is_retracted(history, id) and not preview.omits(id)
+  prove not preview.omits(source(history, id, key))
+  prove every each: Int {
+    preview.left_out(history).has(each) == (retracted(history).has(each) or preview.omits(each))
+  }
+}
+
+// Nobody loses work that read nothing, or that came before the mistake.
+pub proof fn independent_work_stays(history: [Transaction], preview: Preview, id: Int) {
+  require preview.is_exact(history), id != preview.bad.id
+  require id < preview.bad.id or every key: Text { not was_read(history, id, key) }
+  claim not preview.omits(id)
+}
+
+// An undo never touches a record whose latest write is from work that stays.
+pub proof fn a_surviving_write_stays(history: [Transaction], preview: Preview, key: Str) {
+  require preview.is_exact(history), not preview.omits(source(history, history.size + 1, key))
+  claim not preview.changes.has(key)
+
+  prove writer(history, preview.left_out(history), key, history.size)
+    == source(history, history.size + 1, key)
+}
+
+proof fn appends(
+  history: [Transaction],
+  next: Transaction,
+  left_out: [Int],
+  now_left_out: [Int],
+  key: Str,
+) {
+  require every id in 1..=history.size { left_out.has(id) == now_left_out.has(id) }
+
+  spec before = record(history, left_out, key, history.size)
+  claim record(history + [next], now_left_out, key, history.size + 1)
+    == if now_left_out.has(history.size + 1) {
+      before
+    } else {
+      next.footprint.writes.get(key) else before
+    }
+
+  prove every id in 1..=history.size {
+    written(history + [next], id, key) == written(history, id, key)
+  }
+}
