@@ -322,7 +322,6 @@ pub fn Reader.entries(self, wants: fn(Str, Str) -> Bool) -> List<Entry> {
 
   var entries = List<Entry>()
   for at, block in @directory.blocks {
-    invariant every entry in entries { wants(entry.key, entry.key) }
     invariant every history: List<Transaction> {
       if files_agree(history) {
         every entry in entries {

@@ -202,7 +202,6 @@ fn Search.follow_all(edit self, transactions: [Transaction]) {
   }
 
   for at, later in transactions {
-    invariant @found.bad.id == bad_id
     invariant every history: List<Transaction>, span: Span {
       if is_numbered(history)
           and span.is_in(history)

@@ -51,10 +51,6 @@ pub proof fn an_undo_gives_the_replay(history: [Transaction], preview: Preview, 
   claim equals_its_replay(after)
 
   prove every id: Int {
-    is_retracted(after, id) == (is_retracted(history, id) or retracts(next, id))
-  }
-
-  prove every id: Int {
     is_retracted(after, id) == (preview.left_out(history).has(id) or id == next.id)
   }
 
@@ -85,9 +81,6 @@ pub proof fn a_survivor_reads_the_same(
   // If it had read from an omitted transaction, it would be a dependent.
   prove not is_retracted(history, id) and not preview.omits(id)
   prove not preview.omits(source(history, id, key))
-  prove every each: Int {
-    preview.left_out(history).has(each) == (retracted(history).has(each) or preview.omits(each))
-  }
 }
 
 // Nobody loses work that read nothing, or that came before the mistake.
@@ -122,8 +115,4 @@ proof fn appends(
     } else {
       next.footprint.writes.get(key) else before
     }
-
-  prove every id in 1..=history.size {
-    written(history + [next], id, key) == written(history, id, key)
-  }
 }

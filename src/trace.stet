@@ -138,9 +138,7 @@ fn Trace.cause_in_scan(self, scan: Scan) -> Cause? {
   spec var done = 0
   for entry in sorted.with_prefix(@tainted.iter(), scan.prefix) {
     invariant 0 <= done <= under.size and identical(_rest.entries(), under[done..])
-    invariant every i in 0..done { scan.own_keys.has(under[i].key) }
 
-    prove identical(entry, under[done])
     spec done += 1
     if not scan.own_keys.has(entry.key) {
       return Cause { key: entry.key, writer: entry.value.writer }

@@ -82,7 +82,6 @@ fn add_under(edit found: List<(Text, Value)>, from: Records, prefix: Str, hidden
       }
     }
 
-    prove if from.is_valid() { identical(entry, under[done]) }
     spec done += 1
     if not hidden.has(entry.key) { found.push((entry.key, entry.value)) }
   }

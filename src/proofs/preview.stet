@@ -69,7 +69,6 @@ proof fn passes_dependent(before: Search, after: Search, history: [Transaction],
 
   claim after.has_reached(history, id)
 
-  prove after.found.dependents == before.found.dependents + [added]
   prove after.found.dependent_ids() == before.found.dependent_ids() + [id]
   prove every each: Int {
     after.found.omits(each) == (before.found.omits(each) or each == id)
@@ -78,9 +77,6 @@ proof fn passes_dependent(before: Search, after: Search, history: [Transaction],
   prove every each: Int, key: Text {
     after.found.shows_overwrite(each, key) == before.found.shows_overwrite(each, key)
   }
-
-  prove after.found.has_the_dependents(history, id)
-  prove after.found.has_the_survivors(history, id)
 }
 
 spec fn Search.has_replayed(self, history: [Transaction], replayed: Records) -> Bool {
