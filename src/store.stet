@@ -440,6 +440,14 @@ pub fn Writer.open(folder: Path) -> Writer {
 
 // Queues a transaction for the next commit, and returns its number.
 pub fn Writer.add(edit self, author: Text?, take action: Action, take footprint: Footprint) -> Int {
+  // What goes into the log's bytes is the next number, with this very action and footprint.
+  claim not @pending.is_empty() and result == old @tail.next_id and log.Tail.put called
+  claim before log.Tail.put(_, _, logged) {
+    logged.id == old @tail.next_id
+      and logged.action == action
+      and identical(logged.footprint, footprint)
+  }
+
   id = @tail.next_id
   transaction = Transaction { id, time: Clock.now(), author, action, footprint }
   @tail.put(edit @pending_bytes, transaction)
