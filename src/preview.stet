@@ -59,7 +59,7 @@ spec fn Preview.shows_overwrite(self, id: Int, key: Str) -> Bool {
 // The survivors that are shown are just those up to `upto` that overwrote an omitted transaction's
 // write, each with all such keys.
 pub spec fn Preview.has_the_survivors(self, history: [Transaction], upto: Int) -> Bool {
-  every id: Int, key: Text {
+  (every (_, keys) in @survivors { not keys.is_empty() }) and every id: Int, key: Text {
     @shows_overwrite(id, key)
       == (id <= upto
         and not is_retracted(history, id)
