@@ -72,22 +72,46 @@ Only what a script reads can be traced. If you look a price up and type it into 
 store can't know, so name the key in the script that uses it.
 
 ## What's proved, and what's tested
-Proved, for any transactions that are handed to the trace (src/trace.stet):
-- A transaction counts as dependent exactly when it read a key whose latest write came from the bad
-  one or a dependent. Any other would read the same values in a replay that omits those.
-- The changes never touch a record whose latest write survives. Given the tainted keys' replayed
-  values, they leave every record as it is in that replay.
+**Proved of an undo,** for any history, provided that what's read from the store's files is true to
+that history. `Store.holds` in src/store.stet says just what that means.
+- The dependents are exactly the transactions that read a key whose latest write came from the bad
+  one or a dependent. Skipping a segment by its index loses none, and earlier undos and what they
+  omitted are left out. Each comes with such a read (src/preview.stet).
+- The survivors in a preview are exactly those that overwrote a tainted record, with all such keys.
+- The changes are exactly the records that differ in a replay which omits the bad transaction and
+  its dependents. None touches a record whose latest write survives.
+- After any mix of scripts and undos, every record equals a replay of the surviving transactions'
+  logged writes. In that replay, a survivor finds each key that it read as the same writer left it
+  (src/replay.stet).
+- A lookup gives each wanted key's latest value, whichever segment it's in (src/store.stet).
 
-Also proved: a confirmation adds at most one transaction, and that writes just the changes of a
-preview that it has made itself and whose code is the one given. A commit only succeeds after a sync.
+**Proved with no such condition:**
+- A script's statements reach the records through one workspace. That logs each key that they ask
+  for, by name or by pattern, unless the script has written it itself. It logs no other key, and
+  returns no other stored record (src/workspace.stet).
+- A confirmation adds at most one transaction, and only if it has made a preview itself whose code
+  is the one given. That transaction writes just the preview's changes and records just its
+  dependents, and the receipt lists each of them. A code has 16 characters.
+- A commit only succeeds after a sync that follows the adding of its bytes, and no receipt is printed
+  before the commit.
 
-Only tested:
-- That a script's reads are all logged, that the indexes hand the trace every transaction that
-  matters and find the replayed values, that one undo sees through another, that every dependent is
-  listed, and that the code changes when the preview does. src/model.tests compares the whole
-  program with a model that runs the surviving history again.
+**Only tested:**
+- The condition above: listing the segments, encoding and decoding logs and indexes, and dividing an
+  index into blocks. So is noticing a damaged file, or a log that has lost its end. NOTES.md says
+  when that loss can be missed.
+- Parsing a script, working out its values, and fetching all the keys that it may read. So it's
+  tested, and not proved, that a survivor which is run again writes what it logged.
+- The wording of a preview, and that its code changes when it does. The code is 64 bits of the
+  preview's SHA-256, so two previews could share one, at odds of 1 in 2^64.
 - That a kill, a power cut or a failing disk loses nothing that was acknowledged and leaves no part
   of a transaction, and that commands which run at once take turns.
 
-Checksums are checked on every read of a file. With a million transactions (210 MB), a `get` took
-about 10 ms, and an undo with 64,000 dependents 2 s to preview and 2 s to confirm.
+src/model.tests compares the whole program with a model that runs the surviving history again, and
+works out each preview for itself. Its histories have every kind of statement, rollbacks, loads,
+overlapping undos, stale confirmations and indexes of many blocks.
+
+**Checked as it runs:** checksums, on every read of a file, and that the newest log reaches the
+latest commit, whenever a store is opened.
+
+With a million transactions (210 MB), a `get` took about 10 ms, and an undo with 64,000 dependents
+2 s to preview and 2 s to confirm.
