@@ -78,9 +78,16 @@ pub proof fn a_survivor_reads_the_same(
     was_read(history, id, key)
   claim writer(history, preview.left_out(history), key, id - 1) == source(history, id, key)
 
-  // If it had read from an omitted transaction, it would be a dependent.
+  // It survives both the earlier undos and this one.
   prove not is_retracted(history, id) and not preview.omits(id)
+
+  // If it had read from an omitted transaction, it would be a dependent.
   prove not preview.omits(source(history, id, key))
+
+  // So leaving those out as well doesn't change the key's writer.
+  prove every each: Int {
+    preview.left_out(history).has(each) == (retracted(history).has(each) or preview.omits(each))
+  }
 }
 
 // Nobody loses work that read nothing, or that came before the mistake.
