@@ -82,7 +82,7 @@ pub proof fn a_survivor_reads_the_same(
   prove not is_retracted(history, id) and not preview.omits(id)
 
   // If it had read from an omitted transaction, it would be a dependent.
-  prove not preview.omits(source(history, id, key))
+  a_tainted_read_is_listed(history, preview, id, key)
 
   // So leaving those out as well doesn't change the key's writer.
   prove every each: Int {
@@ -104,6 +104,12 @@ pub proof fn a_surviving_write_stays(history: [Transaction], preview: Preview, k
 
   prove writer(history, preview.left_out(history), key, history.size)
     == source(history, history.size + 1, key)
+}
+
+proof fn a_tainted_read_is_listed(history: [Transaction], preview: Preview, id: Int, key: Str) {
+  require preview.has_the_dependents(history, history.size)
+  require not is_retracted(history, id), was_read(history, id, key)
+  claim preview.dependent_ids().has(id) or not preview.omits(source(history, id, key))
 }
 
 proof fn appends(

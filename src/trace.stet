@@ -139,6 +139,11 @@ fn Trace.cause_in_scan(self, scan: Scan) -> Cause? {
   for entry in sorted.with_prefix(@tainted.iter(), scan.prefix) {
     invariant 0 <= done <= under.size and identical(_rest.entries(), under[done..])
 
+    // The transaction had itself written each tainted key so far.
+    invariant every i in 0..done { scan.own_keys.has(under[i].key) }
+
+    // Without this, the search for the proof is long.
+    prove identical(entry, under[done])
     spec done += 1
     if not scan.own_keys.has(entry.key) {
       return Cause { key: entry.key, writer: entry.value.writer }
