@@ -43,7 +43,9 @@
   the earlier ones stay committed.
 - A command that's killed, or exits with 3, may have committed work that it didn't acknowledge. So
   look at `log` before repeating it.
-- Other commands wait while one is writing, and that includes the whole of a `load`.
+- Other commands wait while one is writing, and that includes the whole of a `load`. They never wait
+  for its output to be read, so a command can be piped into others on the same store.
+- A `load` keeps its unread receipts in memory. If its output is closed, it still runs to its end.
 - An index file may be removed. Reads then use its log, and the next write makes it again.
 - A store that has lost committed transactions refuses every command, until its log is restored or
   its `N.committed` file is removed. After a removal, the lost transactions' numbers are used again.

@@ -1,7 +1,9 @@
 // The commands that add transactions.
 import io
 import scan
+import tasks
 import ./execute { Refusal }
+import ./outbox { Outbox }
 import ./preview { Obstacle, Preview }
 import ./records { Target, Value }
 import ./report
@@ -19,27 +21,37 @@ pub type BadLine =
 // The work is done, so whoever sees this mustn't repeat it.
 pub data OutputLost { last_id: Int }
 
-// Commits the queued transactions, and only then prints `receipts`, which says that they were.
-fn commit(edit writer: Writer, edit receipts: Text) {
-  claim before io.write_stdout(text) { text == old receipts and Writer.commit returned _ }
-  claim if succeeds { io.write_stdout returned _ }
-
-  writer.commit()
-  io.write_stdout(receipts) catch _ { fail OutputLost { last_id: writer.store.last_id() } }
-  receipts.clear()
-}
-
 // Makes a command's last commit. Its work is then done, even if the segment can't be sealed.
-fn finish(take writer: Writer, take receipts: Text) {
+fn commit_last(edit writer: Writer) {
+  claim if succeeds { Writer.commit returned _ }
+
   is_due_to_seal = writer.is_due_to_seal()
-  commit(edit writer, edit receipts)
+  writer.commit()
   if not is_due_to_seal { return }
   writer.seal() catch e {
     Log.line("retract: sealing a segment is left to the next write: {e}")
   }
 }
 
+// Commits the queued transaction, and only then prints its receipt.
+fn finish(take writer: Writer, receipt: Str) {
+  // Whoever reads the receipt may be waiting for the store, so that's let go first.
+  claim before io.write_stdout(text) {
+    text == receipt and Writer.commit returned _ and Writer.close returned _
+  }
+
+  claim if succeeds { io.write_stdout returned _ }
+
+  commit_last(edit writer)
+  last_id = writer.close()
+  io.write_stdout(receipt) catch _ { fail OutputLost { last_id } }
+}
+
 pub fn run(folder: Path, source: Str, author: Text?) {
+  claim before io.write_stdout(_) {
+    after Writer.add returned _ { Writer.commit returned _ }
+  }
+
   parsed = script.parse(source)
   var targets = Set<Target>()
   parsed.add_reads(edit targets)
@@ -67,19 +79,47 @@ pub fn load(folder: Path, input: [u8], author: Text?) {
     if is_transaction(line) { parse_line(line, index + 1).add_reads(edit targets) }
   }
 
+  // The receipts have a task of their own, so the load never waits for whoever reads them.
   selection = Selection.of(targets.keys())
+  (last_id, is_printed) = with Outbox = outbox.empty() {
+    tasks.all(() => {
+      id = run_lines(folder, lines, selection, author) catch e {
+        outbox.close()
+        fail e
+      }
+
+      outbox.close()
+      id
+    }, outbox.print_all)
+  }
+
+  if not is_printed { fail OutputLost { last_id } }
+}
+
+// Returns the number of the store's latest transaction.
+fn run_lines(folder: Path, lines: [Str], selection: Selection, author: Text?) -> Int {
+  // No receipt is posted while a transaction that has been queued is still waiting for its commit.
+  claim before outbox.post(_) {
+    after Writer.add returned _ { Writer.commit returned _ }
+  }
+
+  // It holds the lock throughout, so it mustn't wait for a reader.
+  claim never uses Stdout
+
   var writer = Writer.open(folder)
   var stored = writer.store.records(selection), receipts = ""
   for index, line in lines {
     if not is_transaction(line) { continue }
     if writer.is_due_to_seal() {
-      commit(edit writer, edit receipts)
+      writer.commit()
+      outbox.post(replace(edit receipts, ""))
       writer.seal()
     }
 
     parsed = parse_line(line, index + 1)
     outcome = execute.run(parsed, stored) catch refusal {
-      commit(edit writer, edit receipts)
+      writer.commit()
+      outbox.post(receipts)
       fail BadLine.refused(index + 1, refusal)
     }
 
@@ -88,7 +128,9 @@ pub fn load(folder: Path, input: [u8], author: Text?) {
     receipts.add(report.receipt(id, outcome.results))
   }
 
-  finish(writer, receipts)
+  commit_last(edit writer)
+  outbox.post(receipts)
+  writer.close()
 }
 
 // Appends the compensating transaction, if `code` is that of the preview as it stands now. The lock
@@ -122,6 +164,10 @@ pub fn confirm(folder: Path, bad_id: Int, code: Str, author: Text?) {
 
   // It only succeeds once it has added that transaction, and listed each of those dependents.
   claim if succeeds { Writer.add called and io.write_stdout returned _ }
+  claim before io.write_stdout(_) {
+    after Writer.add returned _ { Writer.commit returned _ }
+  }
+
   claim before io.write_stdout(text) {
     last Preview.of(_, _) returned previewed
       and last Writer.add(_, _, _, _) returned id

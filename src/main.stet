@@ -6,14 +6,14 @@ import system
 import ./commands
 import ./execute
 import ./inspect
+import ./outbox
 import ./preview
 import ./store
 import ./verify
 
-// No receipt is printed while a transaction that has been queued is still waiting for its commit.
-claim before io.write_stdout(_) {
-  after store.Writer.add returned _ { store.Writer.commit returned _ }
-}
+// Receipts leave in just these two ways, whose callers claim that the commit comes first.
+claim never uses io.write_stdout except [commands.finish, outbox.print_all]
+claim never uses outbox.post except [commands.run_lines]
 
 // A store that logs what each transaction reads and writes, and can undo an old one.
 data Options { store: cli.File, command: Command }

@@ -1,7 +1,7 @@
 // These tests run the real main on a simulated machine.
 import server/scenarios {
-  CommandResult, check_all_or_nothing, check_concurrent, power_loss, read_file_bytes, remove_file,
-  run_command, start_command, write_file,
+  CommandResult, becomes_true, set_disk_fault, check_all_or_nothing, check_concurrent, power_loss,
+  read_file_bytes, remove_file, run_command, start_command, write_file,
 }
 import ./index { Span }
 import ./log
@@ -84,6 +84,28 @@ test "a transaction whose receipt can't be printed is committed all the same" wi
     process.close_output()
     expect process.wait_for_exit(1m) == 3
     expect output_of("list") == "a = 1\n"
+  })
+}
+
+test "a load whose receipts can't be printed runs to its end, and says so" with scenarios {
+  with_store(each(large, tiny), () => {
+    write_file("work", "set a = 1\nset a = 2\nset a = 3")
+    process = start_command("db load work")
+    process.close_output()
+    expect process.wait_for_exit(1m) == 3
+    expect process.stderr() == "retract: output was lost, but all up to #3 is committed\n"
+    expect output_of("list") == "a = 3\n"
+  })
+}
+
+test "a load prints each segment's receipts without waiting for its own end" with scenarios {
+  with_store(tiny, () => {
+    write_file("work", "set a = 1\n".repeat(10))
+    set_disk_fault(:slow(100ms))
+    process = start_command("db load work")
+    expect becomes_true(1m, () => process.stdout().starts_with("committed #1\n"))
+    expect not process.stdout().contains("#10")
+    expect process.wait_for_exit(1m) == 0
   })
 }
 

@@ -519,3 +519,6 @@ pub fn Writer.seal(edit self) {
   @store.sealed.push(Segment { span, has_index: true })
   @store.recent.clear()
 }
+
+// Lets other runs in, and returns the number of the latest commit.
+pub fn Writer.close(take self) -> Int { @store.last_id() }

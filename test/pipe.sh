@@ -20,7 +20,7 @@ test "$("$PROGRAM" db list 'order.*')" = 'order.1 = 6'
 # Whatever the command, a reader that stalls holds up nobody else, and later gets all of the output.
 stall() {
   echo "stalling $1"
-  { "$PROGRAM" db "$@"; echo $? > status; } | {
+  { set +e; "$PROGRAM" db "$@"; echo $? > status; } | {
     read -r first
     timeout 20 "$PROGRAM" db run 'set rival = sum(rival) + 1' > /dev/null
     { echo "$first"; cat; } > output

@@ -1,0 +1,42 @@
+// The receipts of a load, on their way to standard output.
+//
+// A load holds the store's lock, and whoever reads its output may be waiting for that lock. So it
+// posts its receipts here, without waiting for that reader, and another task prints them.
+import io
+import queue { Queue }
+import tasks
+
+pub shared port Outbox = Queue<Text> { handle }
+
+pub fn empty() -> Queue<Text> { Queue<Text>.new(Size.largest()) }
+
+fn handle(take request: queue.Request<Text>) -> queue.Response<Text> { Outbox.handle(request) }
+
+// Once output has been lost, the receipts are dropped.
+pub fn post(take receipts: Text) {
+  _ = queue.put(handle, receipts)
+  _ = tasks.yield_now()  // If the reader is ready, they're printed before the load goes on.
+}
+
+pub fn close() { queue.close(handle) }
+
+fn next() -> Text? {
+  if queue.pop(handle) is :ok(receipts) { receipts } else { none }
+}
+
+// Prints all that's posted until the outbox is closed. Returns false if output was lost.
+pub fn print_all() -> Bool {
+  claim before io.write_stdout(text) { last next returned some(posted) and text == posted }
+
+  // A load that fails cancels this task, but still owes the receipts of what it committed.
+  tasks.uncanceled(forever, () => {
+    while next() is some(receipts) {
+      io.write_stdout(receipts) catch _ {
+        close()
+        return false
+      }
+    }
+
+    true
+  })
+}
