@@ -312,6 +312,21 @@ test "whatever fails in a load, no acknowledged transaction is lost" with scenar
   })
 }
 
+test "a killed command's transaction outlasts a power cut, once log has shown it" with scenarios {
+  with_store(large, () => {
+    _ = output_of("run 'set a = 1'")
+    set_disk_fault(:slow(1m))
+    process = start_command("db run 'set a = 2'")
+    expect becomes_true(1s, () => contents_of(first_log).contains("set a = 2"))
+    process.signal(:kill)
+    set_disk_fault(:ok)
+
+    expect output_of("log").contains("#2 ")
+    power_loss()
+    expect output_of("list") == "a = 2\n"
+  })
+}
+
 test "whatever fails, init makes a store or can be run again" with scenarios {
   scenarios.run(main, autostart: false, () => check_all_or_nothing("db init", reads: ["db list"]))
 }
