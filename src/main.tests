@@ -515,6 +515,22 @@ test "whatever fails, an undo is there whole or not at all" with scenarios {
   )
 }
 
+test "whatever fails in a write, what the next command says outlasts a power cut" with scenarios {
+  with_store(each(large, tiny), () => {
+    _ = output_of("run 'set a = 1'")
+    write_file("work", "set a = 2\nset a = 3")
+    write = each("run 'set a = 2'", "load work", confirmation_of(1))
+    simulate(() => _ = run_command("db {write}"))
+
+    // One only looks. The other opens the store to write, and says what it found as it rolls back.
+    question = each("db log", "db run 'check sum(a) < 0'")
+    answer = run_command(question)
+    expect answer.exit_code <= 1
+    power_loss()
+    expect run_command(question) == answer
+  })
+}
+
 test "a transaction can't slip in between a confirmation's check and its commit" with scenarios {
   with_shop(large, () => {
     confirmation = "db {confirmation_of(2)}"
