@@ -11,7 +11,7 @@
 - **Is rule 6 worth another sync for each commit?** It's taken not to be. A log that has lost its
   end, by a cut or by zeros, is noticed because a file, `N.committed`, is named after the latest
   commit. A power cut just after a commit, or a failed rename, can leave that name behind until the
-  next write. If the log's end is also damaged in that time, the loss of the transactions after N
+  next command. If the log's end is also damaged in that time, the loss of the transactions after N
   looks like a crash. Nor can a store tell that its whole folder was put back to an older copy.
 
 ## Rules that must always hold
@@ -42,7 +42,10 @@
 - `load` runs nothing if any line is malformed. It stops at the first line that's rolled back, and
   the earlier ones stay committed.
 - A command that's killed, or exits with 3, may have committed work that it didn't acknowledge. So
-  look at `log` before repeating it.
+  look at `log` before repeating it. What `log` shows is as safe as what a receipt acknowledged.
+- For that, the first command after a crash may replace the newest log with a copy, even if it only
+  looks. Without the room or the permission it just syncs the log, which isn't enough if the disk
+  has failed a sync of it before.
 - Other commands wait while one is writing, and that includes the whole of a `load`. They never wait
   for its output to be read, so a command can be piped into others on the same store.
 - A `load` keeps its unread receipts in memory. If its output is closed, it still runs to its end.

@@ -224,9 +224,28 @@ test "every command refuses a store that has lost a commit, until that's accepte
 
     expect contents_of(first_log) == zeroed
 
-    // A store with no witness, as an older version left it, gets one at its next write.
+    // A store with no witness, as an older version left it, gets one at its next command.
     remove_file("db/000000000003.committed")
     expect output_of("run 'get a'") == "a = 1\ncommitted #2\n"
+    write_file(first_log, older)
+    expect run_command("db list").exit_code == 3
+  })
+}
+
+test "a witness that's behind is caught up by a command that only looks" with scenarios {
+  with_store(large, () => {
+    _ = output_of("run 'set a = 1'")
+    older = contents_of(first_log)
+    _ = output_of("run 'set a = 2'")
+    remove_file("db/000000000002.committed")
+    write_file("db/000000000001.committed", "")
+
+    // With no room for that, the store can still be read.
+    set_disk_fault(:full)
+    expect output_of("list") == "a = 2\n"
+    set_disk_fault(:ok)
+
+    expect output_of("list") == "a = 2\n"
     write_file(first_log, older)
     expect run_command("db list").exit_code == 3
   })
@@ -342,6 +361,15 @@ test "two commands at once act as if one ran after the other" with scenarios {
   with_store(each(large, tiny), () => {
     _ = output_of("run 'set a = 1'")
     check_concurrent(first.arguments, second.arguments, reads: ["db list"])
+  })
+}
+
+test "two commands that both find the witness behind take turns too" with scenarios {
+  second = each(Concurrent.add, Concurrent.list)
+  with_store(large, () => {
+    _ = output_of("run 'set a = 1'")
+    remove_file("db/000000000001.committed")
+    check_concurrent(Concurrent.list.arguments, second.arguments, reads: ["db list"])
   })
 }
 

@@ -10,6 +10,7 @@
 //
 // A log that has lost its end looks like one that a crash tore, so only the witness can tell them
 // apart. It's renamed after each sync, so it may lag behind the log, but is never ahead of it.
+// Whoever finds it behind makes the log safe, and catches it up, before anything is shown or added.
 part proofs/store
 
 import bytes { Bytes }
@@ -159,10 +160,37 @@ fn load(folder: Path) -> Store {
   Store { folder, settings, sealed, recent: transactions, tail, witnessed_id }
 }
 
+// Whether all of the transactions are known to be on the disk.
+fn Store.is_witnessed(self) -> Bool { @recent.is_empty() or @witnessed_id == @last_id() }
+
+// Like `load`, but first makes safe what a writer that was killed, or that failed, may have left
+// unsynced. The caller has to hold the lock alone.
+fn recover(folder: Path) -> Store {
+  found = load(folder)
+  if found.is_witnessed() { return found }
+
+  // Bytes whose sync has failed still read back, and only a copy can save them.
+  path = found.active_log()
+  io.save(path, io.read(path)) catch io.Error { reason: :denied | :read_only | :full, .. } {
+    io.sync(path)
+    io.sync(folder)
+    return found
+  }
+
+  var saved = load(folder)
+  saved.note_latest_commit()
+  saved
+}
+
 // Opens a store to read. That only holds writers up for a moment.
 pub fn open(folder: Path) -> Store {
-  _lock = lock(folder, true)
-  load(folder)
+  shared_lock = lock(folder, true)
+  found = load(folder)
+  if found.is_witnessed() { return found }
+
+  _ = take shared_lock
+  _lock = lock(folder, false)
+  recover(folder)
 }
 
 // Returns the number of the latest transaction, or 0 if there's none.
@@ -171,6 +199,8 @@ pub fn Store.last_id(self) -> Int { @tail.next_id - 1 }
 fn Store.active_span(self) -> Span {
   Span { first_id: @tail.next_id - @recent.size, last_id: @last_id() }
 }
+
+fn Store.active_log(self) -> Path { "{@folder}/{log_name(@active_span().first_id)}" }
 
 // Returns all the segments, with the oldest first.
 pub fn Store.segments(self) -> List<Segment> {
@@ -433,7 +463,7 @@ fn Store.restore_indexes(edit self) {
 
 pub fn Writer.open(folder: Path) -> Writer {
   held = lock(folder, false)
-  var store = load(folder)
+  var store = recover(folder)
   store.restore_indexes()
   Writer { tail: store.tail, store, lock: held }
 }
@@ -466,6 +496,12 @@ fn Store.move_witness(edit self) {
   @witnessed_id = @last_id()
 }
 
+fn Store.note_latest_commit(edit self) {
+  @move_witness() catch e {
+    Log.line("retract: noting the latest commit is left to the next command: {e}")
+  }
+}
+
 // Makes the queued transactions durable.
 pub fn Writer.commit(edit self) {
   // It only succeeds after a sync that came when the queued bytes, and no others, had been added.
@@ -483,7 +519,7 @@ pub fn Writer.commit(edit self) {
   claim before io.Appender.add(_, _) { not io.Appender.add called or io.Appender.sync returned _ }
 
   if @pending.is_empty() { return }
-  var file = io.open_appender("{@store.folder}/{log_name(@store.active_span().first_id)}")
+  var file = io.open_appender(@store.active_log())
   file.cut_to(@store.tail.size)  // A crash may have left a torn end.
   file.add(@pending_bytes)
   file.sync()
@@ -492,10 +528,7 @@ pub fn Writer.commit(edit self) {
   @pending_bytes.clear()
 
   // The transactions are safe without a witness or a mark, so neither may fail the commit.
-  @store.move_witness() catch e {
-    Log.line("retract: noting the latest commit is left to the next write: {e}")
-  }
-
+  @store.note_latest_commit()
   var marked = @tail
   file.add(marked.mark()) catch _ { return }
   (@tail, @store.tail) = (marked, marked)
