@@ -346,6 +346,29 @@ test "a killed command's transaction outlasts a power cut, once log has shown it
   })
 }
 
+// Commits `set a = 1`, with an author so long that the log then has `size` bytes.
+fn fill_log_to(size: Int) {
+  _ = output_of("run 'set a = 1' --by {"x".repeat(1000)}")
+  overhead = contents_of(first_log).size - 1000
+  _ = output_of("run 'set a = 1' --by {"x".repeat(size - 1000 - 2 * overhead)}")
+  expect contents_of(first_log).size == size
+}
+
+const disk_block = 4096
+
+test "a sync that fails doesn't cost a later transaction" with scenarios {
+  with_store(large, () => {
+    fill_log_to(disk_block + 8)
+    set_disk_fault(:error)
+    expect run_command("db run 'set a = 2'").exit_code == 3
+    set_disk_fault(:ok)
+
+    expect output_of("run 'set a = 3'") == "committed #3\n"
+    power_loss()
+    expect output_of("list") == "a = 3\n"
+  })
+}
+
 test "whatever fails, init makes a store or can be run again" with scenarios {
   scenarios.run(main, autostart: false, () => check_all_or_nothing("db init", reads: ["db list"]))
 }
