@@ -369,6 +369,24 @@ test "a sync that fails doesn't cost a later transaction" with scenarios {
   })
 }
 
+test "wherever a log ends in a block, no fault costs an acknowledged transaction" with scenarios {
+  set_time_limit(120s)
+
+  // The block's edge is in the next transaction, at either end of a mark, in it, or before it.
+  size = disk_block + each(-8, 0, 8, 16, 24)
+  with_store(large, () => {
+    fill_log_to(size)
+    var receipts = ""
+    simulate(() => for _ in 0..2 { receipts.add(run_command("db run 'set a = it + 1'").stdout) })
+
+    receipts.add(output_of("run 'set a = it + 1'"))
+    power_loss()
+    logged = output_of("log").lines().size
+    expect logged >= 2 + receipts.count("committed") and receipts.ends_with(" #{logged}\n")
+    expect output_of("list") == "a = {logged - 1}\n"
+  })
+}
+
 test "whatever fails, init makes a store or can be run again" with scenarios {
   scenarios.run(main, autostart: false, () => check_all_or_nothing("db init", reads: ["db list"]))
 }
