@@ -15,6 +15,7 @@ pub data Damage { offset: Size }
 // The end of a log's intact part, which is where the next transaction goes.
 pub type Tail {
   pub readonly size: Size,
+  pub readonly frames_end: Size,  // There's nothing but marks from here to `size`.
   pub readonly next_id: Int,
   // Each frame's seed is the checksum of the one before it. So a frame that was cut off after one
   // crash can't come back after another, behind a different transaction.
@@ -22,7 +23,7 @@ pub type Tail {
 }
 
 pub fn Tail.of_empty_log(first_id: Int) -> Tail {
-  Tail { size: 0, next_id: first_id, checksum: u32.wrap(first_id) }
+  Tail { size: 0, frames_end: 0, next_id: first_id, checksum: u32.wrap(first_id) }
 }
 
 // Appends a transaction's bytes to `out`, and moves past them.
@@ -32,6 +33,7 @@ pub fn Tail.put(edit self, edit out: List<u8>, transaction: Transaction) {
   payload = bytes.encode(transaction)
   @checksum = frame.put(edit out, payload, @checksum)
   @size += frame.header_size + payload.size
+  @frames_end = @size
   @next_id += 1
 }
 
@@ -42,6 +44,13 @@ pub fn Tail.mark(edit self) -> List<u8> {
   mark = mark_at(@size)
   @size += mark_size
   mark
+}
+
+// Returns the bytes from `frames_end` to `size`.
+pub fn Tail.last_marks(self) -> List<u8> {
+  var marks = List<u8>()
+  for offset in @frames_end..@size by mark_size { marks.append(mark_at(offset)) }
+  marks
 }
 
 fn is_mark_at(data: [u8], offset: Size) -> Bool {
@@ -66,6 +75,7 @@ pub fn parse(data: [u8], first_id: Int) -> Contents {
     transactions.push(transaction)
     tail.checksum = found.checksum
     tail.size += frame.header_size + found.payload.size
+    tail.frames_end = tail.size
     tail.next_id += 1
   }
 

@@ -31,7 +31,7 @@ test "what's written is read back" (entries: List<(Transaction, Bool)>) {
     if is_marked { data.append(tail.mark()) }
   }
 
-  expect tail.size == data.size
+  expect tail.size == data.size and data[tail.frames_end..] == tail.last_marks()
   expect parse(data, 1) == Contents { transactions, tail }
 }
 

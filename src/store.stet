@@ -504,14 +504,17 @@ fn Store.note_latest_commit(edit self) {
 
 // Makes the queued transactions durable.
 pub fn Writer.commit(edit self) {
-  // It only succeeds after a sync that came when the queued bytes, and no others, had been added.
+  // It only succeeds after a sync that came when the last mark and the queued bytes, and no others,
+  // had been added.
   claim if succeeds and not (old @pending).is_empty() {
-    any io.Appender.sync(synced) returned _ { synced.added == old @pending_bytes }
+    any io.Appender.sync(synced) returned _ {
+      synced.added == (old @store.tail).last_marks() + old @pending_bytes
+    }
   }
 
-  // It cuts off nothing but what follows the log's intact part, and does that before it adds.
+  // It cuts off nothing but what follows the log's last transaction, and does that before it adds.
   claim before io.Appender.cut_to(_, size) {
-    size == old @store.tail.size and not io.Appender.add called
+    size == old @store.tail.frames_end and not io.Appender.add called
   }
 
   // The witness and the mark say that the log was synced, so neither comes before that.
@@ -520,8 +523,11 @@ pub fn Writer.commit(edit self) {
 
   if @pending.is_empty() { return }
   var file = io.open_appender(@store.active_log())
-  file.cut_to(@store.tail.size)  // A crash may have left a torn end.
-  file.add(@pending_bytes)
+
+  // A crash may have left a torn end. The last mark is written again too, since it wasn't synced:
+  // a sync that failed would lose it, and only what this turn has added is then cut back.
+  file.cut_to(@store.tail.frames_end)
+  file.add(@store.tail.last_marks() + @pending_bytes)
   file.sync()
   @store.recent.append(replace(edit @pending, []))
   @store.tail = @tail
