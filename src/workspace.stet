@@ -9,6 +9,7 @@ pub unique type Workspace {
   stored: read Records,
   reads: Map<Text, Value> = Map(),
   scans: List<Scan> = [],
+  scanned_prefixes: Set<List<u8>> = Set(),
   writes: Records = SortedMap.new(),
 }
   claim @writes.is_valid()
@@ -16,6 +17,9 @@ pub unique type Workspace {
     every key: Text {
       if scan.own_keys.has(key) { @writes.has(key) }
     }
+  }
+  claim every prefix: List<u8> {
+    @scanned_prefixes.has(prefix) == any scan in @scans { scan.prefix.bytes == prefix }
   }
   // Nothing is ever taken out of the log.
   claim every method {
@@ -87,6 +91,17 @@ fn add_under(edit found: List<(Text, Value)>, from: Records, prefix: Str, hidden
   }
 }
 
+fn Workspace.has_scan_over(self, prefix: Str) -> Bool {
+  // Old logs are compared with a replay, so just the same scans have to be left out as ever.
+  claim result == any scan in @scans { prefix.starts_with(scan.prefix) }
+
+  for size in 0..=prefix.size {
+    if @scanned_prefixes.has(prefix.bytes[..size]) { return true }
+  }
+
+  false
+}
+
 // Returns the records under a prefix, in order of key.
 pub fn Workspace.read_prefix(edit self, prefix: Str) -> List<(Text, Value)> {
   // It logs every key under the prefix, even an absent one, unless the transaction has written it.
@@ -119,7 +134,8 @@ pub fn Workspace.read_prefix(edit self, prefix: Str) -> List<(Text, Value)> {
   add_under(edit found, @stored, prefix, own_keys)
 
   // An earlier scan that covers this one has read all that this one does.
-  if not @scans.any(earlier => prefix.starts_with(earlier.prefix)) {
+  if not @has_scan_over(prefix) {
+    @scanned_prefixes.add(prefix.bytes)
     @scans.push(Scan { prefix, own_keys })
   }
 
