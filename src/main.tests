@@ -293,6 +293,13 @@ test "a missing segment is reported" with scenarios {
   })
 }
 
+test "a missing log isn't blamed on the index before it" with scenarios {
+  with_sealed_store(() => {
+    remove_file("db/000000000002.log")
+    expect run_command("db verify") == failure(3, "000000000002.log is damaged: it's missing")
+  })
+}
+
 test "the loss of the newest segments is reported, though what's left is whole" with scenarios {
   with_sealed_store(() => {
     for name in ["3.log", "3.index", "4.log", "2.index"] { remove_file("db/00000000000{name}") }
