@@ -300,6 +300,30 @@ test "a missing log isn't blamed on the index before it" with scenarios {
   })
 }
 
+test "whichever sealed file is harmed, and however, verify names that one" with scenarios {
+  name = "00000000000{each(1..=3)}.{each("log", "index")}"
+  with_sealed_store(() => {
+    intact = contents_of("db/{name}")
+    neighbor = contents_of("db/00000000000{Int(name[11] - '0') % 3 + 1}{name[12..]}")
+    for harmed in [[], copy intact[..intact.size / 2], List.filled(intact.size, u8(0)), neighbor] {
+      write_file("db/{name}", harmed)
+      expect run_command("db verify").stderr.starts_with("retract: {name} is damaged")
+    }
+
+    // Only an index may be removed.
+    remove_file("db/{name}")
+    result = run_command("db verify")
+    if name.ends_with(".index") {
+      expect result.exit_code == 0
+    } else {
+      expect result.stderr.starts_with("retract: {name} is damaged")
+    }
+
+    write_file("db/{name}", intact)
+    expect output_of("verify").starts_with("ok: 3 transactions")
+  })
+}
+
 test "the loss of the newest segments is reported, though what's left is whole" with scenarios {
   with_sealed_store(() => {
     for name in ["3.log", "3.index", "4.log", "2.index"] { remove_file("db/00000000000{name}") }
