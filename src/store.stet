@@ -138,9 +138,12 @@ fn load(folder: Path) -> Store {
   logs = numbers_of(names, log_name)
   indexes = Set.of(numbers_of(names, index_name))
   if logs.first() != 1 { fail Problem.damaged(log_name(1), "it's missing") }
+  if indexes.difference(Set.of(logs)).keys().min() is some(first_id) {
+    fail Problem.damaged(log_name(first_id), "it's missing")
+  }
 
   active_id = logs[logs.size - 1]
-  if indexes.any(first_id => first_id >= active_id) {
+  if indexes.has(active_id) {
     fail Problem.damaged(log_name(active_id), "it was sealed, and the log after it is missing")
   }
 
