@@ -162,6 +162,16 @@ test "only init makes a store, and only once" with scenarios {
   })
 }
 
+test "a file that's given as the store names no store" with scenarios {
+  path = each("work", "work/db", "db/settings")
+  command = each("list", "verify", "undo 1", "run 'get a'", "load work", "undo 1 --confirm 0")
+  with_store(large, () => {
+    write_file("work", "set a = 1")
+    expect run_command("{path} {command}")
+      == failure(2, "there's no store here; make one with init")
+  })
+}
+
 test "a torn end is dropped, and written over" with scenarios {
   with_store(large, () => {
     _ = output_of("run 'set a = 1'")
