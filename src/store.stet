@@ -99,7 +99,7 @@ pub fn create(folder: Path, segment_size: SegmentSize) {
 }
 
 fn lock(folder: Path, shared: Bool) -> io.Lock {
-  io.lock("{folder}/", shared: shared) catch io.Error { reason: :missing, .. } {
+  io.lock("{folder}/", shared: shared) catch io.Error { reason: :missing | :not_folder, .. } {
     fail Problem.not_a_store
   }
 }
