@@ -47,7 +47,13 @@ fn finish(take writer: Writer, receipt: Str) {
   io.write_stdout(receipt) catch _ { fail OutputLost { last_id } }
 }
 
+// Whether this is all that the latest script read and wrote.
+spec fn is_latest_footprint(footprint: Footprint) -> Bool {
+  last execute.run(_, _) returned outcome and identical(footprint, outcome.footprint)
+}
+
 pub fn run(folder: Path, source: Str, author: Text?) {
+  claim before Writer.add(_, _, _, footprint) { is_latest_footprint(footprint) }
   claim before io.write_stdout(_) {
     after Writer.add returned _ { Writer.commit returned _ }
   }
@@ -98,6 +104,8 @@ pub fn load(folder: Path, input: [u8], author: Text?) {
 
 // Returns the number of the store's latest transaction.
 fn run_lines(folder: Path, lines: [Str], selection: Selection, author: Text?) -> Int {
+  claim before Writer.add(_, _, _, footprint) { is_latest_footprint(footprint) }
+
   // No receipt is posted while a transaction that has been queued is still waiting for its commit.
   claim before outbox.post(_) {
     after Writer.add returned _ { Writer.commit returned _ }
