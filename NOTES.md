@@ -13,6 +13,12 @@
   commit. A power cut just after a commit, or a failed rename, can leave that name behind until the
   next command. If the log's end is also damaged in that time, the loss of the transactions after N
   looks like a crash. Nor can a store tell that its whole folder was put back to an older copy.
+- **Should a store notice a file from another store, or from a copy that has since diverged?** It's
+  taken not to have to. An intact index with the same transaction numbers is believed, so `list`
+  shows the other store's values until `verify` reports it. Refusing it would take a new format.
+- **Should a likely typo be refused?** It isn't, if it fits the grammar. `set a*=2` sets every key
+  that starts with `a` to 2, `set_x = 1` sets `_x`, and a pasted no-break space is part of a key.
+  `verify` parses old scripts again, so a stricter grammar would have to go on accepting those.
 
 ## Rules that must always hold
 1. After an undo, every record is what it would be if the bad transaction and those that depended on
@@ -50,6 +56,9 @@
   for its output to be read, so a command can be piped into others on the same store.
 - A `load` keeps its unread receipts in memory. If its output is closed, it still runs to its end.
 - An index file may be removed. Reads then use its log, and the next write makes it again.
-- A store that has lost committed transactions refuses every command, until its log is restored or
-  its `N.committed` file is removed. After a removal, the lost transactions' numbers are used again.
+- A store whose newest log has lost committed transactions refuses every command, until that log is
+  restored or its `N.committed` file is removed. After a removal, their numbers are used again.
+- A store that has an index without its log refuses every command too. Other damage to a sealed
+  segment only stops the commands that read the damaged part, and `verify`.
+- A folder that has lost its `settings` isn't a store until `init` is run, which keeps its history.
 - History is never discarded, so a store only grows.

@@ -86,9 +86,9 @@ that history. `Store.holds` in src/store.stet says just what that means.
 - A lookup gives each wanted key's latest value, whichever segment it's in (src/store.stet).
 
 **Proved with no such condition:**
-- A script's statements reach the records through one workspace. That logs each key that they ask
-  for, by name or by pattern, unless the script has written it itself. It logs no other key, and
-  returns no other stored record (src/workspace.stet).
+- Each key that a script asks its workspace for, by name or by pattern, is logged with it as a read,
+  unless the script has written that key itself. No other key is, and the workspace returns no other
+  stored record (src/workspace.stet).
 - A confirmation adds at most one transaction, and only if it has made a preview itself whose code
   is the one given. That transaction writes just the preview's changes and records just its
   dependents, and the receipt lists each of them. A code has 16 characters.
@@ -99,12 +99,14 @@ that history. `Store.holds` in src/store.stet says just what that means.
 - The condition above: listing the segments, encoding and decoding logs and indexes, and dividing an
   index into blocks. So is noticing a damaged file, or a log that has lost its end. NOTES.md says
   when that loss can be missed.
-- Parsing a script, working out its values, and fetching all the keys that it may read. So it's
-  tested, and not proved, that a survivor which is run again writes what it logged.
-- The wording of a preview, and that its code changes when it does. The code is 64 bits of the
-  preview's SHA-256, so two previews could share one, at odds of 1 in 2^64.
-- That a kill, a power cut or a failing disk loses nothing that was acknowledged and leaves no part
-  of a transaction, and that commands which run at once take turns.
+- Parsing a script, fetching all the keys that it may read, and working out its values from those in
+  its workspace alone. So it's tested, and not proved, that a survivor which is run again writes
+  what it logged.
+- The wording of a preview, that its code is accepted, and that the code changes when the preview
+  does. It's 64 bits of the preview's SHA-256, so two previews could share one, at odds of 1 in 2^64.
+- That a kill, a power cut or a failing disk loses nothing that was acknowledged or shown, and leaves
+  no part of a transaction.
+- That commands which run at once take turns, and that none waits for another's output to be read.
 
 src/model.tests compares the whole program with a model that runs the surviving history again, and
 works out each preview for itself. Its histories have every kind of statement, rollbacks, loads,
