@@ -129,6 +129,11 @@ pub fn Workspace.read_prefix(edit self, prefix: Str) -> List<(Text, Value)> {
     if @writes.get(key) is some(value) {
       prove not key.starts_with(prefix) or found.has((key, value))
     }
+
+    // Each own key came from a record that was found.
+    if found.find_where(record => record.0 == key) is some(at) {
+      prove found.has((key, found[at].1))
+    }
   }
 
   add_under(edit found, @stored, prefix, own_keys)
