@@ -137,6 +137,7 @@ fn Trace.cause_in_scan(self, scan: Scan) -> Cause? {
   spec under = sorted.entries_with_prefix(@tainted.entries(), scan.prefix)
   spec var done = 0
   for entry in sorted.with_prefix(@tainted.iter(), scan.prefix) {
+    // The loop has passed the first `done` tainted keys under the prefix.
     invariant 0 <= done <= under.size and identical(_rest.entries(), under[done..])
 
     // The transaction had itself written each tainted key so far.

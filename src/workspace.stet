@@ -126,6 +126,7 @@ pub fn Workspace.read_prefix(edit self, prefix: Str) -> List<(Text, Value)> {
   prove every key: Text {
     own_keys.has(key) == (key.starts_with(prefix) and @writes.has(key))
   } by {
+    // Each of its writes under the prefix was found.
     if @writes.get(key) is some(value) {
       prove not key.starts_with(prefix) or found.has((key, value))
     }
