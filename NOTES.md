@@ -1,21 +1,6 @@
 # Notes
 
 ## Open questions about the spec
-- **Can an undo be undone?** The spec doesn't say, so it's refused. Later transactions have built on
-  the restored values, so the way back is to enter the work again.
-- **Does a bulk statement depend on records that it didn't see?** It's taken to, since a bad delete
-  changes a later sum as much as a bad update does. A pattern such as `price.*` counts as a read of
-  every key that it could match, whether or not there's such a record.
-- **Does writing the same value taint a record?** It's taken to. A transaction depends on whoever
-  last wrote what it read, and values aren't compared.
-- **Is rule 6 worth another sync for each commit?** It's taken not to be. A log that has lost its
-  end, by a cut or by zeros, is noticed because a file, `N.committed`, is named after the latest
-  commit. A power cut just after a commit, or a failed rename, can leave that name behind until the
-  next command. If the log's end is also damaged in that time, the loss of the transactions after N
-  looks like a crash. Nor can a store tell that its whole folder was put back to an older copy.
-- **Should a store notice a file from another store, or from a copy that has since diverged?** It's
-  taken not to have to. An intact index with the same transaction numbers is believed, so `list`
-  shows the other store's values until `verify` reports it. Refusing it would take a new format.
 - **Should a likely typo be refused?** It isn't, if it fits the grammar. `set a*=2` sets every key
   that starts with `a` to 2, `set_x = 1` sets `_x`, and a pasted no-break space is part of a key.
   `verify` parses old scripts again, so a stricter grammar would have to go on accepting those.
@@ -29,9 +14,15 @@
    my confirmation is refused.
 5. A transaction that I was told is committed is never lost or rewritten, even by an undo. After a
    crash, any transaction is there whole or not at all.
-6. If a file is damaged, I'm told so, and don't get a wrong answer.
+6. If a file is damaged, I'm told so, and don't get a wrong answer, within README.md's two limits.
 
 ## Other rules
+- An undo can't be undone. The way back is to enter the work again.
+- A pattern such as `price.*` reads every key that it could match, whether or not it has a record.
+- Writing the same value taints a record. A transaction depends on whoever last wrote what it read,
+  and values aren't compared.
+- A commit gets no second sync, so the renaming of `N.committed` isn't synced.
+- A file from another store, or from a copy that has diverged, needn't be noticed before `verify`.
 - A transaction that only reads is logged, and is listed as a dependent if it saw something tainted.
 - `list`, `log`, `show`, `history`, `verify` and a preview aren't transactions, and aren't logged.
 - A transaction that's rolled back isn't logged, so an undo doesn't list one that bad data blocked.

@@ -71,6 +71,17 @@ keys, `sum(TARGET)`, `count(TARGET)`, `+ - * /` and parentheses.
 Only what a script reads can be traced. If you look a price up and type it into a later script, the
 store can't know, so name the key in the script that uses it.
 
+## Limits
+- **The loss of the latest commits can be missed, if damage follows a power cut.** A log that has
+  lost its end is noticed because a file, `N.committed`, is named after the latest commit. That name
+  isn't synced, so a power cut just after a commit, or a failed rename, can leave it behind until the
+  next command that's able to write to the folder. If the log's end is also cut off or zeroed in that
+  time, the transactions after N are gone with no error, even from `verify`. Nor can a store tell
+  that its whole folder was put back to an older copy.
+- **A file from another store, or from a copy that has since diverged, may be believed.** With an
+  intact index that has the same transaction numbers, commands use the other store's values, and only
+  `verify` reports it. So run `verify` after you put any file back.
+
 ## What's proved, and what's tested
 **Proved of an undo,** for any history, provided that what's read from the store's files is true to
 that history. `Store.holds` in src/store.stet says just what that means.
@@ -97,8 +108,8 @@ that history. `Store.holds` in src/store.stet says just what that means.
 
 **Only tested:**
 - The condition above: listing the segments, encoding and decoding logs and indexes, and dividing an
-  index into blocks. So is noticing a damaged file, or a log that has lost its end. NOTES.md says
-  when that loss can be missed.
+  index into blocks. So is noticing a damaged file, or a log that has lost its end, within the
+  limits above.
 - Parsing a script, fetching all the keys that it may read, and working out its values from those in
   its workspace alone. So it's tested, and not proved, that a survivor which is run again writes
   what it logged.
