@@ -697,3 +697,29 @@ test "verify notices an index that's intact but wrong" with scenarios {
     expect result.exit_code == 3 and result.stderr.contains("000000000001.index is damaged")
   })
 }
+
+// A store that the program wrote while it still accepted slips, with some of each kind in its log.
+// The transcript has commands, each after "$ ", and what that program printed. Neither is ever made
+// again.
+const old_store = embed "golden/old_store/"
+const old_transcript: [u8] = embed "golden/old_store.txt"
+
+test "a store with slips in its log reads, verifies and undoes as it always did" with scenarios {
+  scenarios.run(main, autostart: false, () => {
+    for (name, contents) in old_store { write_file("db/{name}", contents) }
+    for exchange in old_transcript.utf8_lossy().trim_prefix("$ ").split_text("$ ") {
+      (command, printed) = exchange.cut('\n')
+      expect output_of(command) == printed
+    }
+  })
+}
+
+test "a pattern matches an old key that has a no-break space" with scenarios {
+  scenarios.run(main, autostart: false, () => {
+    for (name, contents) in old_store { write_file("db/{name}", contents) }
+    expect output_of("run 'set stock.* = it + 1; get stock.tea*'")
+      .ends_with("\nstock.tea\u{a0} = 8\ncommitted #13\n")
+    expect output_of("run 'delete stock.*; get stock*'") == "committed #14\n"
+    expect output_of("verify").starts_with("ok: 14 transactions")
+  })
+}
