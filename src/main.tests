@@ -78,6 +78,34 @@ test "load runs nothing of a malformed file, and stops at a line that's refused"
   })
 }
 
+// Gives a script to `run` and to `load`. Each has to say where the slip is, and run nothing.
+fn check_slip(source: Str, column: Int, message: Str) {
+  with_store(large, () => {
+    _ = output_of("run 'set price.tea = 3; set price.teapot = 40; set stock.tea = 9; set _old = 1'")
+    before = contents_of(first_log)
+    expect run_command("db run '{source}'") == failure(2, "{message}, on line 1, column {column}")
+    expect run_command("db run 'set a = 1;\n{source}'")
+      == failure(2, "{message}, on line 2, column {column}")
+    expect run_command("db load -", input: "set a = 1\n\n{source}\nset b = 1")
+      == failure(2, "line 3, column {column}: {message}; nothing was run")
+    expect contents_of(first_log) == before
+  })
+}
+
+test "a set that's written with *= or the like is refused" with scenarios {
+  (source, column, slip) = each(
+    ("set price.tea*=2", 14, "*="),
+    ("set price.*=5", 11, "*="),
+    ("set order.1 = price.tea; set stock.tea-=1", 39, "-="),
+    ("set stock.tea/=2", 14, "/="),
+    ("set stock.tea:=5", 14, ":="),
+    ("set stock.tea.=5", 14, ".="),
+  )
+
+  advice = "put a space before `=`, or use `it`, as in `set a = it * 2`"
+  check_slip(source, column, "there's no `{slip}`; {advice}")
+}
+
 test "a transaction whose receipt can't be printed is committed all the same" with scenarios {
   with_store(large, () => {
     process = start_command("db run 'set a = 1'")
