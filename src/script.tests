@@ -59,6 +59,28 @@ test "deep parentheses are refused, and don't overflow the stack" {
   expect complaint("set a = {"(".repeat(100_000)}").ends_with("nested too deeply")
 }
 
+// Any sign before `=` reads as an operator of some other language, whichever signs a target may
+// have.
+test "a set's = can touch a letter, a digit or _, and no other end of a target" {
+  for stem in ["", "a", "a.", "a.1", "é"] {
+    for code in 33..=126 {
+      last = u8(code)
+      name = "{stem}{Char(last)}"
+      target = parse_target(name) catch _ { continue }
+      meaning: List<Statement> = [:set(target, number(-1))]
+      for gap in [" ", "\t", "\n"] { expect parse("set {name}{gap}=-1").statements == meaning }
+
+      for tight in ["set {name}=-1", "set {name}= -1"] {
+        if last.is_letter() or last.is_digit() or last == '_' {
+          expect parse(tight).statements == meaning
+        } else {
+          expect parse(tight) fails error and tight[error.offset..].starts_with("{Char(last)}=")
+        }
+      }
+    }
+  }
+}
+
 fn reads_of(text: Str) -> Text {
   var targets = Set<Target>()
   parse(text).add_reads(edit targets)
