@@ -1,8 +1,8 @@
 # Notes
 
 ## Open questions about the spec
-- **Should a likely typo be refused?** It isn't, if it fits the grammar. `set a*=2` sets every key
-  that starts with `a` to 2, `set_x = 1` sets `_x`, and a pasted no-break space is part of a key.
+- **Should a likely typo be refused?** It isn't, if it fits the grammar. `set_x = 1` sets `_x`,
+  and a pasted no-break space is part of a key.
   `verify` parses old scripts again, so a stricter grammar would have to go on accepting those.
 
 ## Rules that must always hold
@@ -15,6 +15,9 @@
 5. A transaction that I was told is committed is never lost or rewritten, even by an undo. After a
    crash, any transaction is there whole or not at all.
 6. If a file is damaged, I'm told so, and don't get a wrong answer, within README.md's two limits.
+7. A script with one of README.md's slips changes nothing, and I'm told where the slip is.
+8. Every script that's still accepted means just what it did before slips were refused.
+9. Whatever is already in my log means what it did when it was committed.
 
 ## Other rules
 - An undo can't be undone. The way back is to enter the work again.

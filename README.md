@@ -71,6 +71,16 @@ keys, `sum(TARGET)`, `count(TARGET)`, `+ - * /` and parentheses.
 Only what a script reads can be traced. If you look a price up and type it into a later script, the
 store can't know, so name the key in the script that uses it.
 
+### Slips
+These make a script malformed. `run` and `load` exit with 2, give the line and column, and run nothing.
+- **A `set` whose target ends in `*`, `-`, `/`, `:` or `.`, with `=` straight after it,** as in
+  `set a*=2` or `set price.*=5`. To change a value, use `it`, as in `set a = it * 2`. If you meant
+  that target, put a space before `=`, as in `set price.* =5`. `set a=1` and `set a=-1` are valid.
+
+**Any other typo that fits the grammar still commits.** `set stock.tae = 7` makes a new record.
+
+A script that was committed before these rules keeps its meaning, and can be undone like any other.
+
 ## Limits
 - **The loss of the latest commits can be missed, if damage follows a power cut.** A log that has
   lost its end is noticed because a file, `N.committed`, is named after the latest commit. That name

@@ -39,6 +39,10 @@ pub table Comparison | symbol: Str {
   greater            | ">"
 }
 
+// A slip is a likely typo that would otherwise fit the grammar. A new script can't have one, but a
+// log may hold scripts from before that rule, which keep their meaning.
+type Slips = refused | allowed
+
 const digits = ascii_set("0123456789")
 const letters = ascii_set_where(c => c is 'a'..='z' | 'A'..='Z')
 
@@ -162,7 +166,17 @@ fn read_comparison(edit input: scan.Scanner) -> Comparison {
   fail input.error("expected ==, !=, <, <=, > or >=")
 }
 
-fn read_statement(edit input: scan.Scanner) -> Statement {
+// This follows the target of a set. In `set a*=2`, that would be the pattern `a*`.
+fn refuse_sign_before_equals(input: scan.Scanner) {
+  last = input.offset() - 1
+  sign = input.text[last]
+  if sign is '*' | '-' | '/' | ':' | '.' and input.peek_byte() == '=' {
+    advice = "put a space before `=`, or use `it`, as in `set a = it * 2`"
+    fail input.error_at(last, "there's no `{Char(sign)}=`; {advice}")
+  }
+}
+
+fn read_statement(edit input: scan.Scanner, slips: Slips) -> Statement {
   _ = input.skip_to_token()
   start = input.offset()
   match input.eat_word(letters) {
@@ -170,6 +184,7 @@ fn read_statement(edit input: scan.Scanner) -> Statement {
     "delete" => :delete(read_target(edit input))
     "set" => {
       target = read_target(edit input)
+      if slips is :refused { refuse_sign_before_equals(input) }
       input.expect_token("=")
       :set(target, read_sum(edit input, true))
     }
@@ -182,10 +197,10 @@ fn read_statement(edit input: scan.Scanner) -> Statement {
   }
 }
 
-pub fn parse(text: Str) -> Script {
+fn read_script(text: Str, slips: Slips) -> Script {
   var input = scan.new(text), statements = List<Statement>()
   loop {
-    statements.push(read_statement(edit input) catch TooDeep {} {
+    statements.push(read_statement(edit input, slips) catch TooDeep {} {
       fail input.error("the parentheses are nested too deeply")
     })
 
@@ -202,6 +217,11 @@ pub fn parse(text: Str) -> Script {
 
   Script { source, statements }
 }
+
+pub fn parse(text: Str) -> Script { read_script(text, :refused) }
+
+// Parses a script that's already committed. Whatever was once accepted has to stay so here.
+pub fn parse_logged(text: Str) -> Script { read_script(text, :allowed) }
 
 // Parses a key or a pattern that stands by itself.
 pub fn parse_target(text: Str) -> Target {

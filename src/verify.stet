@@ -13,7 +13,7 @@ pub type Mismatch = transaction(Int) | records
 // Runs a script again. It has to read and write just what it did the first time.
 fn replay(edit replayed: Records, logged: Transaction) {
   :script(source) = logged.action else return
-  outcome = execute.run(script.parse(source), replayed) catch _ {
+  outcome = execute.run(script.parse_logged(source), replayed) catch _ {
     fail Mismatch.transaction(logged.id)
   }
 
