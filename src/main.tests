@@ -106,6 +106,17 @@ test "a set that's written with *= or the like is refused" with scenarios {
   check_slip(source, column, "there's no `{slip}`; {advice}")
 }
 
+test "a statement's word that runs on into a key is refused" with scenarios {
+  (source, column, word) = each(
+    ("delete_old", 7, "delete"),
+    ("set_x = 1", 4, "set"),
+    ("set b = 1; getété", 15, "get"),
+    ("check_old > 0", 6, "check"),
+  )
+
+  check_slip(source, column, "expected a space after `{word}`")
+}
+
 test "a transaction whose receipt can't be printed is committed all the same" with scenarios {
   with_store(large, () => {
     process = start_command("db run 'set a = 1'")
