@@ -81,6 +81,22 @@ test "a set's = can touch a letter, a digit or _, and no other end of a target" 
   }
 }
 
+test "the space after a statement's word can be left out, unless a key comes next" {
+  (word, ending) = (each("get", "set", "delete", "check"), each("", "*", "1", "a)", `a"`))
+  closing = if word == "set" { " = 1" } else if word == "check" { "<0" } else { "" }
+  for first in List.filled_by(94, at => Char(u8(33 + at))) + "é€茶🍵".char_list() {
+    rest = "{first}{ending}{closing}"
+    spaced = parse("{word} {rest}") catch _ { continue }
+    is_key = { parse_key("{first}") == "{first}" } catch _ { false }
+    if is_key {
+      expect parse("{word}{rest}") fails error
+        and error.offset == if first is 'a'..='z' | 'A'..='Z' { 0 } else { word.size }
+    } else {
+      expect parse("{word}{rest}").statements == spaced.statements
+    }
+  }
+}
+
 fn reads_of(text: Str) -> Text {
   var targets = Set<Target>()
   parse(text).add_reads(edit targets)
