@@ -1,8 +1,8 @@
 # Notes
 
 ## Open questions about the spec
-- **Should a likely typo be refused?** It isn't, if it fits the grammar. `set_x = 1` sets `_x`,
-  and a pasted no-break space is part of a key.
+- **Should a likely typo be refused?** It isn't, if it fits the grammar. A pasted
+  no-break space is part of a key.
   `verify` parses old scripts again, so a stricter grammar would have to go on accepting those.
 
 ## Rules that must always hold
@@ -39,6 +39,7 @@
 - A bulk `set` works out all its new values before it writes any, and creates no records.
 - A text can't hold a control character, and its only escapes are `\"` and `\\`. A key can't be `it`,
   and any printable character outside ASCII counts as a letter. Parentheses nest up to 199 deep.
+- Only a key can't touch a statement's word, so `check1<2` and `check-1<a` are valid.
 - `load` runs nothing if any line is malformed. It stops at the first line that's rolled back, and
   the earlier ones stay committed.
 - A command that's killed, or exits with 3, may have committed work that it didn't acknowledge. So

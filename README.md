@@ -76,6 +76,8 @@ These make a script malformed. `run` and `load` exit with 2, give the line and c
 - **A `set` whose target ends in `*`, `-`, `/`, `:` or `.`, with `=` straight after it,** as in
   `set a*=2` or `set price.*=5`. To change a value, use `it`, as in `set a = it * 2`. If you meant
   that target, put a space before `=`, as in `set price.* =5`. `set a=1` and `set a=-1` are valid.
+- **A statement's word that runs straight on into a key,** as in `delete_old`. `get*` and
+  `check(a)<0` are valid.
 
 **Any other typo that fits the grammar still commits.** `set stock.tae = 7` makes a new record.
 

@@ -13,6 +13,9 @@ pub type Statement =
   | delete(Target)
   | check(Expression, Comparison, Expression)
 
+// The word that a statement starts with.
+type Word = get | set | delete | check
+
 pub type Expression =
   | literal(Value)
   | record(Text)
@@ -166,6 +169,13 @@ fn read_comparison(edit input: scan.Scanner) -> Comparison {
   fail input.error("expected ==, !=, <, <=, > or >=")
 }
 
+// This follows a statement's word. In `delete_old`, the rest would be the key `_old`.
+fn refuse_key_after_word(input: scan.Scanner, word: Word) {
+  if input.peek() is some(next) and starts_key(next) {
+    fail input.error("expected a space after `{word.name}`")
+  }
+}
+
 // This follows the target of a set. In `set a*=2`, that would be the pattern `a*`.
 fn refuse_sign_before_equals(input: scan.Scanner) {
   last = input.offset() - 1
@@ -179,21 +189,24 @@ fn refuse_sign_before_equals(input: scan.Scanner) {
 fn read_statement(edit input: scan.Scanner, slips: Slips) -> Statement {
   _ = input.skip_to_token()
   start = input.offset()
-  match input.eat_word(letters) {
-    "get" => :get(read_target(edit input))
-    "delete" => :delete(read_target(edit input))
-    "set" => {
+  word = Word.from_name(input.eat_word(letters))
+    else fail input.error_at(start, "expected get, set, delete or check")
+  if slips is :refused { refuse_key_after_word(input, word) }
+
+  match word {
+    :get => :get(read_target(edit input))
+    :delete => :delete(read_target(edit input))
+    :set => {
       target = read_target(edit input)
       if slips is :refused { refuse_sign_before_equals(input) }
       input.expect_token("=")
       :set(target, read_sum(edit input, true))
     }
-    "check" => {
+    :check => {
       left = read_sum(edit input, false)
       comparison = read_comparison(edit input)
       :check(left, comparison, read_sum(edit input, false))
     }
-    else => fail input.error_at(start, "expected get, set, delete or check")
   }
 }
 
