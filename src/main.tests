@@ -117,6 +117,18 @@ test "a statement's word that runs on into a key is refused" with scenarios {
   check_slip(source, column, "expected a space after `{word}`")
 }
 
+test "a pasted no-break space is refused by name" with scenarios {
+  message = "U+00A0 can only be in a quoted text; remove it, or type a plain space"
+  check_slip("set stock.tea\u{a0}= 7", 14, message)
+}
+
+test "a load's opening mark, comments and blank lines aren't scripts" with scenarios {
+  with_store(large, () => {
+    write_file("work", "\u{feff}set a = 1\n# pasted\u{a0}comment: set a*=2\n\u{a0}\u{200b}\nget a")
+    expect output_of("load work") == "committed #1\na = 1\ncommitted #2\n"
+  })
+}
+
 test "a transaction whose receipt can't be printed is committed all the same" with scenarios {
   with_store(large, () => {
     process = start_command("db run 'set a = 1'")
