@@ -97,6 +97,56 @@ test "the space after a statement's word can be left out, unless a key comes nex
   }
 }
 
+const invisible_codes =
+  "00A0 00AD 1680 2000 2001 2002 2003 2004 2005 2006 2007 2008 2009 200A 200B "
+    + "202F 205F 2060 3000 FEFF"
+
+fn char_of(code: Str) -> Char {
+  Char.of(u32(code.parse_digits(16) else panic("it isn't hex"))) else panic("it isn't a character")
+}
+
+// A script with every kind of token. The inside of a text is in pieces, which are marked true.
+const pieces: List<(Text, Bool)> = [
+  (` get é*; set a.1 = (it + -12) * sum(b*) / count(c) - d; set t="`, false),
+  ("é", true),
+  (`\"`, true),
+  ("; ", true),
+  (`\\`, true),
+  ("", true),
+  (`"; check "`, false),
+  ("", true),
+  (`" <= t; delete t; `, false),
+]
+
+test "wherever an invisible character is put, it's kept in a text or else named with its place" {
+  whole = pieces.map(((piece, _)) => copy piece).join("")
+  for code in invisible_codes.words() {
+    var start = 0
+    for (piece, is_quoted) in pieces {
+      for at in start..=(if is_quoted { start } else { start + piece.size }) {
+        before = whole.slice(0, at) else continue  // This is inside a character.
+        text = "{before}{char_of(code)}{whole[at..]}"
+        if is_quoted {
+          expect parse(text) == parse_logged(text) and parse(text).source == text.trim()
+        } else {
+          expect complaint(text).starts_with("{before.char_count() + 1}: U+{code} ")
+        }
+      }
+
+      start += piece.size
+    }
+  }
+}
+
+test "every other printable character outside ASCII is still a letter" {
+  refused = Set.of(invisible_codes.words().map(char_of))
+  for code in 0x80..=0x1ffff {
+    c = Char.of(u32(code)) else continue
+    if c.is_unsafe_to_print() or refused.has(c) { continue }
+    expect parse("get {c}{c}").statements == [:get(Target { name: "{c}{c}" })]
+  }
+}
+
 fn reads_of(text: Str) -> Text {
   var targets = Set<Target>()
   parse(text).add_reads(edit targets)
