@@ -1,9 +1,7 @@
 # Notes
 
 ## Open questions about the spec
-- **Should a likely typo be refused?** It isn't, if it fits the grammar. A pasted
-  no-break space is part of a key.
-  `verify` parses old scripts again, so a stricter grammar would have to go on accepting those.
+None.
 
 ## Rules that must always hold
 1. After an undo, every record is what it would be if the bad transaction and those that depended on
@@ -38,10 +36,13 @@
 - Overflow, division by zero and arithmetic on a text roll back. Division rounds toward zero.
 - A bulk `set` works out all its new values before it writes any, and creates no records.
 - A text can't hold a control character, and its only escapes are `\"` and `\\`. A key can't be `it`,
-  and any printable character outside ASCII counts as a letter. Parentheses nest up to 199 deep.
+  and any printable character outside ASCII counts as a letter, unless it's a slip. Parentheses nest
+  up to 199 deep.
+- A malformed script gets one message. An invisible character is reported ahead of any other fault.
 - Only a key can't touch a statement's word, so `check1<2` and `check-1<a` are valid.
 - `load` runs nothing if any line is malformed. It stops at the first line that's rolled back, and
   the earlier ones stay committed.
+- In a `load`, a line of nothing but Unicode spaces, such as U+00A0 or U+200B, is blank.
 - A command that's killed, or exits with 3, may have committed work that it didn't acknowledge. So
   look at `log` before repeating it. What `log` shows is as safe as what a receipt acknowledged.
 - For that, the first command after a crash may replace the newest log with a copy, even if it only

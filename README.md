@@ -78,10 +78,15 @@ These make a script malformed. `run` and `load` exit with 2, give the line and c
   that target, put a space before `=`, as in `set price.* =5`. `set a=1` and `set a=-1` are valid.
 - **A statement's word that runs straight on into a key,** as in `delete_old`. `get*` and
   `check(a)<0` are valid.
+- **One of these invisible characters, outside a quoted text:** U+00A0, U+00AD, U+1680, U+2000 to
+  U+200B, U+202F, U+205F, U+2060, U+3000 and U+FEFF. The message names it. A load's comments and blank
+  lines aren't scripts, and nor is a byte-order mark (U+FEFF) at the very start of its file.
 
 **Any other typo that fits the grammar still commits.** `set stock.tae = 7` makes a new record.
 
 A script that was committed before these rules keeps its meaning, and can be undone like any other.
+If it made a key with an invisible character, patterns still match that key, and `list` and `history`
+still take it, though a new script can't name it.
 
 ## Limits
 - **The loss of the latest commits can be missed, if damage follows a power cut.** A log that has

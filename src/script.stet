@@ -210,7 +210,30 @@ fn read_statement(edit input: scan.Scanner, slips: Slips) -> Statement {
   }
 }
 
+// These look like a space or like nothing, and would count as letters.
+fn is_invisible(c: Char) -> Bool {
+  Int(c) is 0xa0 | 0xad | 0x1680 | 0x2000..=0x200b | 0x202f | 0x205f | 0x2060 | 0x3000 | 0xfeff
+}
+
+// This has a pass of its own, so that the character is named even where it breaks up a token.
+fn refuse_invisible(text: Str) {
+  if text.is_ascii() { return }
+  var input = scan.new(text), is_quoted = false
+  while input.peek() is some(c) {
+    if is_invisible(c) and not is_quoted {
+      name = "U+{Int(c).hex(4).upper_ascii()}"
+      fail input.error("{name} can only be in a quoted text; remove it, or type a plain space")
+    }
+
+    _ = input.next()
+    if c == '"' { is_quoted = not is_quoted }
+    if c == '\\' and is_quoted { _ = input.next() }
+  }
+}
+
 fn read_script(text: Str, slips: Slips) -> Script {
+  if slips is :refused { refuse_invisible(text) }
+
   var input = scan.new(text), statements = List<Statement>()
   loop {
     statements.push(read_statement(edit input, slips) catch TooDeep {} {

@@ -105,35 +105,21 @@ fn char_of(code: Str) -> Char {
   Char.of(u32(code.parse_digits(16) else panic("it isn't hex"))) else panic("it isn't a character")
 }
 
-// A script with every kind of token. The inside of a text is in pieces, which are marked true.
-const pieces: List<(Text, Bool)> = [
-  (` get é*; set a.1 = (it + -12) * sum(b*) / count(c) - d; set t="`, false),
-  ("é", true),
-  (`\"`, true),
-  ("; ", true),
-  (`\\`, true),
-  ("", true),
-  (`"; check "`, false),
-  ("", true),
-  (`" <= t; delete t; `, false),
-]
+// Below each character is where one that's put before it would be: in a text (t), in an escape (e)
+// or outside.
+const sample = ` get é*; set a = (it + -12) * sum(b*); set t="a\"; \\"; check "" <= t; delete t; `
+const places = `..............................................ttetttet.........t..................`
 
 test "wherever an invisible character is put, it's kept in a text or else named with its place" {
-  whole = pieces.map(((piece, _)) => copy piece).join("")
   for code in invisible_codes.words() {
-    var start = 0
-    for (piece, is_quoted) in pieces {
-      for at in start..=(if is_quoted { start } else { start + piece.size }) {
-        before = whole.slice(0, at) else continue  // This is inside a character.
-        text = "{before}{char_of(code)}{whole[at..]}"
-        if is_quoted {
-          expect parse(text) == parse_logged(text) and parse(text).source == text.trim()
-        } else {
-          expect complaint(text).starts_with("{before.char_count() + 1}: U+{code} ")
-        }
+    for column, place in places.bytes {
+      at = sample.char_list()[..column].sum(c => c.utf8_size())
+      text = "{sample[..at]}{char_of(code)}{sample[at..]}"
+      match place {
+        't' => expect parse(text) == parse_logged(text) and parse(text).source == text.trim()
+        'e' => expect complaint(text).contains("an escape other than")
+        else => expect complaint(text).starts_with("{column + 1}: U+{code} ")
       }
-
-      start += piece.size
     }
   }
 }
