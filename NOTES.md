@@ -48,6 +48,8 @@ None.
 - For that, the first command after a crash may replace the newest log with a copy, even if it only
   looks. Without the room or the permission it just syncs the log, which isn't enough if the disk
   has failed a sync of it before.
+- Someone who may only read a store, or has it on a read-only disk, can look at it, even after a
+  crash. A `run` exits with 3.
 - Other commands wait while one is writing, and that includes the whole of a `load`. They never wait
   for its output to be read, so a command can be piped into others on the same store.
 - A `load` keeps its unread receipts in memory. If its output is closed, it still runs to its end.

@@ -1,7 +1,8 @@
 // These tests run the real main on a simulated machine.
+import file_details
 import server/scenarios {
-  CommandResult, becomes_true, set_disk_fault, check_all_or_nothing, check_concurrent, power_loss,
-  read_file_bytes, remove_file, run_command, start_command, write_file,
+  CommandResult, becomes_true, set_disk_fault, check_all_or_nothing, check_concurrent, main_host,
+  power_loss, read_file_bytes, remove_file, run_command, start_command, write_file,
 }
 import ./index { Span }
 import ./log
@@ -309,6 +310,50 @@ test "a witness that's behind is caught up by a command that only looks" with sc
     expect output_of("list") == "a = 2\n"
     write_file(first_log, older)
     expect run_command("db list").exit_code == 3
+  })
+}
+
+fn forbid_writes() {
+  main_host().run_function(() => {
+    {
+      for name in io.list_names("db") { file_details.chmod("db/{name}", 0o444) }
+      file_details.chmod("db", 0o555)
+    } catch e {
+      panic("{e}")
+    }
+  })
+}
+
+// Runs a command after `forbid_writes`, and checks that it did try to save a copy of the log. The
+// modes deny that. The fake disk is never read-only by itself, so that answer is scripted.
+fn run_unable_to_write(command: Str, reason: system.FsError) -> CommandResult {
+  if reason is :read_only { Disk.draft.answer_next(:failed(:read_only)) }
+  earlier = Disk.draft.calls.size
+  result = run_command("db {command}")
+  expect Disk.draft.calls.size == earlier + 1
+  result
+}
+
+test "someone who may only read a store can look at it, even after a crash" with scenarios {
+  reason = each(system.FsError.denied, system.FsError.read_only)
+  with_store(large, () => {
+    _ = output_of("run 'set a = 1'")
+    _ = output_of("run 'set a = it + 1'")
+    looks = ["log", "show 2", "history a", "undo 1", "verify"]
+    expected = looks.map(look => output_of(look))
+
+    remove_file("db/000000000002.committed")
+    write_file("db/000000000001.committed", "")
+    forbid_writes()
+    before = contents_of(first_log)
+
+    expect run_unable_to_write("list", reason) == CommandResult { stdout: "a = 2\n" }
+    expect run_unable_to_write("run 'set a = 3'", reason).exit_code == 3
+    for at, look in looks {
+      expect run_unable_to_write(look, reason) == CommandResult { stdout: expected[at] }
+    }
+
+    expect contents_of(first_log) == before
   })
 }
 
