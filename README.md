@@ -130,6 +130,10 @@ that history. `Store.holds` in src/store.stet says just what that means.
 - Parsing a script, fetching all the keys that it may read, and working out its values from those in
   its workspace alone. So it's tested, and not proved, that a survivor which is run again writes
   what it logged.
+- That slips are refused with their place, and that other scripts keep their meaning. Old logs are
+  tested on src/golden/old_store, which was written before slips were refused.
+- That someone who may only read a store can look at it, even after a crash. That's on a simulated
+  disk, with writes denied and with a read-only disk's answer.
 - The wording of a preview, that its code is accepted, and that the code changes when the preview
   does. It's 64 bits of the preview's SHA-256, so two previews could share one, at odds of 1 in 2^64.
 - That a kill, a power cut or a failing disk loses nothing that was acknowledged or shown, and leaves

@@ -133,6 +133,28 @@ test "every other printable character outside ASCII is still a letter" {
   }
 }
 
+test "whichever spaces are left out, a script that's accepted means what it would in a log" {
+  target = each("a", "_a", "é.1", "a-", "a.*", "*")
+  statement = each(
+    "get {target} ; delete {target}",
+    "set {target} = -1 - it * sum ( {target} )",
+    "set {target} = \"*=\" ; check b. == \"\"",
+    "check ( b- ) <= count ( {target} )",
+  )
+
+  tokens = statement.words().list()
+  expect parse(statement) succeeds
+  for spaces in 0..(1 << (tokens.size - 1)) {
+    var text = ""
+    for at, token in tokens {
+      text.add(if (spaces >> at) & 1 == 1 { "{token} " } else { token })
+    }
+
+    accepted = parse(text) catch _ { continue }
+    expect parse_logged(accepted.source) == accepted
+  }
+}
+
 fn reads_of(text: Str) -> Text {
   var targets = Set<Target>()
   parse(text).add_reads(edit targets)
