@@ -4,21 +4,25 @@
 None.
 
 ## Rules that must always hold
-1. After an undo, every record is what it would be if the bad transaction and those that depended on
-   it had never run, and all the others had.
-2. My later work survives an undo, unless it read something tainted.
-3. If an undo takes my work away, it's on the list of work to enter again.
-4. Nothing is undone but what I saw in the preview. If new transactions have changed the preview,
-   my confirmation is refused.
-5. A transaction that I was told is committed is never lost or rewritten, even by an undo. After a
-   crash, any transaction is there whole or not at all.
+1. After any mix of undos and redos, every record is what running the scripts that aren't undone,
+   once each, in their original order, would give.
+2. My later work survives an undo, unless it read something tainted. With `--redo`, that survives
+   too, unless I skip it or it now rolls back.
+3. Every dependent is either run again or on the list of work to enter again, just as my preview
+   showed.
+4. Nothing is undone or run again but what I saw in the preview. A code confirms only the preview
+   that it came from, so if new transactions or other options change that, I'm refused.
+5. What I was told is committed is never lost or rewritten, even by an undo or a redo. After a
+   crash, any transaction is there whole or not at all, and a redo is one transaction.
 6. If a file is damaged, I'm told so, and don't get a wrong answer, within README.md's two limits.
 7. A script with one of README.md's slips changes nothing, and I'm told where the slip is.
 8. Every script that's still accepted means just what it did before slips were refused.
-9. Whatever is already in my log means what it did when it was committed.
+9. Whatever is already in my log means what it did when it was committed, even if it's run again.
+10. A transaction that was run again is live work. Every later undo goes by its latest reads and
+    writes, in its original place, and work that was undone earlier stays undone.
 
 ## Other rules
-- An undo can't be undone. The way back is to enter the work again.
+- An undo can't be undone, with or without `--redo`. The way back is to enter the work again.
 - A pattern such as `price.*` reads every key that it could match, whether or not it has a record.
 - Writing the same value taints a record. A transaction depends on whoever last wrote what it read,
   and values aren't compared.
@@ -26,11 +30,25 @@ None.
 - A file from another store, or from a copy that has diverged, needn't be noticed before `verify`.
 - A transaction that only reads is logged, and is listed as a dependent if it saw something tainted.
 - `list`, `log`, `show`, `history`, `verify` and a preview aren't transactions, and aren't logged.
-- A transaction that's rolled back isn't logged, so an undo doesn't list one that bad data blocked.
-- A dependent is omitted whole, including its writes that had nothing to do with the tainted read.
+- A transaction that's rolled back isn't logged, so an undo doesn't list one that bad data blocked,
+  and a redo doesn't run it.
+- A dependent is omitted or run again whole, including its writes that had nothing to do with the
+  tainted read.
+- A redo has the same dependents as a plain undo. One that only reads, or that writes the same
+  values again, is still run again and marked, and so is whoever read from it.
+- What a rerun's `get` finds isn't printed.
+- A redo's preview compares a dependent's new writes with those of its latest run.
+- A redo's line in `log` is that of any undo, and counts only the dependents that it omitted. Why
+  each was omitted is only in the preview.
+- In `show` and `history`, what a rerun did is indented below its mark. `history` gives all of a
+  transaction's marks, even for a rerun that didn't touch the key.
+- A preview's last line has `--skip` in order and without repeats, and never has `--by`.
+- A number in `--skip` that doesn't fit in 64 bits is malformed, as it is for any ID.
+- `verify` runs only a live transaction's latest run again. Its earlier runs, like undone work, are
+  checked by their checksums and indexes.
 - A transaction that reads back its own write doesn't depend on that key's earlier writer.
 - A new transaction that leaves the preview as it was doesn't stop a confirmation.
-- A transaction can't be undone twice, whether it was the bad one or a dependent.
+- A transaction can't be undone twice, whether it was the bad one or an omitted dependent.
 - Whoever reads a value that an undo restored depends on the transaction that it came from.
 - Using a missing record in an expression rolls back, but `sum` and `count` give 0 for one.
 - Overflow, division by zero and arithmetic on a text roll back. Division rounds toward zero.
