@@ -5,4 +5,4 @@ limits src/main.stet
   may read args
   may edit $1
   only src/store may use files except files.read
-  only src/verify may use src/script.parse_logged
+  only src/redo, src/verify may use src/script.parse_logged

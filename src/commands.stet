@@ -147,7 +147,7 @@ pub fn confirm(folder: Path, bad_id: Int, code: Str, author: Text?) {
   // At most one transaction is added. It writes just the changes of a preview that has this code.
   claim Writer.add.calls.size <= 1
   claim before Writer.add(_, _, _, footprint) {
-    last Preview.of(_, previewed_id) returned previewed
+    last Preview.of(_, previewed_id, _) returned previewed
       and previewed_id == bad_id
       and previewed.code() == code
       and every key: Text { footprint.writes.get(key) == previewed.changes.get(key)?.to }
@@ -155,7 +155,7 @@ pub fn confirm(folder: Path, bad_id: Int, code: Str, author: Text?) {
 
   // It records the bad transaction and that preview's dependents, which later undos leave out.
   claim before Writer.add(_, _, action, _) {
-    last Preview.of(_, _) returned previewed
+    last Preview.of(_, _, _) returned previewed
       and action is :undo(undo)
       and undo.bad == bad_id
       and undo.dependents == previewed.dependents.map(((each, _)) => each.id)
@@ -163,7 +163,7 @@ pub fn confirm(folder: Path, bad_id: Int, code: Str, author: Text?) {
 
   // That preview is exact for the store that's being written, and so replay.stet's rules apply.
   claim before Writer.add(adding, _, action, footprint) {
-    last Preview.of(_, _) returned previewed and every history: List<Transaction> {
+    last Preview.of(_, _, _) returned previewed and every history: List<Transaction> {
       if adding.store.holds(history) {
         previewed.is_exact(history) and previewed.is_done_by(action, footprint)
       }
@@ -177,7 +177,7 @@ pub fn confirm(folder: Path, bad_id: Int, code: Str, author: Text?) {
   }
 
   claim before io.write_stdout(text) {
-    last Preview.of(_, _) returned previewed
+    last Preview.of(_, _, _) returned previewed
       and last Writer.add(_, _, _, _) returned id
       and text
         == "committed #{id}, which undoes #{bad_id}\n"
@@ -185,7 +185,7 @@ pub fn confirm(folder: Path, bad_id: Int, code: Str, author: Text?) {
   }
 
   var writer = Writer.open(folder)
-  current = Preview.of(writer.store, bad_id)
+  current = Preview.of(writer.store, bad_id, :omit)
   if current.code() != code { fail Obstacle.preview_changed(bad_id) }
 
   undo = Undo { bad: bad_id, dependents: current.dependents.map(((each, _)) => each.id) }

@@ -1,5 +1,6 @@
 // The words in which claims talk about a store's history: the list of all its transactions, with
 // the oldest first. They're written from the spec, and no code uses them.
+import ./index { Version }
 import ./records { Value }
 import ./transaction { Transaction, has_read }
 
@@ -30,6 +31,22 @@ pub spec fn writer(history: [Transaction], left_out: [Int], key: Str, upto: Int)
 // A key's record after the transactions up to `upto`, in a replay that leaves some out.
 pub spec fn record(history: [Transaction], left_out: [Int], key: Str, upto: Int) -> Value {
   written(history, writer(history, left_out, key, upto), key) else :absent
+}
+
+// Whether `found` is the write that gives that record, or none if there's no such write.
+pub spec fn is_version(
+  found: Version?,
+  history: [Transaction],
+  left_out: [Int],
+  key: Str,
+  upto: Int,
+) -> Bool {
+  id = writer(history, left_out, key, upto)
+  if found is some(version) {
+    version.id == id and written(history, id, key) == version.value
+  } else {
+    id == 0
+  }
 }
 
 // Whether a transaction is an undo, or was omitted by one. A replay runs all the others.

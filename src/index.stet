@@ -22,6 +22,12 @@ pub spec fn Span.of(self, history: [Transaction]) -> [Transaction] {
   if @is_in(history) { history[@first_id - 1..@last_id] } else { [] }
 }
 
+// Returns those of the numbers that are in a span. They have to be in order.
+pub fn Span.part_of(self, ids: [Int]) -> [Int] {
+  rest = ids[ids.partition_point(id => id < @first_id)..]
+  rest[..rest.partition_point(id => id <= @last_id)]
+}
+
 pub data Version { id: Int, value: Value }
 
 // Both lists have the oldest first.

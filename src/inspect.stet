@@ -1,6 +1,6 @@
 // The commands that only look. They aren't transactions, so they aren't logged.
 import io
-import ./preview { Preview }
+import ./preview { Plan, Preview }
 import ./report
 import ./script
 import ./selection { Selection }
@@ -35,14 +35,7 @@ pub fn log(folder: Path, from: Int) {
 // `ids` has to be in order.
 fn headlines_of(opened: Store, ids: [Int]) -> List<Text> {
   var headlines = List<Text>()
-  for segment in opened.segments() {
-    wanted = ids[headlines.size..ids.partition_point(id => id <= segment.span.last_id)]
-    if wanted.is_empty() { continue }
-    headlines.append(opened.with_transactions(segment, transactions => {
-      wanted.map(id => report.headline(transactions[id - segment.span.first_id]))
-    }))
-  }
-
+  opened.for_each_of(ids, each => headlines.push(report.headline(each)))
   headlines
 }
 
@@ -80,10 +73,11 @@ pub fn history(folder: Path, key_text: Str) {
   )
 }
 
-pub fn preview_undo(folder: Path, id: Int) {
-  previewed = Preview.of(store.open(folder), id)
+pub fn preview_undo(folder: Path, id: Int, plan: Plan) {
+  previewed = Preview.of(store.open(folder), id, plan)
+  command = "undo {id}{plan.options()} --confirm {previewed.code()}"
   io.with_stdout(print => {
     print(previewed.text())
-    print("\nNothing has changed yet. To go ahead: undo {id} --confirm {previewed.code()}\n")
+    print("\nNothing has changed yet. To go ahead: {command}\n")
   })
 }

@@ -38,8 +38,13 @@ data Signature {
 }
 
 data Confirmation {
+  redo: Bool,       // run the dependent transactions again, each in its original place
   confirm: Text?,   // go ahead, with the code that the preview gave
   author: Author?,  // who is undoing it
+} where not redo or confirm is none, "--redo can only be previewed so far"
+
+fn Confirmation.plan(self) -> preview.Plan {
+  if @redo { :redo } else { :omit }
 }
 
 type Author = Text
@@ -71,7 +76,7 @@ fn perform(folder: Path, command: Command) {
     :show(id) => inspect.show(folder, id)
     :history(key) => inspect.history(folder, key)
     :undo(id, confirmation) => match confirmation.confirm {
-      none => inspect.preview_undo(folder, id)
+      none => inspect.preview_undo(folder, id, confirmation.plan())
       some(code) => commands.confirm(folder, id, code, confirmation.author)
     }
     :verify => verify.verify(folder)

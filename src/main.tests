@@ -4,35 +4,10 @@ import server/scenarios {
   CommandResult, becomes_true, set_disk_fault, check_all_or_nothing, check_concurrent, main_host,
   power_loss, read_file_bytes, remove_file, run_command, start_command, write_file,
 }
+import ./helpers { contents_of, failure, first_log, large, output_of, timeless, tiny, with_store }
 import ./index { Span }
 import ./log
 import ./transaction { Action, Footprint, Transaction, Undo }
-
-// Runs a command on the store db, which has to succeed, and returns what it printed.
-fn output_of(command: Str) -> Text {
-  result = run_command("db {command}")
-  expect result.stderr == "" and result.exit_code == 0
-  result.stdout
-}
-
-// With these sizes, a test's segments are never sealed, or each holds one transaction.
-const large = 1_000_000
-const tiny = 1
-
-fn with_store(segment_size: Int, scene: fn()) {
-  scenarios.run(main, autostart: false, () => {
-    expect output_of("init --segment-size {segment_size}") == ""
-    scene()
-  })
-}
-
-fn failure(exit_code: Int, message: Str) -> CommandResult {
-  CommandResult { exit_code, stderr: "retract: {message}\n" }
-}
-
-fn contents_of(path: Str) -> List<u8> { read_file_bytes(path) else panic("{path} is missing") }
-
-const first_log = "db/000000000001.log"
 
 test "what one run commits, the next one reads" with scenarios {
   with_store(each(large, tiny), () => {
@@ -159,16 +134,6 @@ test "a load prints each segment's receipts without waiting for its own end" wit
     expect not process.stdout().contains("#10")
     expect process.wait_for_exit(1m) == 0
   })
-}
-
-// Leaves the times out of what a command prints.
-fn timeless(output: Str) -> Text {
-  output.split('\n')
-    .map(line => {
-      (before, some(after)) = line.cut_text(" 2027-03-01T") else return copy line
-      before + after["09:00:00Z".size..]
-    })
-    .join("\n")
 }
 
 test "log, show and history tell what happened" with scenarios {

@@ -5,12 +5,25 @@ import codec
 import sha256
 import ./history { is_numbered, is_retracted, record, retracted, source, was_read, writer, written }
 import ./index { Span }
-import ./records { Records, Target }
+import ./records { Records, Value }
+import ./redo { Fate, Redo }
 import ./report
 import ./selection { Selection }
 import ./store { Retracted, Segment, Store, count_in }
+import ./timeline { Timeline }
 import ./trace { Cause, Change, Taint, Trace }
 import ./transaction { Action, Footprint, Transaction }
+
+// What an undo does with the dependents.
+pub type Plan = omit | redo
+
+// Returns what follows `undo ID` on a command line.
+pub fn Plan.options(self) -> Text {
+  match self {
+    :omit => ""
+    :redo => " --redo"
+  }
+}
 
 // A transaction, as a preview names it.
 pub data Mention { id: Int, headline: Text }
@@ -24,6 +37,7 @@ pub data Preview {
   dependents: List<(Mention, Cause)>,
   survivors: List<(Mention, List<Text>)>,  // Each comes with the tainted keys that it overwrote.
   changes: Map<Text, Change>,
+  redo: Redo? = none,
 }
 
 pub spec fn Preview.dependent_ids(self) -> [Int] { @dependents.map(((each, _)) => each.id) }
@@ -234,7 +248,33 @@ fn Search.finish(take self, replayed: Records) -> Preview {
   Preview { ..take @found, changes }
 }
 
-pub fn Preview.of(opened: Store, bad_id: Int) -> Preview {
+// Returns the records that differ, in order of key.
+fn changes_between(before: Records, after: Records) -> Map<Text, Change> {
+  var changes = Map<Text, Change>()
+  for key in (before.keys() + after.keys()).sorted() {
+    change = Change { from: before.get(key) else :absent, to: after.get(key) else :absent }
+    if change.from != change.to { changes[key] = change }
+  }
+
+  changes
+}
+
+fn Search.finish_redo(take self, timeline: Timeline) -> Preview {
+  opened = timeline.store
+  redo = Redo.of(timeline, @found.dependents.map(((each, _)) => each.id), @omitted)
+
+  // No other record can change.
+  var keys = Set.of(@traced.tainted_keys())
+  for _, rerun in redo.reruns { keys.extend(rerun.writes.keys()) }
+  affected = Selection.of_keys(keys.keys())
+
+  omitted = @omitted.difference(Set.of(redo.reruns.keys()))
+  corrected = Timeline { store: opened, reruns: redo.reruns }
+  after = corrected.records_without(affected, omitted, opened.last_id())
+  Preview { ..take @found, changes: changes_between(opened.records(affected), after), redo }
+}
+
+pub fn Preview.of(opened: Store, bad_id: Int, plan: Plan) -> Preview {
   claim every history: List<Transaction> {
     if succeeds and opened.holds(history) { result.bad.id == bad_id and result.is_exact(history) }
   }
@@ -271,22 +311,46 @@ pub fn Preview.of(opened: Store, bad_id: Int) -> Preview {
     }
   }
 
-  tainted = Selection.of(search.traced.tainted_keys().map(key => Target { name: key }))
-  prove every key: Text {
-    if search.traced.taint_of(key) is not none { tainted.selects(key) }
+  timeline = Timeline { store: opened, reruns: Map() }
+  if plan is :redo { return search.finish_redo(timeline) }
+
+  tainted = Selection.of_keys(search.traced.tainted_keys())
+  replayed = timeline.records_without(tainted, search.omitted, opened.last_id())
+  search.finish(replayed)
+}
+
+fn side_of(write: Value?) -> Text {
+  if write is some(value) { "{value}" } else { "unwritten" }
+}
+
+fn lines_of(fate: Fate) -> Text {
+  match fate {
+    :run_again(differences) => differences
+      .map(each => "    {each.key}: {side_of(each.from)} -> {side_of(each.to)}\n")
+      .join("")
+    :rolled_back(refusal) => "    rolled back: {refusal}\n"
+  }
+}
+
+fn Preview.runs_again(self, id: Int) -> Bool { @redo is some(redo) and redo.reruns.has(id) }
+
+// Lists the dependents that are run again, or those that aren't.
+fn Preview.section(self, heading: Str, is_run_again: Bool) -> Text {
+  var count = 0, lines = ""
+  for (dependent, cause) in @dependents {
+    if @runs_again(dependent.id) != is_run_again { continue }
+    count += 1
+    lines.add("  {dependent.headline}    read {cause.key} from #{cause.writer}\n")
+    if @redo is some(redo) { lines.add(lines_of(redo.fates[dependent.id])) }
   }
 
-  replayed = opened.records_without(tainted, search.omitted)
-  search.finish(replayed)
+  "\nDependent transactions, which {heading}: {count}\n{lines}"
 }
 
 pub fn Preview.text(self) -> Text {
   var text = "To undo: {@bad.headline}"
-
-  text.add("\nDependent transactions, which would have to be entered again: {@dependents.size}\n")
-  for (dependent, cause) in @dependents {
-    text.add("  {dependent.headline}    read {cause.key} from #{cause.writer}\n")
-  }
+  if @redo is not none { text.add(@section("would be run again", is_run_again: true)) }
+  text.add(@section("would have to be entered again", is_run_again: false))
 
   text.add("\nLater transactions that overwrote a tainted record, and stay: {@survivors.size}\n")
   for (survivor, keys) in @survivors {

@@ -1,5 +1,5 @@
 // A set of keys that are wanted from the store.
-import ./records { Target, Value }
+import ./records { Target }
 
 // The targets are sorted and none covers another, so a lookup only has to try one.
 pub type Selection {
@@ -52,6 +52,12 @@ pub fn Selection.of(take targets: List<Target>) -> Selection {
   Selection { targets: kept, key_count }
 }
 
+pub fn Selection.of_keys(keys: [Text]) -> Selection {
+  claim every key: Text { result.selects(key) == keys.has(key) }
+
+  Selection.of(keys.map(key => Target { name: key }))
+}
+
 // Returns true if any key from `first` to `last` is selected.
 pub fn Selection.overlaps(self, first: Str, last: Str) -> Bool {
   claim every key: Text {
@@ -66,7 +72,7 @@ pub fn Selection.overlaps(self, first: Str, last: Str) -> Bool {
 }
 
 // Returns true if there's nothing more to look for. `found` has to have only selected keys.
-pub fn Selection.is_all_in(self, found: Map<Text, Value>) -> Bool {
+pub fn Selection.is_all_in<V: Any>(self, found: Map<Text, V>) -> Bool {
   claim if result and every key, _ in found { @selects(key) } {
     every key: Text {
       if @selects(key) { found.has(key) }
