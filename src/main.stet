@@ -39,12 +39,32 @@ data Signature {
 
 data Confirmation {
   redo: Bool,       // run the dependent transactions again, each in its original place
+  skip: Ids?,       // with --redo, omit these dependents
   confirm: Text?,   // go ahead, with the code that the preview gave
   author: Author?,  // who is undoing it
-} where not redo or confirm is none, "--redo can only be previewed so far"
+}
+  where redo or skip is none, "--skip needs --redo",
+    not redo or confirm is none, "--redo can only be previewed so far"
 
 fn Confirmation.plan(self) -> preview.Plan {
-  if @redo { :redo } else { :omit }
+  if @redo { :redo(@skip?.all else Set()) } else { :omit }
+}
+
+// Transactions' numbers, with commas between them.
+type Ids { all: Set<Int> }
+
+Ids is Shown {
+  fn text(self) -> Text { @all.map(id => "{id}").join(",") }
+}
+
+Ids is FromText {
+  misfit = "has to be numbers with commas between them"
+
+  fn read(text: Str) -> Ids? {
+    var all = Set<Int>()
+    for digits in text.split(',') { all.add(try digits.parse_digits(10)) }
+    Ids { all }
+  }
 }
 
 type Author = Text
@@ -52,7 +72,11 @@ type Author = Text
 
 Options is cli.Cli { store as "STORE", command as "COMMAND" }
 Layout is cli.Cli { segment_size as "--segment-size BYTES" }
-Confirmation is cli.Cli { confirm as "--confirm CODE", author as "--by NAME" }
+
+Confirmation is cli.Cli {
+  skip as "--skip IDS", confirm as "--confirm CODE", author as "--by NAME"
+}
+
 Signature is cli.Cli { author as "--by NAME" }
 
 // The request was understood, and the store says no.
@@ -104,6 +128,7 @@ fn main() -> u8 {
         complain(broken, "output was lost, but all up to #{lost.last_id} is committed")
       }
       preview.Obstacle(obstacle) => complain(refused, "{obstacle}")
+      preview.NotDependents(strays) => complain(refused, "{strays}")
       store.Problem(:not_a_store) => complain(invalid, "there's no store here; make one with init")
       store.Problem(:already_a_store) => complain(refused, "there's already a store here")
       store.Problem(:no_transaction(id)) => complain(refused, "there's no transaction #{id}")

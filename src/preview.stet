@@ -15,13 +15,14 @@ import ./trace { Cause, Change, Taint, Trace }
 import ./transaction { Action, Footprint, Transaction }
 
 // What an undo does with the dependents.
-pub type Plan = omit | redo
+pub type Plan = omit | redo(skipped: Set<Int>)
 
 // Returns what follows `undo ID` on a command line.
 pub fn Plan.options(self) -> Text {
   match self {
     :omit => ""
-    :redo => " --redo"
+    :redo(skipped) if skipped.is_empty() => " --redo"
+    :redo(skipped) => " --redo --skip {skipped.keys().sorted().map(id => "{id}").join(",")}"
   }
 }
 
@@ -129,6 +130,15 @@ pub Obstacle is Shown {
         "the preview has changed, or that isn't its code, so nothing was undone; see undo {id} again"
       }
     }
+  }
+}
+
+// These were to be skipped.
+pub data NotDependents { ids: List<Int> }
+
+pub NotDependents is Shown {
+  fn text(self) -> Text {
+    "only a dependent can be skipped, and not {@ids.map(id => "#{id}").join(", ")}"
   }
 }
 
@@ -259,9 +269,13 @@ fn changes_between(before: Records, after: Records) -> Map<Text, Change> {
   changes
 }
 
-fn Search.finish_redo(take self, timeline: Timeline) -> Preview {
+fn Search.finish_redo(take self, timeline: Timeline, skipped: Set<Int>) -> Preview {
   opened = timeline.store
-  redo = Redo.of(timeline, @found.dependents.map(((each, _)) => each.id), @omitted)
+  dependents = @found.dependents.map(((each, _)) => each.id)
+  strays = skipped.difference(Set.of(dependents)).keys().sorted()
+  if not strays.is_empty() { fail NotDependents { ids: strays } }
+
+  redo = Redo.of(timeline, dependents, @omitted, skipped)
 
   // No other record can change.
   var keys = Set.of(@traced.tainted_keys())
@@ -312,7 +326,7 @@ pub fn Preview.of(opened: Store, bad_id: Int, plan: Plan) -> Preview {
   }
 
   timeline = Timeline { store: opened, reruns: Map() }
-  if plan is :redo { return search.finish_redo(timeline) }
+  if plan is :redo(skipped) { return search.finish_redo(timeline, skipped) }
 
   tainted = Selection.of_keys(search.traced.tainted_keys())
   replayed = timeline.records_without(tainted, search.omitted, opened.last_id())
@@ -328,6 +342,7 @@ fn lines_of(fate: Fate) -> Text {
     :run_again(differences) => differences
       .map(each => "    {each.key}: {side_of(each.from)} -> {side_of(each.to)}\n")
       .join("")
+    :skipped => "    skipped\n"
     :rolled_back(refusal) => "    rolled back: {refusal}\n"
   }
 }

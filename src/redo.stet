@@ -13,7 +13,7 @@ import ./transaction { Footprint, Transaction }
 // What two runs of a script wrote to a key. It's none for a run that didn't write it.
 pub data Difference { key: Text, from: Value?, to: Value? }
 
-pub type Fate = run_again(List<Difference>) | rolled_back(Refusal)
+pub type Fate = run_again(List<Difference>) | skipped | rolled_back(Refusal)
 
 pub data Redo {
   fates: Map<Int, Fate> = Map(),        // What becomes of each dependent.
@@ -56,7 +56,12 @@ fn Replay.run_again(edit self, dependent: Transaction) -> Fate {
 }
 
 // `dependents` has to be in order. `omitted` has all that a plain undo's replay would leave out.
-pub fn Redo.of(timeline: Timeline, dependents: [Int], omitted: Set<Int>) -> Redo {
+pub fn Redo.of(
+  timeline: Timeline,
+  dependents: [Int],
+  omitted: Set<Int>,
+  skipped: Set<Int>,
+) -> Redo {
   (some(first_id), some(last_id)) = (dependents.first(), dependents.last()) else return Redo {}
 
   opened = timeline.store
@@ -79,7 +84,7 @@ pub fn Redo.of(timeline: Timeline, dependents: [Int], omitted: Set<Int>) -> Redo
       segment,
       transactions => for later in transactions {
         if due.has(later.id) {
-          fate = replay.run_again(later)
+          fate = if skipped.has(later.id) { Fate.skipped } else { replay.run_again(later) }
           replay.redo.fates[later.id] = fate
         } else if later.id > first_id and not omitted.has(later.id) {
           replay.apply(later.footprint)

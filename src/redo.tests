@@ -109,3 +109,50 @@ test "a redo doesn't read the log of a segment that has nothing for it" with sce
     expect output_of("undo 2 --redo") == expected
   })
 }
+
+test "a dependent that's skipped is omitted, and the rest don't see it" with scenarios {
+  with_till(() => {
+    preview = preview_of("2 --redo --skip 5")
+    expect preview.contains("which would be run again: 2\n")
+    expect preview.contains("""
+          read price.jam from #5
+          till: 109 -> 15
+
+      Dependent transactions, which would have to be entered again: 2
+        #4: check till >= 500; set till = it - 500; set bank = 500
+          read till from #3
+          rolled back: a check failed: 6 >= 500
+        #5: set price.jam = it / 100
+          read price.jam from #2
+          skipped
+
+      """)
+    expect preview.ends_with("To go ahead: undo 2 --redo --skip 5 --confirm")
+    expect changes_of("2 --redo --skip 5")
+      == "bank: 500 -> absent, order.1: 600 -> 6, till: 109 -> 15"
+  })
+}
+
+test "order and repeats in --skip don't matter" with scenarios {
+  with_history(large, till_week, () => {
+    expect output_of("undo 2 --skip 7,4,7,05 --redo") == output_of("undo 2 --redo --skip 4,5,7")
+    expect preview_of("2 --redo --skip 7,4,7").ends_with("undo 2 --redo --skip 4,7 --confirm")
+  })
+}
+
+test "--skip needs --redo, and takes only the numbers of dependents" with scenarios {
+  with_history(large, till_week, () => {
+    alone = run_command("db undo 2 --skip 5")
+    expect alone.exit_code == 2 and alone.stdout == "" and alone.stderr.contains("--redo")
+
+    for list in "5,x||,|5,|,5|5,,7|5, 7|+5|-5|#5|5.0|99999999999999999999".split('|') {
+      result = run_command("db undo 2 --redo --skip '{list}'")
+      expect result.exit_code == 2 and result.stdout == ""
+    }
+
+    refusal = "only a dependent can be skipped, and not"
+    expect run_command("db undo 2 --redo --skip 5,6") == failure(1, "{refusal} #6")
+    expect run_command("db undo 2 --redo --skip 9,2,3,0,1")
+      == failure(1, "{refusal} #0, #1, #2, #9")
+  })
+}
