@@ -4,13 +4,13 @@ import scan
 import tasks
 import ./execute { Refusal }
 import ./outbox { Outbox }
-import ./preview { Obstacle, Preview }
+import ./preview { Obstacle, Plan, Preview }
 import ./records { Target, Value }
 import ./report
 import ./script
 import ./selection { Selection }
 import ./store { Writer }
-import ./transaction { Footprint, Transaction, Undo }
+import ./transaction { Action, Footprint, Transaction, Undo }
 
 // Why a file of transactions wasn't run to its end.
 pub type BadLine =
@@ -141,24 +141,31 @@ fn run_lines(folder: Path, lines: [Str], selection: Selection, author: Text?) ->
   writer.close()
 }
 
+// Returns the second line of a redo's receipt. A plain undo has no such line.
+fn rerun_line(done: Preview) -> Text {
+  if done.redo is some(redo) { report.rerun_count(redo.reruns.size) } else { "" }
+}
+
 // Appends the compensating transaction, if `code` is that of the preview as it stands now. The lock
 // is held from the new preview to the commit, so nothing can come in between.
-pub fn confirm(folder: Path, bad_id: Int, code: Str, author: Text?) {
+pub fn confirm(folder: Path, bad_id: Int, plan: Plan, code: Str, author: Text?) {
   // At most one transaction is added. It writes just the changes of a preview that has this code.
   claim Writer.add.calls.size <= 1
   claim before Writer.add(_, _, _, footprint) {
-    last Preview.of(_, previewed_id, _) returned previewed
+    last Preview.of(_, previewed_id, previewed_plan) returned previewed
       and previewed_id == bad_id
+      and identical(previewed_plan, plan)
       and previewed.code() == code
       and every key: Text { footprint.writes.get(key) == previewed.changes.get(key)?.to }
   }
 
-  // It records the bad transaction and that preview's dependents, which later undos leave out.
+  // It records the bad transaction and that preview's omitted dependents, which later undos leave
+  // out.
   claim before Writer.add(_, _, action, _) {
     last Preview.of(_, _, _) returned previewed
-      and action is :undo(undo)
+      and action.as_undo() is some(undo)
       and undo.bad == bad_id
-      and undo.dependents == previewed.dependents.map(((each, _)) => each.id)
+      and undo.dependents == previewed.to_enter_again().map(each => each.id)
   }
 
   // That preview is exact for the store that's being written, and so replay.stet's rules apply.
@@ -181,14 +188,17 @@ pub fn confirm(folder: Path, bad_id: Int, code: Str, author: Text?) {
       and last Writer.add(_, _, _, _) returned id
       and text
         == "committed #{id}, which undoes #{bad_id}\n"
-          + report.work_to_redo(previewed.dependents.map(((each, _)) => each.headline))
+          + rerun_line(previewed)
+          + report.work_to_redo(previewed.to_enter_again().map(each => each.headline))
   }
 
   var writer = Writer.open(folder)
-  current = Preview.of(writer.store, bad_id, :omit)
+  current = Preview.of(writer.store, bad_id, plan)
   if current.code() != code { fail Obstacle.preview_changed(bad_id) }
 
-  undo = Undo { bad: bad_id, dependents: current.dependents.map(((each, _)) => each.id) }
+  omitted = current.to_enter_again()
+  undo = Undo { bad: bad_id, dependents: omitted.map(each => each.id) }
+  action = if current.redo is some(redo) { Action.redo(undo, redo.reruns) } else { :undo(undo) }
   var writes = Map<Text, Value>()
   for key, change in current.changes {
     // Stating this keeps the search for the proof short.
@@ -199,7 +209,7 @@ pub fn confirm(folder: Path, bad_id: Int, code: Str, author: Text?) {
     writes[key] = change.to
   }
 
-  id = writer.add(author, :undo(undo), Footprint { writes })
-  to_redo = report.work_to_redo(current.dependents.map(((each, _)) => each.headline))
-  finish(writer, "committed #{id}, which undoes #{bad_id}\n{to_redo}")
+  id = writer.add(author, action, Footprint { writes })
+  to_redo = report.work_to_redo(omitted.map(each => each.headline))
+  finish(writer, "committed #{id}, which undoes #{bad_id}\n{rerun_line(current)}{to_redo}")
 }

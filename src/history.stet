@@ -55,7 +55,7 @@ pub spec fn is_retracted(history: [Transaction], id: Int) -> Bool {
 }
 
 pub spec fn retracts(transaction: Transaction, id: Int) -> Bool {
-  transaction.action is :undo(undo)
+  transaction.action.as_undo() is some(undo)
     and (id == transaction.id or id == undo.bad or undo.dependents.has(id))
 }
 
@@ -64,7 +64,7 @@ pub spec fn retracted(history: [Transaction]) -> [Int] {
 
   claim every id: Int { result.has(id) == is_retracted(history, id) }
 
-  history.flat_map(each => if each.action is :undo(undo) {
+  history.flat_map(each => if each.action.as_undo() is some(undo) {
     [each.id, undo.bad] + undo.dependents
   } else {
     []

@@ -37,6 +37,7 @@ pub data Entry { key: Text, readers: List<Int> = [], versions: List<Version> = [
 pub data Overview {
   scanners: Map<Text, List<Int>> = Map(),  // Who scanned each prefix.
   undos: Map<Int, Undo> = Map(),           // The compensating transactions, by number.
+  redos: Map<Int, List<Int>> = Map(),      // Which transactions each redo ran again.
 }
 
 // Where a frame is, counted from the end of the directory.
@@ -75,10 +76,10 @@ pub spec fn is_overview_of(overview: Overview, transactions: [Transaction]) -> B
     every scan in each.footprint.scans { overview.scanners.has(scan.prefix) }
   })
     and (every each in transactions {
-      if each.action is :undo(undo) { overview.undos.get(each.id) == undo }
+      if each.action.as_undo() is some(undo) { overview.undos.get(each.id) == undo }
     })
     and every id, undo in overview.undos {
-      any each in transactions { each.id == id and each.action == :undo(undo) }
+      any each in transactions { each.id == id and each.action.as_undo() == undo }
     }
 }
 
@@ -190,7 +191,8 @@ pub fn overview_of(transactions: [Transaction]) -> Overview {
 
   var overview = Overview {}
   for transaction in transactions {
-    if transaction.action is :undo(undo) { overview.undos[transaction.id] = undo }
+    if transaction.action.as_undo() is some(undo) { overview.undos[transaction.id] = undo }
+    if transaction.action is :redo(_, reruns) { overview.redos[transaction.id] = reruns.keys() }
     for scan in transaction.footprint.scans {
       overview.scanners.get_or_insert(scan.prefix, []).push(transaction.id)
     }

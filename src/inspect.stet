@@ -44,7 +44,7 @@ pub fn show(folder: Path, id: Int) {
   transaction = opened.transaction(id)
   var text = report.headline(transaction) + report.fate(opened.retracted().undone_by.get(id))
   text.add(report.footprint(transaction.footprint))
-  if transaction.action is :undo(undo) {
+  if transaction.action.as_undo() is some(undo) {
     text.add(report.work_to_redo(headlines_of(opened, undo.dependents)))
   }
 

@@ -42,9 +42,7 @@ data Confirmation {
   skip: Ids?,       // with --redo, omit these dependents
   confirm: Text?,   // go ahead, with the code that the preview gave
   author: Author?,  // who is undoing it
-}
-  where redo or skip is none, "--skip needs --redo",
-    not redo or confirm is none, "--redo can only be previewed so far"
+} where redo or skip is none, "--skip needs --redo"
 
 fn Confirmation.plan(self) -> preview.Plan {
   if @redo { :redo(@skip?.all else Set()) } else { :omit }
@@ -101,7 +99,7 @@ fn perform(folder: Path, command: Command) {
     :history(key) => inspect.history(folder, key)
     :undo(id, confirmation) => match confirmation.confirm {
       none => inspect.preview_undo(folder, id, confirmation.plan())
-      some(code) => commands.confirm(folder, id, code, confirmation.author)
+      some(code) => commands.confirm(folder, id, confirmation.plan(), code, confirmation.author)
     }
     :verify => verify.verify(folder)
   }
@@ -134,6 +132,7 @@ fn main() -> u8 {
       store.Problem(:no_transaction(id)) => complain(refused, "there's no transaction #{id}")
       store.Problem(:damaged(file, detail)) => complain(broken, "{file} is damaged: {detail}")
       verify.Mismatch(:transaction(id)) => complain(broken, "#{id} runs differently in a replay")
+      verify.Mismatch(:rerun(id, by)) => complain(broken, "#{by} can't have run #{id} again")
       verify.Mismatch(:records) => complain(broken, "the records differ from those of a replay")
       io.Error(error) => complain(broken, error.unquoted())
     }

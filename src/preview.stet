@@ -45,6 +45,10 @@ pub spec fn Preview.dependent_ids(self) -> [Int] { @dependents.map(((each, _)) =
 
 pub spec fn Preview.omits(self, id: Int) -> Bool { id == @bad.id or @dependent_ids().has(id) }
 
+pub spec fn Preview.rerun_of(self, id: Int) -> Footprint? {
+  if @redo is some(redo) { redo.reruns.get(id) } else { none }
+}
+
 // The dependents are just the transactions up to `upto` that read from the bad one or a dependent,
 // and that no earlier undo omitted. Each is listed once, in order, with such a read.
 pub spec fn Preview.has_the_dependents(self, history: [Transaction], upto: Int) -> Bool {
@@ -107,11 +111,13 @@ pub spec fn Preview.is_exact(self, history: [Transaction]) -> Bool {
     and @has_the_changes(history)
 }
 
-// Whether a transaction records the bad one and its dependents, and writes just the changes.
+// Whether a transaction records the bad one, the omitted dependents and the reruns, and writes just
+// the changes.
 pub spec fn Preview.is_done_by(self, action: Action, footprint: Footprint) -> Bool {
-  action is :undo(undo)
+  action.as_undo() is some(undo)
     and undo.bad == @bad.id
-    and undo.dependents == @dependent_ids()
+    and undo.dependents == @dependent_ids().filter(id => not @runs_again(id))
+    and (every id: Int { identical(action.rerun_of(id), @rerun_of(id)) })
     and every key: Text { footprint.writes.get(key) == @changes.get(key)?.to }
 }
 
@@ -348,6 +354,11 @@ fn lines_of(fate: Fate) -> Text {
 }
 
 fn Preview.runs_again(self, id: Int) -> Bool { @redo is some(redo) and redo.reruns.has(id) }
+
+// Returns the dependents that the undo omits.
+pub fn Preview.to_enter_again(self) -> List<Mention> {
+  @dependents.filter(((each, _)) => not @runs_again(each.id)).map(((each, _)) => each)
+}
 
 // Lists the dependents that are run again, or those that aren't.
 fn Preview.section(self, heading: Str, is_run_again: Bool) -> Text {

@@ -1,6 +1,8 @@
 // These tests run the real main on a simulated machine.
-import server/scenarios { run_command, write_file }
-import ./helpers { failure, large, output_of, timeless, tiny, with_store }
+import server/scenarios { check_all_or_nothing, check_concurrent, run_command, write_file }
+import ./helpers { contents_of, failure, first_log, large, output_of, timeless, tiny, with_store }
+import ./log
+import ./main
 
 fn with_history(segment_size: Int, scripts: Str, scene: fn()) {
   with_store(segment_size, () => {
@@ -154,5 +156,136 @@ test "--skip needs --redo, and takes only the numbers of dependents" with scenar
     expect run_command("db undo 2 --redo --skip 5,6") == failure(1, "{refusal} #6")
     expect run_command("db undo 2 --redo --skip 9,2,3,0,1")
       == failure(1, "{refusal} #0, #1, #2, #9")
+  })
+}
+
+// Previews an undo, and returns the command that confirms it.
+fn confirmation_of(request: Str) -> Text {
+  output_of("undo {request}").cut_text("To go ahead: ").1?.trim() else panic("there's no code")
+}
+
+// Previews an undo and confirms it. Returns the receipt, without its times.
+fn confirm(request: Str) -> Text { timeless(output_of(confirmation_of(request))) }
+
+const omitted_from_till = """
+  Transactions to enter again: 2
+    #4: check till >= 500; set till = it - 500; set bank = 500
+    #5: set price.jam = it / 100
+
+  """
+
+test "a confirmed redo appends one transaction, and lists only what it omitted" with scenarios {
+  with_till(() => {
+    log_before = contents_of(first_log)
+    expect confirm("2 --redo --skip 5")
+      == "committed #8, which undoes #2\nTransactions run again: 2\n{omitted_from_till}"
+    expect contents_of(first_log).starts_with(log_before)
+    expect output_of("run 'get *'")
+      == "order.1 = 6\norder.2 = 9\nprice.jam = 5\nprice.tea = 4\ntill = 15\ncommitted #9\n"
+    expect output_of("verify").starts_with("ok: 9 transactions, 3 undone,")
+    for id in [2, 4, 5] {
+      expect run_command("db undo {id}") == failure(1, "#{id} was already undone by #8")
+    }
+
+    expect run_command("db undo 8 --redo").stderr.contains("#8 is an undo")
+  })
+}
+
+test "a correction that was made by hand runs again unless it's skipped" with scenarios {
+  with_till(() => {
+    expect confirm("2 --redo").contains("run again: 3\nTransactions to enter again: 1\n")
+    expect output_of("list")
+      == "order.1 = 6\norder.2 = 4\nprice.jam = 0\nprice.tea = 4\ntill = 10\n"
+  })
+}
+
+test "a code confirms only the preview that it came from" with scenarios {
+  with_history(large, till_week, () => {
+    // Skipping 4 changes no record, since it rolls back anyway. And 7 has no dependents.
+    requests = ["2", "2 --redo", "2 --redo --skip 4", "2 --redo --skip 5", "7", "7 --redo"]
+    before = contents_of(first_log)
+    for previewed in requests {
+      code = confirmation_of(previewed).last_bytes(16)
+      for other in requests {
+        if other == previewed { continue }
+        result = run_command("db undo {other} --confirm {code}")
+        expect result.exit_code == 1 and result.stdout == "" and result.stderr.contains("preview")
+      }
+    }
+
+    expect contents_of(first_log) == before
+  })
+}
+
+test "a redo is refused only if new work has changed its preview" with scenarios {
+  (newer, exit_code) = each(("get till", 1), ("set bank = 500", 1), ("set x = price.tea", 0))
+  with_history(large, till_week, () => {
+    confirmation = confirmation_of("2 --redo")
+    _ = output_of("run '{newer}'")
+    expect run_command("db {confirmation}").exit_code == exit_code
+  })
+}
+
+test "whatever fails, a redo is there whole or not at all" with scenarios {
+  with_history(
+    each(large, tiny),
+    till_week,
+    () => check_all_or_nothing(
+      "db {confirmation_of("2 --redo --skip 5")}",
+      reads: ["db list", "db verify"],
+      // A commit stands even if its mark, its witness or the sealing of its segment is left undone.
+      ignored_files: [
+        "db/000000000008.log", "db/000000000008.index",
+        "db/000000000007.committed", "db/000000000008.committed",
+      ],
+    ),
+  )
+}
+
+test "nothing slips in between a redo's check and its commit" with scenarios {
+  with_history(large, till_week, () => {
+    confirmation = "db {confirmation_of("2 --redo")}"
+    rival = each("db run 'set till = it + 1'", "db {confirmation_of("3")}", confirmation)
+    (first, second) = each((confirmation, rival), (rival, confirmation))
+    check_concurrent(first, second, reads: ["db list", "db verify"])
+  })
+}
+
+const old_store = embed "golden/old_store/"
+
+test "an old store can be redone, and its slips keep their meaning" with scenarios {
+  scenarios.run(main.main, autostart: false, () => {
+    for (name, contents) in old_store { write_file("db/{name}", contents) }
+
+    // This runs `set order.*=it + 1` again. `set price.*=5` stays undone.
+    expect confirm("2 --redo").ends_with("run again: 2\nTransactions to enter again: 0\n")
+    expect output_of("list 'order.*'") == "order.1 = 81\n"
+    expect output_of("list 'price.*'") == "price.tea = 3\nprice.teapot = 40\n"
+    expect output_of("verify").starts_with("ok: 13 transactions, 2 undone,")
+  })
+}
+
+test "verify notices a redo that's intact but wrong" with scenarios {
+  // The forged redo says that `id` did what 3's rerun did. With none, it forgets that rerun.
+  (id, message) = each(
+    (none, "#3 runs differently in a replay"),
+    (some(7), "#7 runs differently in a replay"),
+    (some(6), "#6 runs differently in a replay"),
+    (some(4), "#8 can't have run #4 again"),
+    (some(8), "#8 can't have run #8 again"),
+    (some(9), "#8 can't have run #9 again"),
+  )
+
+  with_history(large, till_week, () => {
+    _ = confirm("2 --redo")
+    var forged = List<u8>(), tail = log.Tail.of_empty_log(1)
+    var transactions = log.parse(contents_of(first_log), 1).transactions
+    if edit transactions[7].action is :redo(_, reruns) {
+      if id is some(other) { reruns[other] = reruns[3] } else { _ = reruns.swap_remove(3) }
+    }
+
+    for transaction in transactions { tail.put(edit forged, transaction) }
+    write_file(first_log, forged)
+    expect run_command("db verify") == failure(3, message)
   })
 }

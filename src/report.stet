@@ -20,7 +20,7 @@ pub fn headline(transaction: Transaction) -> Text {
   who = if transaction.author is some(author) { " by {author}" } else { "" }
   what = match transaction.action {
     :script(source) => source
-    :undo(undo) =>
+    :undo(undo) | :redo(undo, _) =>
       "undo #{undo.bad} and {undo.dependents.size.with_noun("dependent", "dependents")}"
   }
 
@@ -31,6 +31,8 @@ pub fn headline(transaction: Transaction) -> Text {
 pub fn fate(undone_by: Int?) -> Text {
   if undone_by is some(id) { "  undone by #{id}\n" } else { "" }
 }
+
+pub fn rerun_count(count: Int) -> Text { "Transactions run again: {count}\n" }
 
 // Each of the lines once, in order and indented.
 spec fn listing(lines: [Text]) -> [u8] { lines.flat_map(line => "  {line}".bytes) }

@@ -4,9 +4,38 @@ import ./index { Version }
 import ./records { Records }
 import ./selection { Selection }
 import ./store { Store, records_in }
-import ./transaction { Footprint }
+import ./transaction { Footprint, Reruns, Transaction }
 
-pub data Timeline { store: read Store, reruns: Map<Int, Footprint> }
+pub data Timeline { store: read Store, reruns: Reruns }
+
+// Takes in an older transaction's reruns, apart from those that have been run again since.
+fn add_older(edit latest: Reruns, older: Transaction) {
+  :redo(_, reruns) = older.action else return
+  for id, rerun in reruns {
+    if not latest.has(id) { latest[id] = rerun }
+  }
+}
+
+// Finds each transaction's latest rerun. Those are only in the redos' logs, and not in the indexes,
+// so that they cost a lookup of the current records nothing.
+pub fn Timeline.of(opened: Store) -> Timeline {
+  segments = opened.segments()
+  var reruns: Reruns = Map()
+  for segment in reverse segments {
+    if opened.overview(segment).redos.all((_, ids) => ids.all(id => reruns.has(id))) { continue }
+    opened.with_transactions(
+      segment,
+      transactions => for older in reverse transactions { add_older(edit reruns, older) },
+    )
+  }
+
+  Timeline { store: opened, reruns }
+}
+
+// Returns a transaction's latest reads and writes.
+pub fn Timeline.footprint_of(self, logged: Transaction) -> read Footprint {
+  @reruns.get(logged.id) else logged.footprint
+}
 
 // Takes in a transaction's writes to the selected keys, apart from those that have a later version.
 fn add_newer(edit latest: Map<Text, Version>, id: Int, footprint: Footprint, selection: Selection) {

@@ -30,7 +30,25 @@ pub data Transaction { id: Int, time: Moment, author: Text?, action: Action, foo
 
 pub Transaction is Bytes { is_saved = true }
 
-pub type Action = script(Text) | undo(Undo)
+pub type Action =
+  | script(Text)
+  | undo(Undo)
+  | redo(Undo, Reruns)  // An undo that ran the dependents again, apart from those that it omits.
 
 // What a compensating transaction omits from the history.
 pub data Undo { bad: Int, dependents: List<Int> }
+
+// What transactions read and wrote when they were run again, by their numbers.
+pub type Reruns = Map<Int, Footprint>
+
+pub fn Action.as_undo(self) -> read Undo? {
+  match self {
+    :script(_) => none
+    :undo(undo) | :redo(undo, _) => undo
+  }
+}
+
+// What the transaction with this number read and wrote, if this action ran it again.
+pub spec fn Action.rerun_of(self, id: Int) -> Footprint? {
+  if self is :redo(_, reruns) { reruns.get(id) } else { none }
+}

@@ -5,31 +5,48 @@ import ./execute
 import ./records { Records, Target }
 import ./script
 import ./selection { Selection }
-import ./store
-import ./transaction { Transaction }
+import ./store { Retracted }
+import ./timeline { Timeline }
+import ./transaction { Footprint, Transaction }
 
-pub type Mismatch = transaction(Int) | records
+pub type Mismatch = transaction(Int) | rerun(id: Int, by: Int) | records
 
-// Runs a script again. It has to read and write just what it did the first time.
-fn replay(edit replayed: Records, logged: Transaction) {
+// Runs a script again. It has to read and write just what it did in its latest run.
+fn replay(edit replayed: Records, logged: Transaction, latest: Footprint) {
   :script(source) = logged.action else return
   outcome = execute.run(script.parse_logged(source), replayed) catch _ {
     fail Mismatch.transaction(logged.id)
   }
 
-  if outcome.footprint != logged.footprint { fail Mismatch.transaction(logged.id) }
+  if outcome.footprint != latest { fail Mismatch.transaction(logged.id) }
   execute.apply(edit replayed, outcome.footprint.writes)
+}
+
+// A redo can only have run a script between the bad one and itself, which it didn't leave undone.
+fn check_reruns(logged: Transaction, retracted: Retracted) {
+  :redo(undo, reruns) = logged.action else return
+  for id, _ in reruns {
+    was_undone = retracted.undone_by.get(id) is some(by) and by <= logged.id
+    if was_undone or retracted.undos.has(id) or not (undo.bad < id < logged.id) {
+      fail Mismatch.rerun(id, logged.id)
+    }
+  }
 }
 
 pub fn verify(folder: Path) {
   opened = store.open(folder)
-  undone_by = opened.retracted().undone_by
+  retracted = opened.retracted()
+  undone_by = retracted.undone_by
+  timeline = Timeline.of(opened)
   var replayed: Records = SortedMap.new()
   for segment in opened.segments() {
     opened.with_transactions(segment, transactions => {
       opened.check_index(segment, transactions)
       for logged in transactions {
-        if not undone_by.has(logged.id) { replay(edit replayed, logged) }
+        check_reruns(logged, retracted)
+        if not undone_by.has(logged.id) {
+          replay(edit replayed, logged, timeline.footprint_of(logged))
+        }
       }
     })
   }
