@@ -152,17 +152,18 @@ fn mention(transaction: Transaction) -> Mention {
   Mention { id: transaction.id, headline: report.headline(transaction) }
 }
 
-// Asks the segment's index whether anything in it read or wrote a key that's tainted so far. If
-// not, nothing in it can spread the taint or clean it, and its log needn't be read.
-fn is_touched(opened: Store, segment: Segment, traced: Trace) -> Bool {
+// Asks the segment's index and its reruns whether anything in it read or wrote a key that's tainted
+// so far. If not, nothing in it can spread the taint or clean it, and its log needn't be read.
+fn is_touched(timeline: Timeline, segment: Segment, traced: Trace) -> Bool {
   claim every history: List<Transaction> {
-    if succeeds and not result and opened.holds(history) and segment.span.is_in(history) {
+    if succeeds and not result and timeline.store.holds(history) and segment.span.is_in(history) {
       is_untouched(history, segment.span, traced)
     }
   }
 
-  opened.overview(segment).scanners.any((prefix, _) => traced.has_taint_under(prefix))
-    or not opened
+  timeline.any_rerun_in(segment, rerun => traced.is_touched_by(rerun))
+    or timeline.store.overview(segment).scanners.any((prefix, _) => traced.has_taint_under(prefix))
+    or not timeline.store
       .entries(segment, (first, last) => traced.has_taint_between(first, last))
       .is_empty()
 }
@@ -219,7 +220,7 @@ fn Search.follow(edit self, later: Transaction) {
   }
 }
 
-fn Search.follow_all(edit self, transactions: [Transaction]) {
+fn Search.follow_all(edit self, transactions: [Transaction], timeline: Timeline) {
   spec bad_id = old @found.bad.id
   claim @found.bad.id == bad_id
   claim every history: List<Transaction>, span: Span {
@@ -241,7 +242,12 @@ fn Search.follow_all(edit self, transactions: [Transaction]) {
       }
     }
 
-    @follow(later)
+    // Only a transaction that was run again has to be copied.
+    if timeline.reruns.has(later.id) {
+      @follow(timeline.as_last_run(later))
+    } else {
+      @follow(later)
+    }
   }
 }
 
@@ -275,8 +281,7 @@ fn changes_between(before: Records, after: Records) -> Map<Text, Change> {
   changes
 }
 
-fn Search.finish_redo(take self, timeline: Timeline, skipped: Set<Int>) -> Preview {
-  opened = timeline.store
+fn Search.finish_redo(take self, take timeline: Timeline, skipped: Set<Int>) -> Preview {
   dependents = @found.dependents.map(((each, _)) => each.id)
   strays = skipped.difference(Set.of(dependents)).keys().sorted()
   if not strays.is_empty() { fail NotDependents { ids: strays } }
@@ -288,10 +293,11 @@ fn Search.finish_redo(take self, timeline: Timeline, skipped: Set<Int>) -> Previ
   for _, rerun in redo.reruns { keys.extend(rerun.writes.keys()) }
   affected = Selection.of_keys(keys.keys())
 
+  last_id = timeline.store.last_id()
+  before = timeline.store.records(affected)
   omitted = @omitted.difference(Set.of(redo.reruns.keys()))
-  corrected = Timeline { store: opened, reruns: redo.reruns }
-  after = corrected.records_without(affected, omitted, opened.last_id())
-  Preview { ..take @found, changes: changes_between(opened.records(affected), after), redo }
+  after = timeline.with_reruns(redo.reruns).records_without(affected, omitted, last_id)
+  Preview { ..take @found, changes: changes_between(before, after), redo }
 }
 
 pub fn Preview.of(opened: Store, bad_id: Int, plan: Plan) -> Preview {
@@ -310,7 +316,8 @@ pub fn Preview.of(opened: Store, bad_id: Int, plan: Plan) -> Preview {
   if earlier.undone_by.get(bad_id) is some(by) { fail Obstacle.already_undone(bad_id, by) }
 
   segments = opened.segments()
-  var search = Search.from(bad, earlier)
+  timeline = Timeline.of(opened)
+  var search = Search.from(timeline.as_last_run(bad), earlier)
   for at, segment in segments {
     invariant search.found.bad.id == bad.id
     invariant every history: List<Transaction> {
@@ -320,8 +327,8 @@ pub fn Preview.of(opened: Store, bad_id: Int, plan: Plan) -> Preview {
     }
 
     if segment.span.last_id <= bad_id { continue }
-    if is_touched(opened, segment, search.traced) {
-      opened.with_transactions(segment, transactions => search.follow_all(transactions))
+    if is_touched(timeline, segment, search.traced) {
+      opened.with_transactions(segment, transactions => search.follow_all(transactions, timeline))
     } else {
       prove every history: List<Transaction> {
         if opened.holds(history) { search.has_reached(history, segment.span.last_id) }
@@ -331,7 +338,6 @@ pub fn Preview.of(opened: Store, bad_id: Int, plan: Plan) -> Preview {
     }
   }
 
-  timeline = Timeline { store: opened, reruns: Map() }
   if plan is :redo(skipped) { return search.finish_redo(timeline, skipped) }
 
   tainted = Selection.of_keys(search.traced.tainted_keys())

@@ -9,6 +9,7 @@ import ./script { Script }
 import ./selection { Selection }
 import ./timeline { Timeline }
 import ./transaction { Footprint, Transaction }
+import ./store { Segment }
 
 // What two runs of a script wrote to a key. It's none for a run that didn't write it.
 pub data Difference { key: Text, from: Value?, to: Value? }
@@ -44,15 +45,26 @@ fn Replay.apply(edit self, footprint: Footprint) {
   execute.apply(edit @corrected, footprint.writes.filter((key, _) => @selection.overlaps(key, key)))
 }
 
-fn Replay.run_again(edit self, dependent: Transaction) -> Fate {
+fn Replay.run_again(edit self, dependent: Transaction, latest: Footprint) -> Fate {
   outcome = execute.run(script_of(dependent), @corrected) catch Refusal(refusal) {
     return :rolled_back(refusal)
   }
 
   @apply(outcome.footprint)
-  changed = differences(dependent.footprint.writes, outcome.footprint.writes)
+  changed = differences(latest.writes, outcome.footprint.writes)
   @redo.reruns[dependent.id] = outcome.footprint
   :run_again(changed)
+}
+
+// Returns false if nothing in a segment writes a selected key, so that its log needn't be read.
+fn may_write(timeline: Timeline, segment: Segment, selection: Selection) -> Bool {
+  timeline.any_rerun_in(
+    segment,
+    rerun => rerun.writes.any((key, _) => selection.overlaps(key, key)),
+  )
+    or not timeline.store
+      .entries(segment, (first, last) => selection.overlaps(first, last))
+      .is_empty()
 }
 
 // `dependents` has to be in order. `omitted` has all that a plain undo's replay would leave out.
@@ -74,20 +86,17 @@ pub fn Redo.of(
   for segment in opened.segments() {
     if segment.span.last_id < first_id or segment.span.first_id > last_id { continue }
     due = Set.of(segment.span.part_of(dependents))
-    is_needed = not due.is_empty()
-      or not opened
-        .entries(segment, (first, last) => replay.selection.overlaps(first, last))
-        .is_empty()
-    if not is_needed { continue }
+    if due.is_empty() and not may_write(timeline, segment, replay.selection) { continue }
 
     opened.with_transactions(
       segment,
       transactions => for later in transactions {
+        latest = timeline.footprint_of(later)
         if due.has(later.id) {
-          fate = if skipped.has(later.id) { Fate.skipped } else { replay.run_again(later) }
+          fate = if skipped.has(later.id) { Fate.skipped } else { replay.run_again(later, latest) }
           replay.redo.fates[later.id] = fate
         } else if later.id > first_id and not omitted.has(later.id) {
-          replay.apply(later.footprint)
+          replay.apply(latest)
         }
       },
     )

@@ -289,3 +289,43 @@ test "verify notices a redo that's intact but wrong" with scenarios {
     expect run_command("db verify") == failure(3, message)
   })
 }
+
+test "a later undo goes by the latest reads and writes" with scenarios {
+  with_till(() => {
+    _ = confirm("2 --redo --skip 5")
+    expect changes_of("7") == "order.2: 9 -> absent, till: 15 -> 6"
+    expect changes_of("3") == "order.1: 6 -> absent, order.2: 9 -> absent, till: 15 -> 0"
+    expect changes_of("3 --redo") == "order.1: 6 -> absent, till: 15 -> 9"
+
+    // This reads what #8 wrote, which came from #3.
+    _ = output_of("run 'set tip = order.1'")
+    expect preview_of("3").contains("  #9: set tip = order.1\n    read order.1 from #3\n")
+
+    expect preview_of("3 --redo").contains("    read till from #3\n    till: 15 -> 9\n")
+    expect confirm("3 --redo").ends_with("enter again: 1\n  #9: set tip = order.1\n")
+    expect output_of("list") == "order.2 = 9\nprice.jam = 5\nprice.tea = 4\ntill = 9\n"
+    expect output_of("verify").starts_with("ok: 10 transactions, 5 undone,")
+  })
+}
+
+test "a later undo finds what only a rerun touched, and not what it dropped" with scenarios {
+  with_history(each(large, 400, tiny), pattern_week, () => {
+    _ = confirm("2 --redo")
+    expect preview_of("3").contains("  #5: set q.* = rate\n    read rate from #3\n")
+    expect changes_of("3 --redo") == "q.a: 3 -> 2"
+    expect changes_of("4") == "p.a: 11 -> 1"
+
+    _ = output_of("run 'set p.a = 0; set p.b = 0'")
+    expect changes_of("8") == "p.a: 0 -> 11, p.b: 0 -> absent"
+  })
+}
+
+test "a rerun sees what an earlier redo made of the work before it" with scenarios {
+  // Only its rerun writes p.a in 5, which lies between the dependents of 3.
+  scripts =
+    "set p.a = 1; set n = 1\ndelete p.a\nset n = 2\nget n\nset p.* = 7\nset x = n + sum(p.a)"
+  with_history(each(large, tiny), scripts, () => {
+    _ = confirm("2 --redo")
+    expect changes_of("3 --redo") == "n: 2 -> 1, x: 9 -> 8"
+  })
+}

@@ -3,7 +3,7 @@ import ./execute
 import ./index { Version }
 import ./records { Records }
 import ./selection { Selection }
-import ./store { Store, records_in }
+import ./store { Segment, Store, records_in }
 import ./transaction { Footprint, Reruns, Transaction }
 
 pub data Timeline { store: read Store, reruns: Reruns }
@@ -35,6 +35,26 @@ pub fn Timeline.of(opened: Store) -> Timeline {
 // Returns a transaction's latest reads and writes.
 pub fn Timeline.footprint_of(self, logged: Transaction) -> read Footprint {
   @reruns.get(logged.id) else logged.footprint
+}
+
+pub fn Timeline.as_last_run(self, logged: Transaction) -> Transaction {
+  Transaction { ..logged, footprint: @footprint_of(logged) }
+}
+
+// Returns true if `test` is true of any rerun of a segment's transactions.
+pub fn Timeline.any_rerun_in(self, segment: Segment, test: fn(Footprint) -> Bool) -> Bool {
+  if @reruns.is_empty() { return false }
+  for id in segment.span.first_id..segment.span.last_id + 1 {
+    if @reruns.get(id) is some(rerun) and test(rerun) { return true }
+  }
+
+  false
+}
+
+// Returns the timeline as it is once these reruns are added.
+pub fn Timeline.with_reruns(take self, newer: Reruns) -> Timeline {
+  for id, rerun in newer { @reruns[id] = rerun }
+  self
 }
 
 // Takes in a transaction's writes to the selected keys, apart from those that have a later version.

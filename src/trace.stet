@@ -231,6 +231,17 @@ pub fn Trace.follow(edit self, id: Int, footprint: Footprint) -> Verdict {
   }
 }
 
+// Returns true if a transaction read or wrote a key that's tainted so far.
+pub fn Trace.is_touched_by(self, footprint: Footprint) -> Bool {
+  claim every key: Text {
+    if (has_read(footprint, key) or footprint.writes.has(key)) and @taint_of(key) is not none {
+      result
+    }
+  }
+
+  @cause_in(footprint) is not none or footprint.writes.any((key, _) => @tainted.has(key))
+}
+
 pub fn Trace.tainted_keys(self) -> List<Text> {
   claim every key: Text { result.has(key) == (@taint_of(key) is not none) }
 
