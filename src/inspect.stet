@@ -4,7 +4,8 @@ import ./preview { Plan, Preview }
 import ./report
 import ./script
 import ./selection { Selection }
-import ./store { Store }
+import ./store { Retracted, Store }
+import ./transaction { Footprint }
 
 pub fn list(folder: Path, pattern: Str) {
   selection = Selection.of([script.parse_target(pattern)])
@@ -16,7 +17,7 @@ pub fn list(folder: Path, pattern: Str) {
 
 pub fn log(folder: Path, from: Int) {
   opened = store.open(folder)
-  undone_by = opened.retracted().undone_by
+  retracted = opened.retracted()
   io.with_stdout(
     print => for segment in opened.segments() {
       if segment.span.last_id < from { continue }
@@ -25,7 +26,8 @@ pub fn log(folder: Path, from: Int) {
         transactions => for transaction in transactions {
           if transaction.id < from { continue }
           print(report.headline(transaction))
-          print(report.fate(undone_by.get(transaction.id)))
+          for redo_id in retracted.redos_of(transaction.id) { print(report.rerun(redo_id)) }
+          print(report.fate(retracted.undone_by.get(transaction.id)))
         },
       )
     }
@@ -39,11 +41,29 @@ fn headlines_of(opened: Store, ids: [Int]) -> List<Text> {
   headlines
 }
 
+// Passes on each rerun in these redos, after the numbers of its redo and of its transaction.
+fn for_each_rerun(opened: Store, redo_ids: [Int], use: fn(Int, Int, Footprint)) {
+  opened.for_each_of(redo_ids, redo => {
+    :redo(_, reruns) = redo.action else return
+    for id, rerun in reruns { use(redo.id, id, rerun) }
+  })
+}
+
 pub fn show(folder: Path, id: Int) {
   opened = store.open(folder)
   transaction = opened.transaction(id)
-  var text = report.headline(transaction) + report.fate(opened.retracted().undone_by.get(id))
+  retracted = opened.retracted()
+  var text = report.headline(transaction) + report.fate(retracted.undone_by.get(id))
   text.add(report.footprint(transaction.footprint))
+  for_each_rerun(opened, retracted.redos_of(id), (redo_id, rerun_id, rerun) => {
+    if rerun_id == id { text.add(report.rerun(redo_id, report.footprint(rerun))) }
+  })
+
+  if transaction.action is :redo(_, reruns) {
+    text.add(report.rerun_count(reruns.size))
+    for headline in headlines_of(opened, reruns.keys().sorted()) { text.add("  {headline}") }
+  }
+
   if transaction.action.as_undo() is some(undo) {
     text.add(report.work_to_redo(headlines_of(opened, undo.dependents)))
   }
@@ -51,22 +71,41 @@ pub fn show(folder: Path, id: Int) {
   io.with_stdout(print => print(text))
 }
 
+// Returns the lines for each rerun that touched a key, by the numbers of its transaction and its
+// redo.
+fn reruns_on(opened: Store, retracted: Retracted, key: Str) -> Map<(Int, Int), Text> {
+  var redo_ids = Set<Int>(), found = Map<(Int, Int), Text>()
+  for _, each in retracted.rerun_by { redo_ids.extend(each) }
+  for_each_rerun(opened, redo_ids.keys().sorted(), (redo_id, id, rerun) => {
+    lines = report.footprint_on(rerun, key)
+    if not lines.is_empty() { found[(id, redo_id)] = lines }
+  })
+
+  found
+}
+
 pub fn history(folder: Path, key_text: Str) {
   key = script.parse_key(key_text)
   opened = store.open(folder)
-  undone_by = opened.retracted().undone_by
+  retracted = opened.retracted()
+  rerun_lines = reruns_on(opened, retracted, key)
+  rerun_ids = rerun_lines.map(((id, _), _) => id).sorted()
   io.with_stdout(
     print => for segment in opened.segments() {
       is_touched = not opened.entries(segment, (first, last) => first <= key <= last).is_empty()
         or opened.overview(segment).scanners.any((prefix, _) => key.starts_with(prefix))
+        or not segment.span.part_of(rerun_ids).is_empty()
       if not is_touched { continue }
 
       opened.with_transactions(
         segment,
         transactions => for transaction in transactions {
+          id = transaction.id
           lines = report.footprint_on(transaction.footprint, key)
-          if lines.is_empty() { continue }
-          print(report.headline(transaction) + report.fate(undone_by.get(transaction.id)) + lines)
+          redo_ids = retracted.redos_of(id)
+          if lines.is_empty() and not redo_ids.any(by => rerun_lines.has((id, by))) { continue }
+          print(report.headline(transaction) + report.fate(retracted.undone_by.get(id)) + lines)
+          for by in redo_ids { print(report.rerun(by, rerun_lines.get((id, by)) else "")) }
         },
       )
     }

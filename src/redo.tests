@@ -329,3 +329,68 @@ test "a rerun sees what an earlier redo made of the work before it" with scenari
     expect changes_of("3 --redo") == "n: 2 -> 1, x: 9 -> 8"
   })
 }
+
+test "log, show and history mark each rerun, and keep what came first" with scenarios {
+  with_till(() => {
+    headline = output_of("log 7")
+    for request in ["2 --redo --skip 5", "3 --redo", "7"] { _ = confirm(request) }
+    expect output_of("log 7")
+      .starts_with("{headline}  run again by #8\n  run again by #9\n  undone by #10\n#8 ")
+    expect output_of("history order.2").starts_with(
+      headline + """
+          undone by #10
+          wrote 9
+          run again by #8
+            wrote 9
+          run again by #9
+            wrote 9
+        #10
+        """
+    )
+    expect timeless(output_of("show 3")) == """
+      #3: set order.1 = price.tea * 2; set till = it + order.1
+        undone by #9
+        read price.tea: 300
+        read till: 0
+        wrote order.1: 600
+        wrote till: 600
+        run again by #8
+          read price.tea: 3
+          read till: 0
+          wrote order.1: 6
+          wrote till: 6
+
+      """
+    expect output_of("show 7")
+        .lines()
+        .filter(line => line.contains("wrote till") or line.contains("again"))
+        .join(",")
+      == "  wrote till: 109,  run again by #8,    wrote till: 15,  run again by #9,    wrote till: 9"
+  })
+}
+
+test "show of a redo lists both groups of dependents" with scenarios {
+  with_till(() => {
+    _ = confirm("2 --redo --skip 5")
+    expect timeless(output_of("show 8")) == """
+      #8: undo #2 and 2 dependents
+        wrote bank: absent
+        wrote order.1: 6
+        wrote till: 15
+      Transactions run again: 2
+        #3: set order.1 = price.tea * 2; set till = it + order.1
+        #7: set order.2 = price.tea + price.jam; set till = it + order.2
+      {omitted_from_till}
+      """
+  })
+}
+
+test "history has a key that only a rerun touched, or only the first run" with scenarios {
+  with_history(each(large, 400, tiny), pattern_week, () => {
+    _ = confirm("2 --redo")
+    expect timeless(output_of("history rate"))
+      .contains("  wrote 3\n#5: set q.* = rate\n  run again by #7\n    read 3\n#6")
+    expect timeless(output_of("history p.b"))
+      .contains("  scanned p.*\n  wrote 15\n  run again by #7\n    scanned p.*\n#7")
+  })
+}

@@ -32,6 +32,11 @@ pub fn fate(undone_by: Int?) -> Text {
   if undone_by is some(id) { "  undone by #{id}\n" } else { "" }
 }
 
+// Marks a transaction as run again. What that run did goes below the mark, further in.
+pub fn rerun(redo_id: Int, details: Str = "") -> Text {
+  "  run again by #{redo_id}\n" + details.lines().map(line => "  {line}\n").join("")
+}
+
 pub fn rerun_count(count: Int) -> Text { "Transactions run again: {count}\n" }
 
 // Each of the lines once, in order and indented.

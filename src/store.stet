@@ -270,10 +270,12 @@ pub fn Store.check_index(self, segment: Segment, transactions: [Transaction]) {
   if not is_right { fail damaged_index(segment.span) }
 }
 
-// The transactions that aren't part of the history that a replay would run.
+// The transactions that aren't part of the history that a replay would run, and those whose
+// earlier runs aren't.
 pub data Retracted {
   undone_by: Map<Int, Int> = Map(),  // Each omitted transaction, and the undo that omitted it.
   undos: Set<Int> = Set(),
+  rerun_by: Map<Int, List<Int>> = Map(),  // The redos that ran each one again, in order.
 }
 
 pub spec fn Retracted.has(self, id: Int) -> Bool { @undos.has(id) or @undone_by.has(id) }
@@ -292,6 +294,16 @@ fn Retracted.add(edit self, undos: Map<Int, Undo>) {
   }
 }
 
+fn add_redos(edit rerun_by: Map<Int, List<Int>>, redos: Map<Int, List<Int>>) {
+  for redo_id, ids in redos {
+    for id in ids { rerun_by.get_or_insert(id, []).push(redo_id) }
+  }
+}
+
+pub fn Retracted.redos_of(self, id: Int) -> [Int] {
+  if @rerun_by.get(id) is some(redo_ids) { redo_ids } else { [] }
+}
+
 pub fn Store.retracted(self) -> Retracted {
   claim every history: List<Transaction>, id: Int {
     if succeeds and @holds(history) { result.has(id) == is_retracted(history, id) }
@@ -306,7 +318,9 @@ pub fn Store.retracted(self) -> Retracted {
       }
     }
 
-    retracted.add(@overview(segment).undos)
+    overview = @overview(segment)
+    retracted.add(overview.undos)
+    add_redos(edit retracted.rerun_by, overview.redos)
   }
 
   retracted
