@@ -97,6 +97,7 @@ data Replay {
   cells: Map<Text, (Cell, Int)> = Map(),  // Each comes with its writer.
   reads: List<Access> = [],
   writes: List<Access> = [],
+  written: Map<(Int, Text), Cell> = Map(),  // What each transaction left in each key.
 }
 
 fn Replay.cell(self, key: Str) -> Cell { @cells.get(key)?.0 else :absent }
@@ -113,6 +114,7 @@ fn Replay.read(edit self, key: Str) -> Cell {
 fn Replay.write(edit self, key: Str, cell: Cell) {
   @writes.push(@access(key))
   @cells[key] = (cell, @id)
+  @written[(@id, key)] = cell
 }
 
 // Reads all of the keys, and returns those that have a record.
@@ -180,23 +182,56 @@ fn replay(world: World, history: [Work]) -> Replay {
   state
 }
 
+// Returns the transactions that roll back, if each is omitted and the rest carry on.
+fn rollbacks_in(world: World, history: [Work]) -> List<Int> {
+  var state = Replay { world }, ids = List<Int>()
+  for work in history {
+    cells = copy state.cells
+    state.run(work) catch RolledBack {} {
+      state.cells = cells
+      ids.push(work.id)
+    }
+  }
+
+  ids
+}
+
+// An undo. It's a redo if it has a list to skip, which may be empty.
+data Request { bad: Int, skipped: List<Int>? = none }
+
+fn Request.command(self) -> Text {
+  skipped = @skipped else return "undo {@bad}"
+  if skipped.is_empty() { return "undo {@bad} --redo" }
+  "undo {@bad} --redo --skip {skipped.map(id => "{id}").join(",")}"
+}
+
 // What a preview has to show.
 data Forecast {
-  dependents: List<Int> = [],
+  dependents: List<Int> = [],  // Those to enter again.
+  reruns: List<(Int, List<Text>)> = [],  // The other dependents, with their writes that differ.
   causes: List<Access> = [],  // Every tainted read. A preview names one for each dependent.
   survivors: List<(Int, List<Text>)> = [],
   changes: List<Text> = [],
 }
 
-fn forecast(world: World, history: [Work], bad: Int) -> Forecast {
+fn differences(before: Replay, after: Replay, id: Int) -> List<Text> {
+  before.world.keys.filter_map(key => {
+    from = before.written.get((id, key))?.source() else "unwritten"
+    to = after.written.get((id, key))?.source() else "unwritten"
+    if from == to { none } else { "{key}: {from} -> {to}" }
+  })
+}
+
+fn forecast(world: World, history: [Work], request: Request) -> Forecast {
+  bad = request.bad
   before = replay(world, history)
-  var expected = Forecast {}, omitted = Set.of([bad])
+  var expected = Forecast {}, tainted = Set.of([bad])
   for Work { id, .. } in history {
     if id <= bad { continue }
-    causes = before.reads.filter(access => access.id == id and omitted.has(access.writer))
-    overwritten = before.writes.filter(access => access.id == id and omitted.has(access.writer))
+    causes = before.reads.filter(access => access.id == id and tainted.has(access.writer))
+    overwritten = before.writes.filter(access => access.id == id and tainted.has(access.writer))
     if not causes.is_empty() {
-      omitted.add(id)
+      tainted.add(id)
       expected.dependents.push(id)
       expected.causes.append(causes)
     } else if not overwritten.is_empty() {
@@ -204,7 +239,17 @@ fn forecast(world: World, history: [Work], bad: Int) -> Forecast {
     }
   }
 
-  after = replay(world, history.filter(work => not omitted.has(work.id)))
+  if request.skipped is some(skipped) {
+    rest = history.filter(work => work.id != bad and not skipped.has(work.id))
+    expected.dependents = (skipped + rollbacks_in(world, rest)).sorted()
+  }
+
+  live = history.filter(work => work.id != bad and not expected.dependents.has(work.id))
+  after = replay(world, live)
+  for Work { id, .. } in live {
+    if tainted.has(id) { expected.reruns.push((id, differences(before, after, id))) }
+  }
+
   for key in world.keys {
     (from, to) = (before.cell(key), after.cell(key))
     if from != to {
@@ -235,24 +280,53 @@ fn section_of(preview: Str, number: Int, count: Int) -> List<Text> {
   lines[1..].map(line => copy line.trim())
 }
 
-fn check_preview(preview: Str, bad: Int, expected: Forecast) {
-  expect preview.starts_with("To undo: #{bad} ")
-  expect listed_in(preview) == expected.dependents + expected.survivors.map(((id, _)) => id)
+fn Forecast.is_cause(self, id: Int, line: Str) -> Bool {
+  @causes.any(cause => cause.id == id and line == "read {cause.key} from #{cause.writer}")
+}
 
-  dependent_lines = section_of(preview, 1, expected.dependents.size)
-  for at, id in expected.dependents {
-    expect expected.causes.any(cause => {
-      cause.id == id and dependent_lines[2 * at + 1] == "read {cause.key} from #{cause.writer}"
-    })
+fn Forecast.rerun_ids(self) -> List<Int> { @reruns.map(((id, _)) => id) }
+
+fn check_reruns(preview: Str, expected: Forecast) {
+  lines = section_of(preview, 1, expected.reruns.size)
+  var at = 0
+  for (id, changed) in expected.reruns {
+    expect expected.is_cause(id, lines[at + 1]) and lines[at + 2..][..changed.size] == changed
+    at += 2 + changed.size
   }
 
-  survivor_lines = section_of(preview, 2, expected.survivors.size)
+  expect at == lines.size
+}
+
+fn check_preview(preview: Str, request: Request, expected: Forecast) {
+  expect preview.starts_with("To undo: #{request.bad} ")
+  expect preview.ends_with(": {request.command()} --confirm {code_in(preview)}\n")
+  expect listed_in(preview)
+    == expected.rerun_ids() + expected.dependents + expected.survivors.map(((id, _)) => id)
+
+  // A redo has one more section, and one more line for each dependent to enter again.
+  extra = if request.skipped is none { 0 } else { 1 }
+  if request.skipped is not none { check_reruns(preview, expected) }
+
+  dependent_lines = section_of(preview, 1 + extra, expected.dependents.size)
+  for at, id in expected.dependents {
+    lines = dependent_lines[(2 + extra) * at..]
+    expect expected.is_cause(id, lines[1])
+    if request.skipped is some(skipped) {
+      expect if skipped.has(id) {
+        lines[2] == "skipped"
+      } else {
+        lines[2].starts_with("rolled back: ")
+      }
+    }
+  }
+
+  survivor_lines = section_of(preview, 2 + extra, expected.survivors.size)
   for at, (_, overwritten) in expected.survivors {
     named = survivor_lines[2 * at + 1].trim_prefix("overwrote ").split_text(", ")
     expect named.map(key => copy key).sorted() == overwritten
   }
 
-  expect section_of(preview, 3, expected.changes.size) == expected.changes
+  expect section_of(preview, 3 + extra, expected.changes.size) == expected.changes
 }
 
 // The model, beside a real store that has had the same commands.
@@ -288,37 +362,48 @@ fn Pair.load(edit self, batch: [Operations]) {
 }
 
 // Returns the program's preview, which has to agree with the model's, and the model's.
-fn Pair.preview(self, bad: Int) -> (Text, Forecast) {
-  (preview, expected) = (output_of("undo {bad}"), forecast(@world, @history, bad))
-  check_preview(preview, bad, expected)
+fn Pair.preview(self, request: Request) -> (Text, Forecast) {
+  (preview, expected) = (output_of(request.command()), forecast(@world, @history, request))
+  check_preview(preview, request, expected)
   (preview, expected)
 }
 
+// This chooses a request. `bad` picks a live transaction, and a redo's bits pick dependents to
+// skip.
+data Choice { bad: u8, redo: u8? }
+
+fn Pair.request(self, choice: Choice) -> Request {
+  plain = Request { bad: @history[Int(choice.bad) % @history.size].id }
+  bits = choice.redo else return plain
+  dependents = forecast(@world, @history, plain).dependents
+  Request { ..plain, skipped: dependents.filter(id => ((Int(bits) >> (id % 8)) & 1) == 1) }
+}
+
 // Previews an undo, lets `meanwhile` run, and then confirms it.
-fn Pair.undo(edit self, choice: Int, meanwhile: Operations?) {
+fn Pair.undo(edit self, choice: Choice, meanwhile: Operations?) {
   if @history.is_empty() { return }
-  bad = @history[choice % @history.size].id
-  (seen, expected) = @preview(bad)
+  request = @request(choice)
+  (seen, expected) = @preview(request)
   var is_stale = false
   if meanwhile is some(operations) {
     @run(operations)
-    (preview, expected_now) = @preview(bad)
+    (preview, expected_now) = @preview(request)
     is_stale = expected_now != expected
     expect is_stale == (preview != seen)
   }
 
-  result = run_command("db undo {bad} --confirm {code_in(seen)}")
+  result = run_command("db {request.command()} --confirm {code_in(seen)}")
   expect result.exit_code == if is_stale { 1 } else { 0 }
   if is_stale { return }
 
   expect listed_in(result.stdout) == expected.dependents
-  expect listed_in(output_of("show {@next_id}")) == expected.dependents
-  @history.retain(work => work.id != bad and not expected.dependents.has(work.id))
+  expect listed_in(output_of("show {@next_id}")) == expected.rerun_ids() + expected.dependents
+  @history.retain(work => work.id != request.bad and not expected.dependents.has(work.id))
   @next_id += 1
 }
 
 type Batch = List<Operations> where it.size <= 48
-type Step = run(Operations) | load(Batch) | undo(u8) | undo_after(u8, Operations)
+type Step = run(Operations) | load(Batch) | undo(Choice) | undo_after(Choice, Operations)
 type Steps = List<Step> where it.size <= 16
 
 fn Pair.take(edit self, step: Step) {
@@ -357,7 +442,7 @@ fn random_operations(edit rng: random.Rng) -> Operations {
 
 // Generated lists are mostly short. These histories are long enough for undos to overlap. They
 // start with a load that gives each key a record.
-fn long_history(world: World, seed: u32) -> List<Step> {
+fn long_history(world: World, seed: u32, has_redos: Bool) -> List<Step> {
   first = List.filled_by(world.keys.size, key => {
     operations: Operations = [Operation { verb: :put, key: u8(key), other: 0, number: 1 }]
     operations
@@ -365,7 +450,11 @@ fn long_history(world: World, seed: u32) -> List<Step> {
 
   var rng = random.new(seed), steps: List<Step> = [:load(first)]
   for at in 0..36 {
-    choice = u8(rng.below(256))
+    var choice = Choice { bad: u8(rng.below(256)), redo: none }
+    if has_redos and rng.below(4) > 0 {
+      choice.redo = if rng.below(2) == 0 { 0 } else { u8(rng.below(256) & rng.below(256)) }
+    }
+
     steps.push(match rng.below(if at < 8 { 4 } else { 8 }) {
       0..=1 => :run(random_operations(edit rng))
       2..=3 => :load(List.filled_by(4, _ => random_operations(edit rng)))
@@ -380,14 +469,23 @@ fn long_history(world: World, seed: u32) -> List<Step> {
 test "the store agrees with a replay through many undos" (seed: u32, size: Small) with scenarios {
   set_time_limit(120s)
   scenarios.run(main.main, autostart: false, () => {
-    compare(small_world, segment_sizes[size], long_history(small_world, seed))
+    compare(small_world, segment_sizes[size], long_history(small_world, seed, has_redos: false))
   })
 }
 
-test "the store agrees with a replay when its indexes have many blocks" (seed: u32) with scenarios {
+test "the store agrees with a replay through a mix of undos and redos" (seed: u32, size: Small)
+    with scenarios {
   set_time_limit(120s)
   scenarios.run(main.main, autostart: false, () => {
-    compare(wide_world, 50_000, long_history(wide_world, seed))
+    compare(small_world, segment_sizes[size], long_history(small_world, seed, has_redos: true))
+  })
+}
+
+test "the store agrees with a replay when its indexes have many blocks" (seed: u32, has_redos: Bool)
+    with scenarios {
+  set_time_limit(120s)
+  scenarios.run(main.main, autostart: false, () => {
+    compare(wide_world, 50_000, long_history(wide_world, seed, has_redos))
     expect read_file_bytes("db/000000000001.index") is some(index) and index.size > 6 * 4096
   })
 }
