@@ -3,6 +3,7 @@ import io
 import scan
 import tasks
 import ./execute { Refusal }
+import ./history { is_as_last_run }
 import ./outbox { Outbox }
 import ./preview { Obstacle, Plan, Preview }
 import ./records { Target, Value }
@@ -168,13 +169,30 @@ pub fn confirm(folder: Path, bad_id: Int, plan: Plan, code: Str, author: Text?) 
       and undo.dependents == previewed.to_enter_again().map(each => each.id)
   }
 
+  // Every dependent is either run again or omitted, and never both. The reruns are the preview's.
+  claim before Writer.add(_, _, action, _) {
+    last Preview.of(_, _, _) returned previewed
+      and action.as_undo() is some(undo)
+      and (every id: Int { identical(action.rerun_of(id), previewed.rerun_of(id)) })
+      and every id in previewed.dependent_ids() {
+        undo.dependents.has(id) == (action.rerun_of(id) is none)
+      }
+  }
+
   // That preview is exact for the store that's being written, and so replay.stet's rules apply.
   claim before Writer.add(adding, _, action, footprint) {
-    last Preview.of(_, _, _) returned previewed and every history: List<Transaction> {
-      if adding.store.holds(history) {
-        previewed.is_exact(history) and previewed.is_done_by(action, footprint)
+    last Preview.of(_, _, _) returned previewed
+      and every logged: List<Transaction>, history: List<Transaction> {
+        if adding.store.holds(logged) and is_as_last_run(history, logged) {
+          previewed.is_done_by(action, footprint)
+            and (plan is :redo(_) or previewed.is_exact(history))
+            and every corrected: List<Transaction> {
+              if previewed.corrects(history, corrected) {
+                previewed.is_exact_redo(history, corrected)
+              }
+            }
+        }
       }
-    }
   }
 
   // It only succeeds once it has added that transaction, and listed each of those dependents.

@@ -2,7 +2,7 @@
 // the oldest first. They're written from the spec, and no code uses them.
 import ./index { Version }
 import ./records { Value }
-import ./transaction { Transaction, has_read }
+import ./transaction { Footprint, Reruns, Transaction, has_read }
 
 pub spec fn is_numbered(history: [Transaction]) -> Bool {
   every at in 0..history.size { history[at].id == at + 1 }
@@ -64,7 +64,7 @@ pub spec fn retracted(history: [Transaction]) -> [Int] {
 
   claim every id: Int { result.has(id) == is_retracted(history, id) }
 
-  history.flat_map(each => if each.action.as_undo() is some(undo) {
+  history.flat_map(each => if each.action is :undo(undo) | :redo(undo, _) {
     [each.id, undo.bad] + undo.dependents
   } else {
     []
@@ -79,4 +79,45 @@ pub spec fn source(history: [Transaction], id: Int, key: Str) -> Int {
 
 pub spec fn was_read(history: [Transaction], id: Int, key: Str) -> Bool {
   1 <= id <= history.size and has_read(history[id - 1].footprint, key)
+}
+
+// What a transaction read and wrote when it was last run again, of the redos after number `since`.
+pub spec fn latest_rerun(logged: [Transaction], id: Int, since: Int) -> Footprint? {
+  decreases logged.size - since
+
+  if not (0 <= since < logged.size) { return none }
+  latest_rerun(logged, id, since + 1) else logged[since].action.rerun_of(id)
+}
+
+// Whether `revised` is `first`, with the reads and writes of its rerun if it has one.
+pub spec fn is_revised(revised: Transaction, first: Transaction, rerun: Footprint?) -> Bool {
+  identical(revised, Transaction { ..first, footprint: rerun else first.footprint })
+}
+
+// Whether `revised` is `history` with these reruns, each in its transaction's original place.
+pub spec fn is_revision(revised: [Transaction], history: [Transaction], reruns: Reruns) -> Bool {
+  revised.size == history.size
+    and every at in 0..history.size { is_revised(revised[at], history[at], reruns.get(at + 1)) }
+}
+
+// Whether `history` is the log with each transaction's latest reads and writes. An undo goes by
+// this.
+pub spec fn is_as_last_run(history: [Transaction], logged: [Transaction]) -> Bool {
+  history.size == logged.size and every at in 0..logged.size {
+    is_revised(history[at], logged[at], latest_rerun(logged, at + 1, 0))
+  }
+}
+
+pub proof fn a_revision_retracts_the_same(
+  revised: [Transaction],
+  history: [Transaction],
+  reruns: Reruns,
+) {
+  require is_revision(revised, history, reruns)
+  claim is_numbered(revised) == is_numbered(history)
+  claim every id: Int { is_retracted(revised, id) == is_retracted(history, id) }
+
+  prove every at in 0..history.size {
+    every id: Int { retracts(revised[at], id) == retracts(history[at], id) }
+  }
 }

@@ -24,6 +24,8 @@ pub spec fn Span.of(self, history: [Transaction]) -> [Transaction] {
 
 // Returns those of the numbers that are in a span. They have to be in order.
 pub fn Span.part_of(self, ids: [Int]) -> [Int] {
+  claim every id in result { ids.has(id) }
+
   rest = ids[ids.partition_point(id => id < @first_id)..]
   rest[..rest.partition_point(id => id <= @last_id)]
 }
@@ -70,13 +72,17 @@ pub spec fn has_key(entries: [Entry], key: Str) -> Bool {
   any entry in entries { entry.key == key }
 }
 
-// Whether an overview has each prefix that the transactions scanned, and just their undos.
+// Whether an overview has each prefix that the transactions scanned, each of their reruns, and just
+// their undos.
 pub spec fn is_overview_of(overview: Overview, transactions: [Transaction]) -> Bool {
   (every each in transactions {
     every scan in each.footprint.scans { overview.scanners.has(scan.prefix) }
   })
     and (every each in transactions {
       if each.action.as_undo() is some(undo) { overview.undos.get(each.id) == undo }
+    })
+    and (every each in transactions {
+      if each.action is :redo(_, reruns) { overview.redos.get(each.id) == reruns.keys() }
     })
     and every id, undo in overview.undos {
       any each in transactions { each.id == id and each.action.as_undo() == undo }

@@ -3,7 +3,10 @@ part proofs/preview
 
 import codec
 import sha256
-import ./history { is_numbered, is_retracted, record, retracted, source, was_read, writer, written }
+import ./history {
+  a_revision_retracts_the_same, is_as_last_run, is_numbered, is_retracted, is_revision, record,
+  retracted, source, was_read, writer, written,
+}
 import ./index { Span }
 import ./records { Records, Value }
 import ./redo { Fate, Redo }
@@ -88,7 +91,7 @@ pub spec fn Preview.has_the_survivors(self, history: [Transaction], upto: Int) -
   }
 }
 
-// All that a replay leaves out, once this undo is done.
+// All that a replay leaves out, once this undo is done without --redo.
 pub spec fn Preview.left_out(self, history: [Transaction]) -> [Int] {
   retracted(history) + [@bad.id] + @dependent_ids()
 }
@@ -103,12 +106,50 @@ pub spec fn Preview.has_the_changes(self, history: [Transaction]) -> Bool {
   }
 }
 
-pub spec fn Preview.is_exact(self, history: [Transaction]) -> Bool {
+spec fn Preview.is_traced(self, history: [Transaction]) -> Bool {
   1 <= @bad.id <= history.size
     and not is_retracted(history, @bad.id)
     and @has_the_dependents(history, history.size)
     and @has_the_survivors(history, history.size)
-    and @has_the_changes(history)
+}
+
+pub spec fn Preview.is_exact(self, history: [Transaction]) -> Bool {
+  @redo is none and @is_traced(history) and @has_the_changes(history)
+}
+
+// All that a replay leaves out, once this redo is done.
+pub spec fn Preview.left_out_of_redo(self, history: [Transaction]) -> [Int] {
+  opaque
+
+  claim every id: Int {
+    result.has(id) == ((is_retracted(history, id) or @omits(id)) and @rerun_of(id) is none)
+  }
+
+  @left_out(history).filter(id => @rerun_of(id) is none)
+}
+
+// Whether `corrected` is the history with this redo's reruns in their places.
+pub spec fn Preview.corrects(self, history: [Transaction], corrected: [Transaction]) -> Bool {
+  @redo is some(redo) and is_revision(corrected, history, redo.reruns)
+}
+
+// A redo's changes lead to a replay of the corrected history.
+pub spec fn Preview.has_the_corrections(
+  self,
+  history: [Transaction],
+  corrected: [Transaction],
+) -> Bool {
+  every key: Text {
+    from = record(history, retracted(history), key, history.size)
+    to = record(corrected, @left_out_of_redo(history), key, history.size)
+    @changes.get(key) == if from == to { none } else { some(Change { from, to }) }
+  }
+}
+
+pub spec fn Preview.is_exact_redo(self, history: [Transaction], corrected: [Transaction]) -> Bool {
+  @is_traced(history)
+    and (every id: Int { @rerun_of(id) is none or @dependent_ids().has(id) })
+    and @has_the_corrections(history, corrected)
 }
 
 // Whether a transaction records the bad one, the omitted dependents and the reruns, and writes just
@@ -116,7 +157,7 @@ pub spec fn Preview.is_exact(self, history: [Transaction]) -> Bool {
 pub spec fn Preview.is_done_by(self, action: Action, footprint: Footprint) -> Bool {
   action.as_undo() is some(undo)
     and undo.bad == @bad.id
-    and undo.dependents == @dependent_ids().filter(id => not @runs_again(id))
+    and undo.dependents == @dependent_ids().filter(id => @rerun_of(id) is none)
     and (every id: Int { identical(action.rerun_of(id), @rerun_of(id)) })
     and every key: Text { footprint.writes.get(key) == @changes.get(key)?.to }
 }
@@ -155,8 +196,8 @@ fn mention(transaction: Transaction) -> Mention {
 // Asks the segment's index and its reruns whether anything in it read or wrote a key that's tainted
 // so far. If not, nothing in it can spread the taint or clean it, and its log needn't be read.
 fn is_touched(timeline: Timeline, segment: Segment, traced: Trace) -> Bool {
-  claim every history: List<Transaction> {
-    if succeeds and not result and timeline.store.holds(history) and segment.span.is_in(history) {
+  claim every logged: List<Transaction>, history: List<Transaction> {
+    if succeeds and not result and timeline.holds(logged, history) and segment.span.is_in(history) {
       is_untouched(history, segment.span, traced)
     }
   }
@@ -223,20 +264,22 @@ fn Search.follow(edit self, later: Transaction) {
 fn Search.follow_all(edit self, transactions: [Transaction], timeline: Timeline) {
   spec bad_id = old @found.bad.id
   claim @found.bad.id == bad_id
-  claim every history: List<Transaction>, span: Span {
+  claim every logged: List<Transaction>, history: List<Transaction>, span: Span {
     if is_numbered(history)
         and span.is_in(history)
-        and identical(transactions, span.of(history))
+        and is_revision(history, logged, timeline.reruns)
+        and identical(transactions, span.of(logged))
         and (old self).has_reached(history, max(span.first_id - 1, bad_id)) {
       @has_reached(history, max(span.last_id, bad_id))
     }
   }
 
   for at, later in transactions {
-    invariant every history: List<Transaction>, span: Span {
+    invariant every logged: List<Transaction>, history: List<Transaction>, span: Span {
       if is_numbered(history)
           and span.is_in(history)
-          and identical(transactions, span.of(history))
+          and is_revision(history, logged, timeline.reruns)
+          and identical(transactions, span.of(logged))
           and (old self).has_reached(history, max(span.first_id - 1, bad_id)) {
         @has_reached(history, max(span.first_id - 1 + at, bad_id))
       }
@@ -270,10 +313,15 @@ fn Search.finish(take self, replayed: Records) -> Preview {
   Preview { ..take @found, changes }
 }
 
-// Returns the records that differ, in order of key.
-fn changes_between(before: Records, after: Records) -> Map<Text, Change> {
+// Returns those of the keys whose records differ, in order.
+fn changes_between(before: Records, after: Records, keys: [Text]) -> Map<Text, Change> {
+  claim every key: Text {
+    (from, to) = (before.get(key) else :absent, after.get(key) else :absent)
+    result.get(key) == if keys.has(key) and from != to { some(Change { from, to }) } else { none }
+  }
+
   var changes = Map<Text, Change>()
-  for key in (before.keys() + after.keys()).sorted() {
+  for key in keys.sorted() {
     change = Change { from: before.get(key) else :absent, to: after.get(key) else :absent }
     if change.from != change.to { changes[key] = change }
   }
@@ -281,33 +329,154 @@ fn changes_between(before: Records, after: Records) -> Map<Text, Change> {
   changes
 }
 
-fn Search.finish_redo(take self, take timeline: Timeline, skipped: Set<Int>) -> Preview {
+// Returns the keys whose records a redo may change.
+fn affected_keys(traced: Trace, redo: Redo) -> List<Text> {
+  claim every key: Text { traced.taint_of(key) is none or result.has(key) }
+  claim every id: Int, key: Text {
+    if redo.reruns.get(id) is some(rerun) and rerun.writes.has(key) { result.has(key) }
+  }
+
+  var keys = Set.of(traced.tainted_keys())
+  for _, rerun in redo.reruns { keys.extend(rerun.writes.keys()) }
+  keys.keys()
+}
+
+fn Search.corrections(
+  self,
+  take timeline: Timeline,
+  earlier: Retracted,
+  redo: Redo,
+) -> Map<Text, Change> {
+  claim every logged: List<Transaction>, history: List<Transaction>, corrected: List<Transaction> {
+    if succeeds
+        and (old timeline).holds(logged, history)
+        and @is_redone(history, corrected, earlier, redo) {
+      Preview { ..@found, changes: result, redo }.has_the_corrections(history, corrected)
+    }
+  }
+
+  keys = affected_keys(@traced, redo)
+  affected = Selection.of_keys(keys)
+  last_id = timeline.store.last_id()
+  (omitted_before, omitted_after) = (earlier.ids(), @omitted.difference(Set.of(redo.reruns.keys())))
+  before = timeline.records_without(affected, omitted_before, last_id)
+  redone = timeline.with_reruns(redo.reruns)
+  after = redone.records_without(affected, omitted_after, last_id)
+
+  changes = changes_between(before, after, keys)
+
+  spec done = Preview { ..@found, changes, redo }
+  prove every id: Int { omitted_before.keys().has(id) == earlier.has(id) }
+  prove every id: Int {
+    omitted_after.keys().has(id) == (@omitted.has(id) and not redo.reruns.has(id))
+  }
+
+  prove every logged: List<Transaction>, history: List<Transaction>, corrected: List<Transaction> {
+    if (old timeline).holds(logged, history) and @is_redone(history, corrected, earlier, redo) {
+      redone.holds(logged, corrected) and last_id == history.size
+    }
+  }
+
+  prove every history: List<Transaction>, corrected: List<Transaction>, key: Text {
+    if @is_redone(history, corrected, earlier, redo) {
+      from = record(history, retracted(history), key, history.size)
+      to = record(corrected, done.left_out_of_redo(history), key, history.size)
+      from == record(history, omitted_before.keys(), key, history.size)
+        and to == record(corrected, omitted_after.keys(), key, history.size)
+        and (keys.has(key) or from == to)
+    }
+  } by {
+    spec left_out = done.left_out_of_redo(history)
+    prove every id: Int { retracted(history).has(id) == earlier.has(id) }
+    prove every id: Int {
+      left_out.has(id) == (@omitted.has(id) and not redo.reruns.has(id))
+    }
+
+    leaves_out_the_same(history, retracted(history), omitted_before.keys(), key)
+    leaves_out_the_same(corrected, left_out, omitted_after.keys(), key)
+    if not keys.has(key) {
+      is_unaffected(self, history, corrected, earlier, redo, left_out, key)
+    }
+  }
+
+  changes
+}
+
+fn Search.finish_redo(
+  take self,
+  take timeline: Timeline,
+  earlier: Retracted,
+  skipped: Set<Int>,
+) -> Preview {
+  claim if succeeds {
+    result.redo is not none
+      and identical(result, Preview { ..@found, changes: result.changes, redo: result.redo })
+  }
+
+  claim every id: Int {
+    if succeeds and result.rerun_of(id) is not none {
+      result.dependent_ids().has(id) and not skipped.has(id)
+    }
+  }
+
+  claim every logged: List<Transaction>, history: List<Transaction>, corrected: List<Transaction> {
+    if succeeds
+        and timeline.holds(logged, history)
+        and @has_reached(history, history.size)
+        and result.corrects(history, corrected)
+        and every id: Int { earlier.has(id) == is_retracted(history, id) } {
+      result.has_the_corrections(history, corrected)
+    }
+  }
+
+  claim every history: List<Transaction> {
+    if succeeds and @found.is_traced(history) { result.is_traced(history) }
+  }
+
   dependents = @found.dependents.map(((each, _)) => each.id)
   strays = skipped.difference(Set.of(dependents)).keys().sorted()
   if not strays.is_empty() { fail NotDependents { ids: strays } }
 
   redo = Redo.of(timeline, dependents, @omitted, skipped)
 
-  // No other record can change.
-  var keys = Set.of(@traced.tainted_keys())
-  for _, rerun in redo.reruns { keys.extend(rerun.writes.keys()) }
-  affected = Selection.of_keys(keys.keys())
+  changes = @corrections(timeline, earlier, redo)
+  spec done = Preview { ..@found, changes, redo }
+  prove every history: List<Transaction> {
+    if @found.is_traced(history) { done.is_traced(history) }
+  } by {
+    is_traced_alike(@found, done, history)
+  }
 
-  last_id = timeline.store.last_id()
-  before = timeline.store.records(affected)
-  omitted = @omitted.difference(Set.of(redo.reruns.keys()))
-  after = timeline.with_reruns(redo.reruns).records_without(affected, omitted, last_id)
-  Preview { ..take @found, changes: changes_between(before, after), redo }
+  Preview { ..take @found, changes, redo }
 }
 
+// In its claims, `logged` is what the store's logs hold, and `history` has the latest reruns in
+// place.
 pub fn Preview.of(opened: Store, bad_id: Int, plan: Plan) -> Preview {
-  claim every history: List<Transaction> {
-    if succeeds and opened.holds(history) { result.bad.id == bad_id and result.is_exact(history) }
+  claim if succeeds { (result.redo is none) == (plan is :omit) }
+
+  claim every logged: List<Transaction>, history: List<Transaction> {
+    if succeeds and opened.holds(logged) and is_as_last_run(history, logged) {
+      result.bad.id == bad_id and (plan is :redo(_) or result.is_exact(history))
+    }
+  }
+
+  claim every logged: List<Transaction>, history: List<Transaction>, corrected: List<Transaction> {
+    if succeeds
+        and opened.holds(logged)
+        and is_as_last_run(history, logged)
+        and result.corrects(history, corrected) {
+      result.is_exact_redo(history, corrected)
+    }
+  }
+
+  claim every id: Int {
+    if succeeds and plan is :redo(skipped) and skipped.has(id) { result.rerun_of(id) is none }
   }
 
   // It only objects to an undo, or to a transaction that one has omitted.
-  claim every history: List<Transaction> {
-    if fails Obstacle and opened.holds(history) { is_retracted(history, bad_id) }
+  claim every logged: List<Transaction> {
+    if fails Obstacle and opened.holds(logged) { is_retracted(logged, bad_id) }
   }
 
   bad = opened.transaction(bad_id)
@@ -317,11 +486,19 @@ pub fn Preview.of(opened: Store, bad_id: Int, plan: Plan) -> Preview {
 
   segments = opened.segments()
   timeline = Timeline.of(opened)
+  prove every logged: List<Transaction>, history: List<Transaction> {
+    if timeline.holds(logged, history) {
+      is_numbered(history) and every id: Int { earlier.has(id) == is_retracted(history, id) }
+    }
+  } by {
+    a_revision_retracts_the_same(history, logged, timeline.reruns)
+  }
+
   var search = Search.from(timeline.as_last_run(bad), earlier)
   for at, segment in segments {
     invariant search.found.bad.id == bad.id
-    invariant every history: List<Transaction> {
-      if opened.holds(history) {
+    invariant every logged: List<Transaction>, history: List<Transaction> {
+      if timeline.holds(logged, history) {
         search.has_reached(history, max(count_in(segments, at), bad_id))
       }
     }
@@ -330,15 +507,15 @@ pub fn Preview.of(opened: Store, bad_id: Int, plan: Plan) -> Preview {
     if is_touched(timeline, segment, search.traced) {
       opened.with_transactions(segment, transactions => search.follow_all(transactions, timeline))
     } else {
-      prove every history: List<Transaction> {
-        if opened.holds(history) { search.has_reached(history, segment.span.last_id) }
+      prove every logged: List<Transaction>, history: List<Transaction> {
+        if timeline.holds(logged, history) { search.has_reached(history, segment.span.last_id) }
       } by {
         passes_untouched(search, history, segment.span, segment.span.last_id)
       }
     }
   }
 
-  if plan is :redo(skipped) { return search.finish_redo(timeline, skipped) }
+  if plan is :redo(skipped) { return search.finish_redo(timeline, earlier, skipped) }
 
   tainted = Selection.of_keys(search.traced.tainted_keys())
   replayed = timeline.records_without(tainted, search.omitted, opened.last_id())

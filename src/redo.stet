@@ -74,6 +74,11 @@ pub fn Redo.of(
   omitted: Set<Int>,
   skipped: Set<Int>,
 ) -> Redo {
+  // Only a dependent is run again, and never one that's skipped.
+  claim every id: Int {
+    if succeeds and result.reruns.has(id) { dependents.has(id) and not skipped.has(id) }
+  }
+
   (some(first_id), some(last_id)) = (dependents.first(), dependents.last()) else return Redo {}
 
   opened = timeline.store
@@ -84,6 +89,10 @@ pub fn Redo.of(
 
   var replay = Replay { selection, corrected }
   for segment in opened.segments() {
+    invariant every id: Int {
+      if replay.redo.reruns.has(id) { dependents.has(id) and not skipped.has(id) }
+    }
+
     if segment.span.last_id < first_id or segment.span.first_id > last_id { continue }
     due = Set.of(segment.span.part_of(dependents))
     if due.is_empty() and not may_write(timeline, segment, replay.selection) { continue }
@@ -91,6 +100,10 @@ pub fn Redo.of(
     opened.with_transactions(
       segment,
       transactions => for later in transactions {
+        invariant every id: Int {
+          if replay.redo.reruns.has(id) { dependents.has(id) and not skipped.has(id) }
+        }
+
         latest = timeline.footprint_of(later)
         if due.has(later.id) {
           fate = if skipped.has(later.id) { Fate.skipped } else { replay.run_again(later, latest) }

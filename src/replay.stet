@@ -1,45 +1,64 @@
 // The spec's main rule, proved for any history: after an undo, every record equals a replay that
-// omits exactly the bad transaction and those that depended on it. There's no code here.
-import ./history { is_retracted, record, retracted, retracts, source, was_read, writer, written }
+// omits exactly the bad transaction and those that depended on it, or has their reruns in their
+// places. There's no code here.
+//
+// `logged` is what the logs hold, and `history` is that with each transaction's latest run.
+import ./history {
+  a_revision_retracts_the_same, is_as_last_run, is_retracted, latest_rerun, record, retracted,
+  retracts, source, was_read, writer, written,
+}
 import ./preview { Preview }
 import ./transaction { Transaction }
 
 // Whether each record, as all the writes in the log leave it, is that of a replay of the survivors.
-spec fn equals_its_replay(history: [Transaction]) -> Bool {
-  (every id: Int {
-    if is_retracted(history, id) { id <= history.size }
-  })
+spec fn equals_its_replay(logged: [Transaction], history: [Transaction]) -> Bool {
+  is_as_last_run(history, logged)
+    and (every id: Int {
+      if id > history.size {
+        not is_retracted(history, id) and latest_rerun(logged, id, 0) is none
+      }
+    })
     and every key: Text {
-      record(history, [], key, history.size)
+      record(logged, [], key, history.size)
         == record(history, retracted(history), key, history.size)
     }
 }
 
-pub proof fn a_new_store_equals_its_replay() { claim equals_its_replay([]) }
+pub proof fn a_new_store_equals_its_replay() { claim equals_its_replay([], []) }
 
-pub proof fn a_script_keeps_the_replay(history: [Transaction], next: Transaction) {
-  require equals_its_replay(history), next.action is :script(_)
-  claim equals_its_replay(history + [next])
+pub proof fn a_script_keeps_the_replay(
+  logged: [Transaction],
+  history: [Transaction],
+  next: Transaction,
+) {
+  require equals_its_replay(logged, history), next.action is :script(_)
+  claim equals_its_replay(logged + [next], history + [next])
 
   spec after = history + [next]
+  appends_reruns(logged, next, 0)
   prove every id: Int { is_retracted(after, id) == is_retracted(history, id) }
   prove every key: Text {
-    record(after, [], key, after.size) == record(after, retracted(after), key, after.size)
+    record(logged + [next], [], key, after.size) == record(after, retracted(after), key, after.size)
   } by {
-    appends(history, next, [], [], key)
+    appends(logged, next, [], [], key)
     appends(history, next, retracted(history), retracted(after), key)
   }
 }
 
 // `Preview.of` and `commands.confirm` claim what this requires of the preview and of `next`.
-pub proof fn an_undo_gives_the_replay(history: [Transaction], preview: Preview, next: Transaction) {
-  require equals_its_replay(history), preview.is_exact(history)
+pub proof fn an_undo_gives_the_replay(
+  logged: [Transaction],
+  history: [Transaction],
+  preview: Preview,
+  next: Transaction,
+) {
+  require equals_its_replay(logged, history), preview.is_exact(history)
   require next.id == history.size + 1, preview.is_done_by(next.action, next.footprint)
 
   spec after = history + [next]
 
   claim every key: Text {
-    record(after, [], key, after.size)
+    record(logged + [next], [], key, after.size)
       == record(history, preview.left_out(history), key, history.size)
   }
 
@@ -48,20 +67,67 @@ pub proof fn an_undo_gives_the_replay(history: [Transaction], preview: Preview, 
     is_retracted(after, id) == (preview.left_out(history).has(id) or id == next.id)
   }
 
-  claim equals_its_replay(after)
+  claim equals_its_replay(logged + [next], after)
 
+  appends_reruns(logged, next, 0)
   prove every id: Int {
     is_retracted(after, id) == (preview.left_out(history).has(id) or id == next.id)
   }
 
   prove every key: Text {
-    record(after, [], key, after.size)
+    record(logged + [next], [], key, after.size)
         == record(history, preview.left_out(history), key, history.size)
       and record(after, retracted(after), key, after.size)
         == record(history, preview.left_out(history), key, history.size)
   } by {
-    appends(history, next, [], [], key)
+    appends(logged, next, [], [], key)
     appends(history, next, preview.left_out(history), retracted(after), key)
+  }
+}
+
+// The same goes for a redo, and from then on, undos go by the corrected history.
+pub proof fn a_redo_gives_the_replay(
+  logged: [Transaction],
+  history: [Transaction],
+  corrected: [Transaction],
+  preview: Preview,
+  next: Transaction,
+) {
+  require equals_its_replay(logged, history)
+  require preview.corrects(history, corrected), preview.is_exact_redo(history, corrected)
+  require next.id == history.size + 1, preview.is_done_by(next.action, next.footprint)
+
+  spec after = corrected + [next]
+  spec left_out = preview.left_out_of_redo(history)
+
+  claim equals_its_replay(logged + [next], after)
+  claim every id: Int {
+    is_retracted(after, id) == (left_out.has(id) or id == next.id)
+  }
+
+  // Work that was undone earlier stays undone, and work that's run again is live.
+  claim every id: Int {
+    if is_retracted(history, id) { is_retracted(after, id) and next.action.rerun_of(id) is none }
+  }
+
+  claim every id: Int {
+    next.action.rerun_of(id) is none or not is_retracted(after, id)
+  }
+
+  appends_reruns(logged, next, 0)
+  if preview.redo is some(redo) {
+    a_revision_retracts_the_same(corrected, history, redo.reruns)
+  }
+
+  prove every id: Int {
+    is_retracted(after, id) == (left_out.has(id) or id == next.id)
+  }
+
+  prove every key: Text {
+    record(logged + [next], [], key, after.size) == record(after, retracted(after), key, after.size)
+  } by {
+    appends(logged, next, [], [], key)
+    appends(corrected, next, left_out, retracted(after), key)
   }
 }
 
@@ -128,4 +194,17 @@ proof fn appends(
     } else {
       next.footprint.writes.get(key) else before
     }
+}
+
+proof fn appends_reruns(logged: [Transaction], next: Transaction, since: Int) {
+  require 0 <= since <= logged.size
+  decreases logged.size - since
+  claim every id: Int {
+    identical(
+      latest_rerun(logged + [next], id, since),
+      next.action.rerun_of(id) else latest_rerun(logged, id, since),
+    )
+  }
+
+  if since < logged.size { appends_reruns(logged, next, since + 1) }
 }

@@ -280,6 +280,12 @@ pub data Retracted {
 
 pub spec fn Retracted.has(self, id: Int) -> Bool { @undos.has(id) or @undone_by.has(id) }
 
+pub fn Retracted.ids(self) -> Set<Int> {
+  claim every id: Int { result.has(id) == @has(id) }
+
+  Set.of(@undone_by.keys() + @undos.keys())
+}
+
 fn Retracted.add(edit self, undos: Map<Int, Undo>) {
   claim every each: Int {
     @has(each)

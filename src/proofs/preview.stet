@@ -107,3 +107,67 @@ proof fn records_are_known(search: Search, history: [Transaction], key: Str) {
     or writer(history, left_out, key, history.size)
       == writer(history, retracted(history), key, history.size)
 }
+
+// Whether the search is over, and `corrected` has reruns of some of the dependents that it found.
+spec fn Search.is_redone(
+  self,
+  history: [Transaction],
+  corrected: [Transaction],
+  earlier: Retracted,
+  redo: Redo,
+) -> Bool {
+  @has_reached(history, history.size)
+    and is_revision(corrected, history, redo.reruns)
+    and (every id: Int { earlier.has(id) == is_retracted(history, id) })
+    and every id: Int { not redo.reruns.has(id) or @found.dependent_ids().has(id) }
+}
+
+proof fn leaves_out_the_same(history: [Transaction], one: [Int], other: [Int], key: Str) {
+  require every id: Int { one.has(id) == other.has(id) }
+  claim record(history, one, key, history.size) == record(history, other, key, history.size)
+
+  prove writer(history, one, key, history.size) == writer(history, other, key, history.size)
+}
+
+// A key that isn't tainted, and that no rerun writes, keeps its latest writer.
+proof fn is_unaffected(
+  search: Search,
+  history: [Transaction],
+  corrected: [Transaction],
+  earlier: Retracted,
+  redo: Redo,
+  left_out: [Int],
+  key: Str,
+) {
+  require search.is_redone(history, corrected, earlier, redo), search.traced.taint_of(key) is none
+  require every id: Int {
+    left_out.has(id) == (search.omitted.has(id) and not redo.reruns.has(id))
+  }
+
+  require every id: Int {
+    not (redo.reruns.get(id) is some(rerun) and rerun.writes.has(key))
+  }
+
+  claim record(corrected, left_out, key, history.size)
+    == record(history, retracted(history), key, history.size)
+
+  prove every id: Int {
+    written(corrected, id, key)
+      == if redo.reruns.has(id) { none } else { written(history, id, key) }
+  }
+
+  prove not search.found.omits(source(history, history.size + 1, key))
+  prove writer(corrected, left_out, key, history.size) == source(history, history.size + 1, key)
+}
+
+proof fn is_traced_alike(found: Preview, done: Preview, history: [Transaction]) {
+  require found.is_traced(history)
+  require identical(done, Preview { ..found, changes: done.changes, redo: done.redo })
+  claim done.is_traced(history)
+
+  prove identical(done.dependent_ids(), found.dependent_ids())
+  prove every id: Int { done.omits(id) == found.omits(id) }
+  prove every id: Int, key: Text {
+    done.shows_overwrite(id, key) == found.shows_overwrite(id, key)
+  }
+}
