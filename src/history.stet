@@ -116,8 +116,4 @@ pub proof fn a_revision_retracts_the_same(
   require is_revision(revised, history, reruns)
   claim is_numbered(revised) == is_numbered(history)
   claim every id: Int { is_retracted(revised, id) == is_retracted(history, id) }
-
-  prove every at in 0..history.size {
-    every id: Int { retracts(revised[at], id) == retracts(history[at], id) }
-  }
 }

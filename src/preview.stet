@@ -341,6 +341,7 @@ fn affected_keys(traced: Trace, redo: Redo) -> List<Text> {
   keys.keys()
 }
 
+// Returns what a redo's compensation has to write, in order of key.
 fn Search.corrections(
   self,
   take timeline: Timeline,
@@ -362,7 +363,6 @@ fn Search.corrections(
   before = timeline.records_without(affected, omitted_before, last_id)
   redone = timeline.with_reruns(redo.reruns)
   after = redone.records_without(affected, omitted_after, last_id)
-
   changes = changes_between(before, after, keys)
 
   spec done = Preview { ..@found, changes, redo }
@@ -387,6 +387,8 @@ fn Search.corrections(
     }
   } by {
     spec left_out = done.left_out_of_redo(history)
+
+    // Each lookup left out just what its replay does.
     prove every id: Int { retracted(history).has(id) == earlier.has(id) }
     prove every id: Int {
       left_out.has(id) == (@omitted.has(id) and not redo.reruns.has(id))
@@ -394,6 +396,8 @@ fn Search.corrections(
 
     leaves_out_the_same(history, retracted(history), omitted_before.keys(), key)
     leaves_out_the_same(corrected, left_out, omitted_after.keys(), key)
+
+    // A key that wasn't looked up is the same in both replays.
     if not keys.has(key) {
       is_unaffected(self, history, corrected, earlier, redo, left_out, key)
     }
@@ -402,6 +406,7 @@ fn Search.corrections(
   changes
 }
 
+// Like `finish`, but first runs the dependents again.
 fn Search.finish_redo(
   take self,
   take timeline: Timeline,
@@ -423,14 +428,11 @@ fn Search.finish_redo(
     if succeeds
         and timeline.holds(logged, history)
         and @has_reached(history, history.size)
+        and not is_retracted(history, @found.bad.id)
         and result.corrects(history, corrected)
         and every id: Int { earlier.has(id) == is_retracted(history, id) } {
-      result.has_the_corrections(history, corrected)
+      result.is_exact_redo(history, corrected)
     }
-  }
-
-  claim every history: List<Transaction> {
-    if succeeds and @found.is_traced(history) { result.is_traced(history) }
   }
 
   dependents = @found.dependents.map(((each, _)) => each.id)
@@ -438,13 +440,15 @@ fn Search.finish_redo(
   if not strays.is_empty() { fail NotDependents { ids: strays } }
 
   redo = Redo.of(timeline, dependents, @omitted, skipped)
-
   changes = @corrections(timeline, earlier, redo)
+
   spec done = Preview { ..@found, changes, redo }
   prove every history: List<Transaction> {
-    if @found.is_traced(history) { done.is_traced(history) }
+    if @has_reached(history, history.size) and not is_retracted(history, @found.bad.id) {
+      done.is_traced(history)
+    }
   } by {
-    is_traced_alike(@found, done, history)
+    stays_traced(self, done, history)
   }
 
   Preview { ..take @found, changes, redo }

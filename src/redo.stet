@@ -7,9 +7,9 @@ import ./execute { Refusal }
 import ./records { Records, Target, Value }
 import ./script { Script }
 import ./selection { Selection }
+import ./store { Segment }
 import ./timeline { Timeline }
 import ./transaction { Footprint, Transaction }
-import ./store { Segment }
 
 // What two runs of a script wrote to a key. It's none for a run that didn't write it.
 pub data Difference { key: Text, from: Value?, to: Value? }

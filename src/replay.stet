@@ -35,7 +35,6 @@ pub proof fn a_script_keeps_the_replay(
   claim equals_its_replay(logged + [next], history + [next])
 
   spec after = history + [next]
-  appends_reruns(logged, next, 0)
   prove every id: Int { is_retracted(after, id) == is_retracted(history, id) }
   prove every key: Text {
     record(logged + [next], [], key, after.size) == record(after, retracted(after), key, after.size)

@@ -125,8 +125,6 @@ spec fn Search.is_redone(
 proof fn leaves_out_the_same(history: [Transaction], one: [Int], other: [Int], key: Str) {
   require every id: Int { one.has(id) == other.has(id) }
   claim record(history, one, key, history.size) == record(history, other, key, history.size)
-
-  prove writer(history, one, key, history.size) == writer(history, other, key, history.size)
 }
 
 // A key that isn't tainted, and that no rerun writes, keeps its latest writer.
@@ -151,23 +149,11 @@ proof fn is_unaffected(
   claim record(corrected, left_out, key, history.size)
     == record(history, retracted(history), key, history.size)
 
-  prove every id: Int {
-    written(corrected, id, key)
-      == if redo.reruns.has(id) { none } else { written(history, id, key) }
-  }
-
   prove not search.found.omits(source(history, history.size + 1, key))
-  prove writer(corrected, left_out, key, history.size) == source(history, history.size + 1, key)
 }
 
-proof fn is_traced_alike(found: Preview, done: Preview, history: [Transaction]) {
-  require found.is_traced(history)
-  require identical(done, Preview { ..found, changes: done.changes, redo: done.redo })
+proof fn stays_traced(search: Search, done: Preview, history: [Transaction]) {
+  require search.has_reached(history, history.size), not is_retracted(history, search.found.bad.id)
+  require identical(done, Preview { ..search.found, changes: done.changes, redo: done.redo })
   claim done.is_traced(history)
-
-  prove identical(done.dependent_ids(), found.dependent_ids())
-  prove every id: Int { done.omits(id) == found.omits(id) }
-  prove every id: Int, key: Text {
-    done.shows_overwrite(id, key) == found.shows_overwrite(id, key)
-  }
 }
