@@ -156,6 +156,14 @@ test "--skip needs --redo, and takes only the numbers of dependents" with scenar
     expect run_command("db undo 2 --redo --skip 5,6") == failure(1, "{refusal} #6")
     expect run_command("db undo 2 --redo --skip 9,2,3,0,1")
       == failure(1, "{refusal} #0, #1, #2, #9")
+
+    // So it is for a confirmation, and no refusal changes anything.
+    with_code = "--confirm 0000000000000000"
+    expect run_command("db undo 2 --redo --skip 5,6 {with_code}") == failure(1, "{refusal} #6")
+    unseen = run_command("db undo 2 --redo --skip 5 {with_code}")
+    expect unseen.exit_code == 1 and unseen.stdout == "" and unseen.stderr.contains("preview")
+    expect output_of("run 'get *'")
+      == "bank = 500\norder.1 = 600\norder.2 = 9\nprice.jam = 5\nprice.tea = 4\ntill = 109\ncommitted #8\n"
   })
 }
 

@@ -33,3 +33,8 @@ quickly history order.4711.a > /dev/null
 quickly show 5 > /dev/null
 quickly undo 1 > /dev/null
 quickly verify
+
+# And for a redo, which runs them again.
+quickly undo 1 --redo > preview
+quickly undo 1 --redo --confirm "$(tail -n 1 preview | awk '{ print $NF }')" > /dev/null
+quickly verify
