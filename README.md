@@ -3,7 +3,7 @@
 A store that can undo one old transaction, and keep the good work that came after it. It logs what
 every transaction read and wrote. Given the bad one, it follows later reads to all that's tainted,
 and shows a preview. Once that's confirmed, it appends one compensating transaction, and lists the
-work that has to be entered again.
+work that has to be entered again. Or it can run that work again, in its place.
 
 Build it with `stet build -o tmp/retract`, and put it on your PATH.
 
@@ -35,6 +35,46 @@ Nothing has changed yet. To go ahead: undo 2 --confirm bfe06e390d92a719
 Your code will differ. After `retract shop undo 2 --confirm CODE`, `retract shop list` shows tea at
 3, jam at 6, and no order.
 
+## Running the dependent work again
+With `--redo`, the bad transaction is omitted, and each dependent's script runs again in its original
+place. It sees the corrected records as they stood then, and its patterns match afresh. Later
+surviving writes still win. A dependent that now rolls back, or that you name in `--skip`, is omitted
+whole and counts as undone.
+
+**A correction that you made by hand runs again too, unless you skip it.** Say that #4 above had been
+`set price.jam = it / 100`. Run again, it would divide the right price, and leave jam at 0.
+
+```sh
+retract shop undo 2 --redo --skip 4
+```
+```text
+To undo: #2 2027-01-07T22:46:39Z by bob: set price.* = it * 100
+
+Dependent transactions, which would be run again: 1
+  #3 2027-01-07T22:46:39Z by cy: set order.1 = price.tea * 2
+    read price.tea from #2
+    order.1: 600 -> 6
+
+Dependent transactions, which would have to be entered again: 1
+  #4 2027-01-07T22:46:39Z by ann: set price.jam = it / 100
+    read price.jam from #2
+    skipped
+
+Later transactions that overwrote a tainted record, and stay: 0
+
+Records that would change: 2
+  order.1: 600 -> 6
+  price.tea: 300 -> 3
+
+Nothing has changed yet. To go ahead: undo 2 --redo --skip 4 --confirm 9c13b1d0c149a324
+```
+Below each rerun are its writes that differ, with `unwritten` for a run that doesn't write that key.
+Confirming appends one transaction, and rewrites nothing.
+
+A transaction that was run again keeps its number, time and author. `log`, `show` and `history` mark
+it `run again by #N`, and the last two give what it first read and wrote, and then what each rerun
+did. It can be undone, be a dependent or be run again, and every later undo goes by its latest run.
+
 ## Commands
 Each follows `retract STORE`, where STORE is a folder.
 
@@ -45,10 +85,10 @@ Each follows `retract STORE`, where STORE is a folder.
 | `load FILE [--by NAME]` | Runs each line as a transaction, apart from blank lines and `#` comments. `-` is standard input |
 | `list [PATTERN]` | Prints the current records |
 | `log [FROM]` | Prints a line for each transaction |
-| `show ID` | Prints what a transaction read and wrote. For an undo, it lists the work to enter again |
+| `show ID` | Prints what a transaction read and wrote. For an undo, it lists the work that was run again, and the work to enter again |
 | `history KEY` | Prints the transactions that read or wrote a key |
-| `undo ID` | Previews an undo |
-| `undo ID --confirm CODE [--by NAME]` | Does it, unless the preview has changed |
+| `undo ID [--redo [--skip ID,ID,...]]` | Previews an undo |
+| `undo ID ... --confirm CODE [--by NAME]` | Does it, given the same options, unless the preview has changed |
 | `verify` | Checks every file, runs the surviving transactions again, and compares the records |
 
 The exit code is 1 if the store refuses, 2 if the request is malformed or names no store, and 3 if a
@@ -84,7 +124,7 @@ These make a script malformed. `run` and `load` exit with 2, give the line and c
 
 **Any other typo that fits the grammar still commits.** `set stock.tae = 7` makes a new record.
 
-A script that was committed before these rules keeps its meaning, and can be undone like any other.
+A script that was committed before these rules keeps its meaning, and can be undone or run again.
 If it made a key with an invisible character, patterns still match that key, and `list` and `history`
 still take it, though a new script can't name it.
 
@@ -100,17 +140,21 @@ still take it, though a new script can't name it.
   `verify` reports it. So run `verify` after you put any file back.
 
 ## What's proved, and what's tested
-**Proved of an undo,** for any history, provided that what's read from the store's files is true to
-that history. `Store.holds` in src/store.stet says just what that means.
+**Proved of an undo or a redo,** for any history, provided that what's read from the store's files is
+true to that history. `Store.holds` in src/store.stet says just what that means. A transaction's reads
+and writes here are those of its latest run, in its original place.
 - The dependents are exactly the transactions that read a key whose latest write came from the bad
   one or a dependent. Skipping a segment by its index loses none, and earlier undos and what they
   omitted are left out. Each comes with such a read (src/preview.stet).
 - The survivors in a preview are exactly those that overwrote a tainted record, with all such keys.
-- The changes are exactly the records that differ in a replay which omits the bad transaction and
-  its dependents. None touches a record whose latest write survives.
-- After any mix of scripts and undos, every record equals a replay of the surviving transactions'
-  logged writes. In that replay, a survivor finds each key that it read as the same writer left it
-  (src/replay.stet).
+- A plain undo's changes are exactly the records that differ in a replay which omits the bad
+  transaction and its dependents. None touches a record whose latest write survives, and in that
+  replay, a survivor finds each key that it read as the same writer left it.
+- A redo's changes are exactly the records that differ in a replay which has its reruns' writes in
+  their places, and omits the bad transaction and the other dependents. Only dependents are run
+  again, and none that's skipped or was undone. That a rerun writes the right values is only tested.
+- After any mix of scripts, undos and redos, every record equals a replay of the logged writes of the
+  transactions that aren't undone (src/replay.stet).
 - A lookup gives each wanted key's latest value, whichever segment it's in (src/store.stet).
 
 **Proved with no such condition:**
@@ -118,8 +162,9 @@ that history. `Store.holds` in src/store.stet says just what that means.
   unless the script has written that key itself. No other key is, and the workspace returns no other
   stored record (src/workspace.stet).
 - A confirmation adds at most one transaction, and only if it has made a preview itself whose code
-  is the one given. That transaction writes just the preview's changes and records just its
-  dependents, and the receipt lists each of them. A code has 16 characters.
+  is the one given. That transaction writes just the preview's changes. It records each of the
+  preview's dependents as either run again or omitted, as the preview has it, and the receipt lists
+  just the omitted ones. A code has 16 characters.
 - A commit only succeeds after a sync that follows the adding of its bytes, and no receipt is printed
   before the commit.
 
@@ -130,10 +175,15 @@ that history. `Store.holds` in src/store.stet says just what that means.
 - Parsing a script, fetching all the keys that it may read, and working out its values from those in
   its workspace alone. So it's tested, and not proved, that a survivor which is run again writes
   what it logged.
+- That a rerun sees the corrected records as they stood then, that a dependent is only omitted if it's
+  skipped or rolls back, and that the other work would read the same after a redo. So it's tested,
+  and not proved, that every record is what running the scripts that aren't undone would give.
+  `verify` checks that for your own store.
 - That slips are refused with their place, and that other scripts keep their meaning. Old logs are
   tested on src/golden/old_store, which was written before slips were refused.
 - That someone who may only read a store can look at it, even after a crash. That's on a simulated
   disk, with writes denied and with a read-only disk's answer.
+- What `log`, `show` and `history` print.
 - The wording of a preview, that its code is accepted, and that the code changes when the preview
   does. It's 64 bits of the preview's SHA-256, so two previews could share one, at odds of 1 in 2^64.
 - That a kill, a power cut or a failing disk loses nothing that was acknowledged or shown, and leaves
@@ -142,10 +192,11 @@ that history. `Store.holds` in src/store.stet says just what that means.
 
 src/model.tests compares the whole program with a model that runs the surviving history again, and
 works out each preview for itself. Its histories have every kind of statement, rollbacks, loads,
-overlapping undos, stale confirmations and indexes of many blocks.
+overlapping undos and redos, skips, stale confirmations and indexes of many blocks.
 
 **Checked as it runs:** checksums, on every read of a file, and that the newest log reaches the
 latest commit, whenever a store is opened.
 
 With a million transactions (210 MB), a `get` took about 10 ms, and an undo with 64,000 dependents
-2 s to preview and 2 s to confirm.
+2 s to preview and 2 s to confirm. A redo of 95,000 took 3 s for each, and left `get` as quick. After
+it, `history`, an undo or `show` of a rerun takes 0.1 to 0.2 s longer, to read the reruns.
