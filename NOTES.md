@@ -9,9 +9,10 @@ None.
 2. My later work survives an undo, unless it read something tainted. With `--redo`, that survives
    too, unless I skip it or it now rolls back.
 3. Every dependent is either run again or on the list of work to enter again, just as my preview
-   showed.
-4. Nothing is undone or run again but what I saw in the preview. A code confirms only the preview
-   that it came from, so if new transactions or other options change that, I'm refused.
+   showed or counted.
+4. Nothing is undone or run again but what my preview showed or counted. A code confirms only the
+   preview that it came from, so if new transactions or other options change that, I'm refused, even
+   if the change is in a part that `--brief` left out.
 5. What I was told is committed is never lost or rewritten, even by an undo or a redo. After a
    crash, any transaction is there whole or not at all, and a redo is one transaction.
 6. If a file is damaged, I'm told so, and don't get a wrong answer, within README.md's two limits.
@@ -20,6 +21,9 @@ None.
 9. Whatever is already in my log means what it did when it was committed, even if it's run again.
 10. A transaction that was run again is live work. Every later undo goes by its latest reads and
     writes, in its original place, and work that was undone earlier stays undone.
+11. Each count in a preview or a receipt is the true total, and every list that's shortened says how
+    many it left out.
+12. `--brief` never changes what an undo does to my records or my log.
 
 ## Other rules
 - An undo can't be undone, with or without `--redo`. The way back is to enter the work again.
@@ -44,10 +48,13 @@ None.
   transaction's marks, even for a rerun that didn't touch the key.
 - A preview's last line has `--skip` in order and without repeats, and never has `--by`.
 - A number in `--skip` that doesn't fit in 64 bits is malformed, as it is for any ID.
+- The N of `--brief` has no sign, so it goes up to 18446744073709551615. A preview's last line has it
+  without leading zeros.
+- A code is that of the full preview, so it confirms with any `--brief`, or with none.
 - `verify` runs only a live transaction's latest run again. Its earlier runs, like undone work, are
   checked by their checksums and indexes.
 - A transaction that reads back its own write doesn't depend on that key's earlier writer.
-- A new transaction that leaves the preview as it was doesn't stop a confirmation.
+- A new transaction that leaves the full preview as it was doesn't stop a confirmation.
 - A transaction can't be undone twice, whether it was the bad one or an omitted dependent.
 - Whoever reads a value that an undo restored depends on the transaction that it came from.
 - Using a missing record in an expression rolls back, but `sum` and `count` give 0 for one.
