@@ -1,7 +1,7 @@
 // The commands that only look. They aren't transactions, so they aren't logged.
 import io
 import ./preview { Plan, Preview }
-import ./report
+import ./report { Length }
 import ./script
 import ./selection { Selection }
 import ./store { Retracted, Store }
@@ -112,11 +112,11 @@ pub fn history(folder: Path, key_text: Str) {
   )
 }
 
-pub fn preview_undo(folder: Path, id: Int, plan: Plan) {
+pub fn preview_undo(folder: Path, id: Int, plan: Plan, length: Length) {
   previewed = Preview.of(store.open(folder), id, plan)
-  command = "undo {id}{plan.options()} --confirm {previewed.code()}"
+  command = "undo {id}{plan.options()}{length.option()} --confirm {previewed.code()}"
   io.with_stdout(print => {
-    print(previewed.text())
+    print(previewed.text(length))
     print("\nNothing has changed yet. To go ahead: {command}\n")
   })
 }

@@ -8,6 +8,7 @@ import ./execute
 import ./inspect
 import ./outbox
 import ./preview
+import ./report
 import ./store
 import ./verify
 
@@ -40,12 +41,30 @@ data Signature {
 data Confirmation {
   redo: Bool,       // run the dependent transactions again, each in its original place
   skip: Ids?,       // with --redo, omit these dependents
+  brief: Count?,    // give each count in full, but only the first N entries of each list
   confirm: Text?,   // go ahead, with the code that the preview gave
   author: Author?,  // who is undoing it
 } where redo or skip is none, "--skip needs --redo"
 
 fn Confirmation.plan(self) -> preview.Plan {
   if @redo { :redo(@skip?.all else Set()) } else { :omit }
+}
+
+fn Confirmation.length(self) -> report.Length {
+  if @brief is some(count) { :brief(count.value) } else { :full }
+}
+
+// A number that's only digits. A plain integer option would also take a sign.
+type Count { value: u64 }
+
+Count is Shown {
+  fn text(self) -> Text { "{@value}" }
+}
+
+Count is FromText {
+  misfit = "has to be a number that's written in digits and fits in 64 bits"
+
+  fn read(text: Str) -> Count? { Count { value: try text.to_u64() } }
 }
 
 // Transactions' numbers, with commas between them.
@@ -72,7 +91,7 @@ Options is cli.Cli { store as "STORE", command as "COMMAND" }
 Layout is cli.Cli { segment_size as "--segment-size BYTES" }
 
 Confirmation is cli.Cli {
-  skip as "--skip IDS", confirm as "--confirm CODE", author as "--by NAME"
+  skip as "--skip IDS", brief as "--brief N", confirm as "--confirm CODE", author as "--by NAME"
 }
 
 Signature is cli.Cli { author as "--by NAME" }
@@ -98,7 +117,7 @@ fn perform(folder: Path, command: Command) {
     :show(id) => inspect.show(folder, id)
     :history(key) => inspect.history(folder, key)
     :undo(id, confirmation) => match confirmation.confirm {
-      none => inspect.preview_undo(folder, id, confirmation.plan())
+      none => inspect.preview_undo(folder, id, confirmation.plan(), confirmation.length())
       some(code) => commands.confirm(folder, id, confirmation.plan(), code, confirmation.author)
     }
     :verify => verify.verify(folder)

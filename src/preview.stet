@@ -10,7 +10,7 @@ import ./history {
 import ./index { Span }
 import ./records { Records, Value }
 import ./redo { Fate, Redo }
-import ./report
+import ./report { Length }
 import ./selection { Selection }
 import ./store { Retracted, Segment, Store, count_in }
 import ./timeline { Timeline }
@@ -530,11 +530,13 @@ fn side_of(write: Value?) -> Text {
   if write is some(value) { "{value}" } else { "unwritten" }
 }
 
-fn lines_of(fate: Fate) -> Text {
+fn lines_of(fate: Fate, length: Length) -> Text {
   match fate {
-    :run_again(differences) => differences
-      .map(each => "    {each.key}: {side_of(each.from)} -> {side_of(each.to)}\n")
-      .join("")
+    :run_again(differences) => {
+      shown = differences[..length.shown(differences.size)]
+      lines = shown.map(each => "    {each.key}: {side_of(each.from)} -> {side_of(each.to)}\n")
+      lines.join("") + length.more_line(differences.size, indent: "    ")
+    }
     :skipped => "    skipped\n"
     :rolled_back(refusal) => "    rolled back: {refusal}\n"
   }
@@ -548,38 +550,49 @@ pub fn Preview.to_enter_again(self) -> List<Mention> {
 }
 
 // Lists the dependents that are run again, or those that aren't.
-fn Preview.section(self, heading: Str, is_run_again: Bool) -> Text {
+fn Preview.section(self, heading: Str, is_run_again: Bool, length: Length) -> Text {
   var count = 0, lines = ""
   for (dependent, cause) in @dependents {
     if @runs_again(dependent.id) != is_run_again { continue }
     count += 1
+    if length.shown(count) < count { continue }
     lines.add("  {dependent.headline}    read {cause.key} from #{cause.writer}\n")
-    if @redo is some(redo) { lines.add(lines_of(redo.fates[dependent.id])) }
+    if @redo is some(redo) { lines.add(lines_of(redo.fates[dependent.id], length)) }
   }
 
-  "\nDependent transactions, which {heading}: {count}\n{lines}"
+  "\nDependent transactions, which {heading}: {count}\n{lines}{length.more_line(count)}"
 }
 
-pub fn Preview.text(self) -> Text {
+pub fn Preview.text(self, length: Length) -> Text {
   var text = "To undo: {@bad.headline}"
-  if @redo is not none { text.add(@section("would be run again", is_run_again: true)) }
-  text.add(@section("would have to be entered again", is_run_again: false))
+  if @redo is not none {
+    text.add(@section("would be run again", is_run_again: true, length))
+  }
+
+  text.add(@section("would have to be entered again", is_run_again: false, length))
 
   text.add("\nLater transactions that overwrote a tainted record, and stay: {@survivors.size}\n")
-  for (survivor, keys) in @survivors {
+  for (survivor, keys) in @survivors[..length.shown(@survivors.size)] {
     text.add("  {survivor.headline}    overwrote {keys.join(", ")}\n")
   }
 
+  text.add(length.more_line(@survivors.size))
+
   text.add("\nRecords that would change: {@changes.size}\n")
-  for key, change in @changes { text.add("  {key}: {change.from} -> {change.to}\n") }
+  for at in 0..length.shown(@changes.size) {
+    (key, change) = (@changes.key_at(at), @changes.value_at(at))
+    text.add("  {key}: {change.from} -> {change.to}\n")
+  }
+
+  text.add(length.more_line(@changes.size))
   text
 }
 
-// Returns the code that confirms this preview. It's a hash of all that the preview shows, so a new
-// transaction changes the code exactly when it changes the preview.
+// Returns the code that confirms this preview. It's a hash of all that the full preview shows, so a
+// new transaction changes the code exactly when it changes that, even where --brief leaves it out.
 pub fn Preview.code(self) -> Text {
   // With 64 bits, a changed preview won't keep its code by chance.
   claim result.size == 16
 
-  codec.hex(sha256.sha256(@text())[..8])
+  codec.hex(sha256.sha256(@text(:full))[..8])
 }

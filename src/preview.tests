@@ -6,7 +6,7 @@ const sample = Preview {
 }
 
 test "a code is the first 64 bits of the SHA-256 of all that the preview shows" {
-  expect sample.text() == """
+  expect sample.text(:full) == """
     To undo: #2 bad
 
     Dependent transactions, which would have to be entered again: 1

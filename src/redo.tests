@@ -1,32 +1,11 @@
 // These tests run the real main on a simulated machine.
 import server/scenarios { check_all_or_nothing, check_concurrent, run_command, write_file }
-import ./helpers { contents_of, failure, first_log, large, output_of, timeless, tiny, with_store }
+import ./helpers {
+  confirm, confirmation_of, contents_of, failure, first_log, large, output_of, preview_of,
+  till_week, timeless, tiny, with_history, with_store, with_till,
+}
 import ./log
 import ./main
-
-fn with_history(segment_size: Int, scripts: Str, scene: fn()) {
-  with_store(segment_size, () => {
-    write_file("work", scripts)
-    _ = output_of("load work")
-    scene()
-  })
-}
-
-// Transaction 2 is the mistake, and 5 puts some of it right by hand.
-const till_week = """
-  set price.tea = 3; set price.jam = 5; set till = 0
-  set price.* = it * 100
-  set order.1 = price.tea * 2; set till = it + order.1
-  check till >= 500; set till = it - 500; set bank = 500
-  set price.jam = it / 100
-  set price.tea = 4
-  set order.2 = price.tea + price.jam; set till = it + order.2
-  """
-
-fn with_till(scene: fn()) { with_history(each(large, 400, tiny), till_week, scene) }
-
-// Returns a preview without its times or its code.
-fn preview_of(request: Str) -> Text { timeless(output_of("undo {request}").cut_last(' ').0) }
 
 // Returns the records that an undo would change, on one line.
 fn changes_of(request: Str) -> Text {
@@ -166,14 +145,6 @@ test "--skip needs --redo, and takes only the numbers of dependents" with scenar
       == "bank = 500\norder.1 = 600\norder.2 = 9\nprice.jam = 5\nprice.tea = 4\ntill = 109\ncommitted #8\n"
   })
 }
-
-// Previews an undo, and returns the command that confirms it.
-fn confirmation_of(request: Str) -> Text {
-  output_of("undo {request}").cut_text("To go ahead: ").1?.trim() else panic("there's no code")
-}
-
-// Previews an undo and confirms it. Returns the receipt, without its times.
-fn confirm(request: Str) -> Text { timeless(output_of(confirmation_of(request))) }
 
 const omitted_from_till = """
   Transactions to enter again: 2

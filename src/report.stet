@@ -3,6 +3,25 @@ import time
 import ./records { Value }
 import ./transaction { Footprint, Scan, Transaction }
 
+// How much of each list an undo prints: all of it, or at most this many entries.
+pub type Length = full | brief(u64)
+
+// Returns what asks for this length on a command line.
+pub fn Length.option(self) -> Text {
+  if self is :brief(most) { " --brief {most}" } else { "" }
+}
+
+// Returns how many of a list's entries are printed.
+pub fn Length.shown(self, total: Size) -> Size {
+  if self is :brief(most) and most < u64(total) { Int(most) } else { total }
+}
+
+// Returns the line that ends a list, if any of its entries are left out.
+pub fn Length.more_line(self, total: Size, indent: Str = "  ") -> Text {
+  left_out = total - @shown(total)
+  if left_out > 0 { "{indent}... and {left_out} more\n" } else { "" }
+}
+
 pub fn record(key: Str, value: Value) -> Text {
   if value is :absent { "{key} is absent\n" } else { "{key} = {value}\n" }
 }
