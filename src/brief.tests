@@ -1,8 +1,8 @@
 // These tests of `undo --brief` run the real main on a simulated machine.
 import server/scenarios { run_command }
 import ./helpers {
-  confirmation_of, contents_of, failure, first_log, large, output_of, preview_of, till_week,
-  with_history, with_till,
+  confirm, confirmation_of, contents_of, failure, first_log, large, output_of, preview_of,
+  till_week, timeless, with_history, with_till,
 }
 
 test "a short preview has each count, and the first entries" with scenarios {
@@ -136,6 +136,41 @@ test "a change to what a short preview left out still stops its confirmation" wi
     result = run_command("db {confirmation}")
     expect result.exit_code == 1 and result.stdout == "" and result.stderr.contains("preview")
     expect output_of("list") == "a = 2\nz = 2\n"
+  })
+}
+
+test "a short receipt keeps its count, and show still has all the work" with scenarios {
+  with_till(() => {
+    expect confirm("2 --brief 1") == """
+      committed #8, which undoes #2
+      Transactions to enter again: 4
+        #3: set order.1 = price.tea * 2; set till = it + order.1
+        ... and 3 more
+
+      """
+    expect output_of("list") == "price.jam = 5\nprice.tea = 4\ntill = 0\n"
+    expect output_of("show 8").count("\n  #") == 4
+  })
+}
+
+test "a code confirms at any length, which changes only the receipt" with scenarios {
+  first = "  #4: check till >= 500; set till = it - 500; set bank = 500\n"
+  second = "  #5: set price.jam = it / 100\n"
+  previewed = each("", "--brief 1")
+  (confirmed, listed) = each(
+    ("--brief 0", "  ... and 2 more\n"),
+    ("--brief 1", first + "  ... and 1 more\n"),
+    ("--brief 2", first + second),
+    ("", first + second),
+  )
+
+  with_history(large, till_week, () => {
+    code = confirmation_of("2 --redo --skip 5 {previewed}").last_bytes(16)
+    expect timeless(output_of("undo 2 --redo --skip 5 {confirmed} --confirm {code}"))
+      == "committed #8, which undoes #2\nTransactions run again: 2\n"
+        + "Transactions to enter again: 2\n{listed}"
+    expect output_of("list")
+      == "order.1 = 6\norder.2 = 9\nprice.jam = 5\nprice.tea = 4\ntill = 15\n"
   })
 }
 

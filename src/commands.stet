@@ -7,7 +7,7 @@ import ./history { is_as_last_run }
 import ./outbox { Outbox }
 import ./preview { Obstacle, Plan, Preview }
 import ./records { Target, Value }
-import ./report
+import ./report { Length }
 import ./script
 import ./selection { Selection }
 import ./store { Writer }
@@ -149,7 +149,7 @@ fn rerun_line(done: Preview) -> Text {
 
 // Appends the compensating transaction, if `code` is that of the preview as it stands now. The lock
 // is held from the new preview to the commit, so nothing can come in between.
-pub fn confirm(folder: Path, bad_id: Int, plan: Plan, code: Str, author: Text?) {
+pub fn confirm(folder: Path, bad_id: Int, plan: Plan, length: Length, code: Str, author: Text?) {
   // At most one transaction is added. It writes just the changes of a preview that has this code.
   claim Writer.add.calls.size <= 1
   claim before Writer.add(_, _, _, footprint) {
@@ -195,7 +195,8 @@ pub fn confirm(folder: Path, bad_id: Int, plan: Plan, code: Str, author: Text?) 
       }
   }
 
-  // It only succeeds once it has added that transaction, and listed each of those dependents.
+  // It only succeeds once it has added that transaction, and printed its receipt of those
+  // dependents.
   claim if succeeds { Writer.add called and io.write_stdout returned _ }
   claim before io.write_stdout(_) {
     after Writer.add returned _ { Writer.commit returned _ }
@@ -207,7 +208,7 @@ pub fn confirm(folder: Path, bad_id: Int, plan: Plan, code: Str, author: Text?) 
       and text
         == "committed #{id}, which undoes #{bad_id}\n"
           + rerun_line(previewed)
-          + report.work_to_redo(previewed.to_enter_again().map(each => each.headline))
+          + report.work_to_redo(previewed.to_enter_again().map(each => each.headline), length)
   }
 
   var writer = Writer.open(folder)
@@ -228,6 +229,6 @@ pub fn confirm(folder: Path, bad_id: Int, plan: Plan, code: Str, author: Text?) 
   }
 
   id = writer.add(author, action, Footprint { writes })
-  to_redo = report.work_to_redo(omitted.map(each => each.headline))
+  to_redo = report.work_to_redo(omitted.map(each => each.headline), length)
   finish(writer, "committed #{id}, which undoes #{bad_id}\n{rerun_line(current)}{to_redo}")
 }

@@ -65,7 +65,7 @@ pub fn show(folder: Path, id: Int) {
   }
 
   if transaction.action.as_undo() is some(undo) {
-    text.add(report.work_to_redo(headlines_of(opened, undo.dependents)))
+    text.add(report.work_to_redo(headlines_of(opened, undo.dependents), :full))
   }
 
   io.with_stdout(print => print(text))

@@ -116,9 +116,12 @@ fn perform(folder: Path, command: Command) {
     :log(from) => inspect.log(folder, from else 1)
     :show(id) => inspect.show(folder, id)
     :history(key) => inspect.history(folder, key)
-    :undo(id, confirmation) => match confirmation.confirm {
-      none => inspect.preview_undo(folder, id, confirmation.plan(), confirmation.length())
-      some(code) => commands.confirm(folder, id, confirmation.plan(), code, confirmation.author)
+    :undo(id, confirmation) => {
+      (plan, length) = (confirmation.plan(), confirmation.length())
+      match confirmation.confirm {
+        none => inspect.preview_undo(folder, id, plan, length)
+        some(code) => commands.confirm(folder, id, plan, length, code, confirmation.author)
+      }
     }
     :verify => verify.verify(folder)
   }

@@ -61,11 +61,18 @@ pub fn rerun_count(count: Int) -> Text { "Transactions run again: {count}\n" }
 // Each of the lines once, in order and indented.
 spec fn listing(lines: [Text]) -> [u8] { lines.flat_map(line => "  {line}".bytes) }
 
-pub fn work_to_redo(headlines: [Text]) -> Text {
-  claim result == "Transactions to enter again: {headlines.size}\n" + listing(headlines)
+pub fn work_to_redo(headlines: [Text], length: Length) -> Text {
+  claim result
+    == "Transactions to enter again: {headlines.size}\n"
+      + if length is :brief(most) and most < headlines.size {
+        listing(headlines[..most]) + "  ... and {headlines.size - most} more\n"
+      } else {
+        listing(headlines)
+      }
 
   var text = "Transactions to enter again: {headlines.size}\n"
-  for line in headlines { text.add("  {line}") }
+  for line in headlines[..length.shown(headlines.size)] { text.add("  {line}") }
+  text.add(length.more_line(headlines.size))
   text
 }
 
