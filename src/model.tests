@@ -329,6 +329,43 @@ fn check_preview(preview: Str, request: Request, expected: Forecast) {
   expect section_of(preview, 3 + extra, expected.changes.size) == expected.changes
 }
 
+// Keeps the first `most` entries, and says how many others there are.
+fn first_of(entries: [Text], most: Int, indent: Str) -> Text {
+  if entries.size <= most { return entries.join("") }
+  entries[..most].join("") + "{indent}... and {entries.size - most} more\n"
+}
+
+// Shortens a heading's list, as --brief has to. An entry has the lines that are further in below
+// it.
+fn shortened_list(section: Str, most: Int) -> Text {
+  lines = section.lines().map(line => "{line}\n")
+  var entries = List<List<Text>>()
+  for line in lines[1..] {
+    if line.starts_with("    ") {
+      entries[entries.size - 1].push(line)
+    } else {
+      entries.push([line])
+    }
+  }
+
+  // A rerun's writes come after its headline and its read.
+  texts = entries.map(entry => if lines[0].contains("would be run again") {
+    entry[..2].join("") + first_of(entry[2..], most, "    ")
+  } else {
+    entry.join("")
+  })
+
+  lines[0] + first_of(texts, most, "  ")
+}
+
+// Returns what --brief has to make of a full preview.
+fn shortened(preview: Str, most: Int) -> Text {
+  (body, last_line) = preview.trim_end().cut_last('\n')
+  sections = body.trim_end().split_text("\n\n").map(section => shortened_list(section, most))
+  ending = (last_line else panic("it's one line")).replace("--confirm", "--brief {most} --confirm")
+  "{sections.join("\n")}\n{ending}\n"
+}
+
 // The model, beside a real store that has had the same commands.
 type Pair { world: World, history: List<Work> = [], next_id: Int = 1 }
 
@@ -369,8 +406,8 @@ fn Pair.preview(self, request: Request) -> (Text, Forecast) {
 }
 
 // This chooses a request. `bad` picks a live transaction, and a redo's bits pick dependents to
-// skip.
-data Choice { bad: u8, redo: u8? }
+// skip. With `brief`, the undo is also previewed at that length, and confirmed at it.
+data Choice { bad: u8, redo: u8?, brief: Small? = none }
 
 fn Pair.request(self, choice: Choice) -> Request {
   plain = Request { bad: @history[Int(choice.bad) % @history.size].id }
@@ -384,6 +421,11 @@ fn Pair.undo(edit self, choice: Choice, meanwhile: Operations?) {
   if @history.is_empty() { return }
   request = @request(choice)
   (seen, expected) = @preview(request)
+  option = if choice.brief is some(most) { "--brief {most}" } else { "" }
+  if choice.brief is some(most) {
+    expect output_of("{request.command()} {option}") == shortened(seen, most)
+  }
+
   var is_stale = false
   if meanwhile is some(operations) {
     @run(operations)
@@ -392,12 +434,21 @@ fn Pair.undo(edit self, choice: Choice, meanwhile: Operations?) {
     expect is_stale == (preview != seen)
   }
 
-  result = run_command("db {request.command()} --confirm {code_in(seen)}")
+  result = run_command("db {request.command()} {option} --confirm {code_in(seen)}")
   expect result.exit_code == if is_stale { 1 } else { 0 }
   if is_stale { return }
 
-  expect listed_in(result.stdout) == expected.dependents
-  expect listed_in(output_of("show {@next_id}")) == expected.rerun_ids() + expected.dependents
+  shown = output_of("show {@next_id}")
+  expect listed_in(shown) == expected.rerun_ids() + expected.dependents
+  if choice.brief is some(most) {
+    // `show` ends with the whole list.
+    heading = "Transactions to enter again: {expected.dependents.size}\n"
+    listed = shown.cut_text(heading).1 else panic("there's no list")
+    expect result.stdout.ends_with(shortened_list(heading + listed, most))
+  } else {
+    expect listed_in(result.stdout) == expected.dependents
+  }
+
   @history.retain(work => work.id != request.bad and not expected.dependents.has(work.id))
   @next_id += 1
 }
@@ -454,6 +505,8 @@ fn long_history(world: World, seed: u32, has_redos: Bool) -> List<Step> {
     if has_redos and rng.below(4) > 0 {
       choice.redo = if rng.below(2) == 0 { 0 } else { u8(rng.below(256) & rng.below(256)) }
     }
+
+    if rng.below(2) == 0 { choice.brief = rng.below(3) }
 
     steps.push(match rng.below(if at < 8 { 4 } else { 8 }) {
       0..=1 => :run(random_operations(edit rng))
