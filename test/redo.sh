@@ -37,10 +37,17 @@ compare() {
   quickly list | cmp - expected
 }
 
+quickly undo 1002 --redo --skip 5002 --brief 2 > short
 undo 1002 --redo --skip 5002
 test "$(sed -n 's/^Transactions run again: //p' receipt)" -gt 100000
 test "$(grep -c '^  #' receipt)" -eq 1
 compare '1002d; 5002d'
+
+# The short preview fits on a screen, and has the full one's counts and its code.
+headings() { grep -v '^  ' "$1" | sed 's/ --brief 2//'; }
+test "$(wc -l < short)" -le 40
+test "$(headings short)" = "$(headings preview)"
+grep -qx "  \.\.\. and $(($(sed -n 's/^Transactions run again: //p' receipt) - 2)) more" short
 
 # A get stays quick, since it doesn't read the reruns. They're in the last sealed log.
 redo_log=$(ls db/*.log | tail -n 2 | head -n 1)
@@ -52,6 +59,15 @@ mv kept.log "$redo_log"
 undo 1003 --redo
 compare '1002,1003d; 5002d'
 
+cp -R db brief.db
 undo 60001
 compare '1002,1003d; 5002d; 60001,${ /order/d; }'
+
+# In a copy, the same undo with --brief has a short receipt, and logs the same apart from its time.
+"$PROGRAM" brief.db undo 60001 --brief 2 > short
+"$PROGRAM" brief.db $(tail -n 1 short | sed 's/.*To go ahead: //') > short_receipt
+{ head -n 4 receipt; echo "  ... and $(($(grep -c '^  #' receipt) - 2)) more"; } | cmp - short_receipt
+id=$(sed -n 's/^committed #\([0-9]*\).*/\1/p' receipt)
+quickly show "$id" | sed 1d > logged
+"$PROGRAM" brief.db show "$id" | sed 1d | cmp - logged
 quickly verify
