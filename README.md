@@ -75,6 +75,35 @@ A transaction that was run again keeps its number, time and author. `log`, `show
 it `run again by #N`, and the last two give what it first read and wrote, and then what each rerun
 did. It can be undone, be a dependent or be run again, and every later undo goes by its latest run.
 
+## A shorter preview
+With `--brief N`, each section keeps its full count, but lists only its first N entries, and then
+says how many it left out. So do a rerun's differing writes, and a receipt's work to enter again.
+`--brief 0` lists no entries. For the first example above:
+
+```sh
+retract shop undo 2 --brief 1
+```
+```text
+To undo: #2 2027-01-07T19:39:44Z by bob: set price.* = it * 100
+
+Dependent transactions, which would have to be entered again: 1
+  #3 2027-01-07T19:39:44Z by cy: set order.1 = price.tea * 2
+    read price.tea from #2
+
+Later transactions that overwrote a tainted record, and stay: 1
+  #4 2027-01-07T19:39:44Z by ann: set price.jam = 6
+    overwrote price.jam
+
+Records that would change: 2
+  order.1: 600 -> absent
+  ... and 1 more
+
+Nothing has changed yet. To go ahead: undo 2 --brief 1 --confirm bfe06e390d92a719
+```
+It only changes what's printed. The code is that of the full preview, so you're refused even if a
+new transaction only changes a part that was left out. After a short receipt, `show` of the undo's
+number lists all the work to enter again.
+
 ## Commands
 Each follows `retract STORE`, where STORE is a folder.
 
@@ -87,8 +116,8 @@ Each follows `retract STORE`, where STORE is a folder.
 | `log [FROM]` | Prints a line for each transaction |
 | `show ID` | Prints what a transaction read and wrote. For an undo, it lists the work that was run again, and the work to enter again |
 | `history KEY` | Prints the transactions that read or wrote a key |
-| `undo ID [--redo [--skip ID,ID,...]]` | Previews an undo |
-| `undo ID ... --confirm CODE [--by NAME]` | Does it, given the same options, unless the preview has changed |
+| `undo ID [--redo [--skip ID,ID,...]] [--brief N]` | Previews an undo, with at most N entries in each list |
+| `undo ID ... --confirm CODE [--by NAME]` | Does it, given the same `--redo` and `--skip`, unless the preview has changed. `--brief N` shortens its receipt |
 | `verify` | Checks every file, runs the surviving transactions again, and compares the records |
 
 The exit code is 1 if the store refuses, 2 if the request is malformed or names no store, and 3 if a
@@ -163,8 +192,10 @@ and writes here are those of its latest run, in its original place.
   stored record (src/workspace.stet).
 - A confirmation adds at most one transaction, and only if it has made a preview itself whose code
   is the one given. That transaction writes just the preview's changes. It records each of the
-  preview's dependents as either run again or omitted, as the preview has it, and the receipt lists
-  just the omitted ones. A code has 16 characters.
+  preview's dependents as either run again or omitted, as the preview has it. All that holds with
+  or without `--brief`. A code has 16 characters.
+- A receipt counts the omitted dependents, and lists just those. With `--brief N` it lists the first
+  N, and says how many others there are, if any.
 - A commit only succeeds after a sync that follows the adding of its bytes, and no receipt is printed
   before the commit.
 
@@ -186,13 +217,15 @@ and writes here are those of its latest run, in its original place.
 - What `log`, `show` and `history` print.
 - The wording of a preview, that its code is accepted, and that the code changes when the preview
   does. It's 64 bits of the preview's SHA-256, so two previews could share one, at odds of 1 in 2^64.
+- Reading `--brief N`, and that a short preview has the full one's counts, first entries and code,
+  and says how many it left out.
 - That a kill, a power cut or a failing disk loses nothing that was acknowledged or shown, and leaves
   no part of a transaction.
 - That commands which run at once take turns, and that none waits for another's output to be read.
 
 src/model.tests compares the whole program with a model that runs the surviving history again, and
 works out each preview for itself. Its histories have every kind of statement, rollbacks, loads,
-overlapping undos and redos, skips, stale confirmations and indexes of many blocks.
+overlapping undos and redos, skips, short previews, stale confirmations and indexes of many blocks.
 
 **Checked as it runs:** checksums, on every read of a file, and that the newest log reaches the
 latest commit, whenever a store is opened.
