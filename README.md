@@ -166,59 +166,61 @@ still take it, though a new script can't name it.
   that its whole folder was put back to an older copy.
 - **A file from another store, or from a copy that has since diverged, may be believed.** With an
   intact index that has the same transaction numbers, commands use the other store's values, and only
-  `verify` reports it. So run `verify` after you put any file back.
+  `verify` reports it. So run `verify` after you put any file back. Even `verify` can miss another
+  store's log, so check where a log came from.
 
 ## What's proved, and what's tested
-**Proved of an undo or a redo,** for any history, provided that what's read from the store's files is
-true to that history. `Store.holds` in src/store.stet says just what that means. A transaction's reads
-and writes here are those of its latest run, in its original place.
-- The dependents are exactly the transactions that read a key whose latest write came from the bad
-  one or a dependent. Skipping a segment by its index loses none, and earlier undos and what they
-  omitted are left out. Each comes with such a read (src/preview.stet).
-- The survivors in a preview are exactly those that overwrote a tainted record, with all such keys.
-- A plain undo's changes are exactly the records that differ in a replay which omits the bad
-  transaction and its dependents. None touches a record whose latest write survives, and in that
-  replay, a survivor finds each key that it read as the same writer left it.
-- A redo's changes are exactly the records that differ in a replay which has its reruns' writes in
-  their places, and omits the bad transaction and the other dependents. Only dependents are run
-  again, and none that's skipped or was undone. That a rerun writes the right values is only tested.
-- After any mix of scripts, undos and redos, every record equals a replay of the logged writes of the
-  transactions that aren't undone (src/replay.stet).
-- A lookup gives each wanted key's latest value, whichever segment it's in (src/store.stet).
+**Proved for any history,** provided that what's read from the store's files is what was committed
+(`Store.holds` in src/store.stet). A *replay* here applies the logged writes in order, and runs no
+script. A transaction that was run again counts with its latest reads and writes, in its original
+place.
+- An undo's dependents are exactly the transactions that read a key whose latest write came from the
+  bad one or another dependent. Each comes with such a read. Earlier undos, and the work that they
+  undid, are left out (src/preview.stet).
+- Of the later work that stays, an undo finds exactly the transactions that overwrote a record which
+  came from the bad one or a dependent, each with all such keys.
+- A plain undo changes exactly the records that differ in a replay without the bad transaction and
+  its dependents. It leaves a record alone if its latest write stays. In that replay, the work that
+  stays finds each key that it read as the same writer left it.
+- A redo changes exactly the records that differ in a replay which has the reruns' writes, and omits
+  the bad transaction and the other dependents. Only dependents are run again, and none that's
+  skipped or was undone.
+- After any mix of scripts, undos and redos, every record equals a replay of the transactions that
+  aren't undone (src/replay.stet).
+- Looking a key up in the store gives its latest value, whichever segment it's in (src/store.stet).
 
 **Proved with no such condition:**
-- Each key that a script asks its workspace for, by name or by pattern, is logged with it as a read,
-  unless the script has written that key itself. No other key is, and the workspace returns no other
-  stored record (src/workspace.stet).
-- A confirmation adds at most one transaction, and only if it has made a preview itself whose code
-  is the one given. That transaction writes just the preview's changes. It records each of the
-  preview's dependents as either run again or omitted, as the preview has it. All that holds with
-  or without `--brief`. A code has 16 characters.
-- A receipt counts the omitted dependents, and lists just those. With `--brief N` it lists the first
-  N, and says how many others there are, if any.
-- A commit only succeeds after a sync that follows the adding of its bytes, and no receipt is printed
+- In `run` and `load`, each key that a script looks up, by name or by pattern, is logged as a read,
+  unless the script has already written that key itself. No other key is (src/workspace.stet).
+- A confirmation works out the preview again, and only goes ahead if that has the code that you gave.
+  It adds one transaction at most, which writes just that preview's changes, and records each
+  dependent as run again or omitted, as the preview has it. That holds with or without `--brief`.
+- An undo's receipt counts the work to enter again, and lists just that work. With `--brief N` it
+  lists the first N entries, and says how many others there are, if any.
+- A commit only succeeds once its bytes have been written and then synced, and no receipt is printed
   before the commit.
 
 **Only tested:**
-- The condition above: listing the segments, encoding and decoding logs and indexes, and dividing an
-  index into blocks. So is noticing a damaged file, or a log that has lost its end, within the
-  limits above.
-- Parsing a script, fetching all the keys that it may read, and working out its values from those in
-  its workspace alone. So it's tested, and not proved, that a survivor which is run again writes
-  what it logged.
-- That a rerun sees the corrected records as they stood then, that a dependent is only omitted if it's
-  skipped or rolls back, and that the other work would read the same after a redo. So it's tested,
-  and not proved, that every record is what running the scripts that aren't undone would give.
-  `verify` checks that for your own store.
+- The condition above: that logs and indexes are written, found and read back correctly.
+- Noticing a damaged file, or a log that has lost its end, within the limits above.
+- Reading the command line, including `--skip` and `--brief`.
+- That a script works out the right values: parsing it, fetching the records that it needs, and using
+  no others. Also that each line of a `load` sees what the lines before it wrote.
+- What a rerun writes, and that its reads are logged, which later undos rely on. That includes its
+  seeing the corrected records as they stood then.
+- That a redo only omits a dependent if it's skipped or rolls back, and that the other work would
+  read the same after it.
+- So it's tested, and not proved, that every record is what running the scripts that aren't undone
+  would give. `verify` checks that for your own store.
 - That slips are refused with their place, and that other scripts keep their meaning. Old logs are
   tested on src/golden/old_store, which was written before slips were refused.
 - That someone who may only read a store can look at it, even after a crash. That's on a simulated
   disk, with writes denied and with a read-only disk's answer.
-- What `log`, `show` and `history` print.
-- The wording of a preview, that its code is accepted, and that the code changes when the preview
-  does. It's 64 bits of the preview's SHA-256, so two previews could share one, at odds of 1 in 2^64.
-- Reading `--brief N`, and that a short preview has the full one's counts, first entries and code,
-  and says how many it left out.
+- What `list`, `log`, `show` and `history` print, and a receipt's count of reruns.
+- That a preview prints the counts and entries that were worked out, and that a short one has the
+  full one's counts, first entries and code, and says how many it left out.
+- That a preview's code is accepted, and that you're refused once the preview has changed. A code is
+  64 bits of the preview's SHA-256, so two previews could share one, at odds of 1 in 2^64.
 - That a kill, a power cut or a failing disk loses nothing that was acknowledged or shown, and leaves
   no part of a transaction.
 - That commands which run at once take turns, and that none waits for another's output to be read.
