@@ -68,3 +68,73 @@ Each was tried, and could hurt a user.
    `check stock > 0` rolls back. No preview lists it, and `--redo` doesn't run it, as NOTES.md says.
 5. **Is README.md's first limit worth a second sync?** With `N.committed` one behind and the log's
    last transaction cut off, `list` gives the older value and `verify` says `ok`.
+
+## 2027-01-08, a second review, at 10dce7d
+Two more bugs: advice that loses records, and a slow redo. No command gave a wrong value. The code
+hasn't changed since the review above, so its bugs are still open.
+
+**Tried, on the built program:**
+- 5,110 faults put into real system calls with `strace`: a disk error, a full disk, an interruption,
+  Ctrl-C or a kill, at each open, read, write, sync, rename and lock of six commands, on a sound store
+  and a crashed one. Nothing acknowledged was lost, and `verify` and the next write always passed.
+- 30,000 random scripts, a third of them malformed, against a new parser and evaluator.
+- 1.1 million Unicode characters, each as a key and a text, through a load, a redo and `verify`.
+- Seven callers at once for a minute, who made 8,651 transfers and 2,261 undos and redos. The money
+  always added up.
+- A 2.3 GB transaction, a 100 KB key, 199 parentheses in a redo, odd command lines, loads from pipes,
+  non-blocking input and output, and signals while output is blocked.
+
+### Bug 1: the advice to remove an index loses records and stops every write, if its log is damaged too
+```sh
+retract shop init
+seq 40000 | sed 's/.*/set k.& = &/' | retract shop load - > /dev/null
+for f in shop/000000000001.*; do printf X | dd of=$f bs=1 seek=200000 conv=notrunc; done
+retract shop list k.1; retract shop run 'set new = 1'    # both work
+retract shop list        # ...index is damaged: it doesn't match its log; remove it, and it's made again
+rm shop/000000000001.index
+retract shop list k.1; retract shop run 'set new = 2'
+```
+**Right:** I'm not told to remove an index that can't be made again, since it's then the only readable
+copy of those records. And `set new = 2` commits, since NOTES.md says that an index may be removed,
+and that damage to a sealed segment only stops the commands that read the damaged part.
+
+**Seen:** before the `rm`, 277 of 280 sampled records could be read. After it, that segment's 13,201
+records can't be, and both commands exit with 3: `000000000001.log is damaged`. So does a `get` of a
+healthy record. Removing that log doesn't help, nor does `init`, so without a backup the store takes
+no more writes. It does take a bad byte in each of the two files, and `verify` would have named the log.
+
+### Bug 2: a redo of 100,000 dependents takes 14 minutes, if they keep a total with `sum`
+```sh
+retract shop init
+{ echo 'set price = 3'; echo 'set price = 300'
+  seq 100000 | sed 's/.*/set order.& = price; set takings = sum(order.*)/'; } > work
+retract shop load work > /dev/null
+time retract shop undo 2 --redo --brief 0                # and then the command that it gives
+```
+**Right:** seconds. The redo's ticket (TICKET.md at ed0d9c8) says "With 100,000 dependents, previewing
+and confirming should take seconds", and README.md gives 3 s each for 95,000, with no word on patterns.
+
+**Seen,** on four cores, with other tests running for part of the time: 409 s to preview and 412 s to
+confirm. A `list price` waited 410 s for that confirmation. The load took 356 s, and `verify` 273 s
+alone. A plain undo's preview took 0.3 s, and the total was right. With `count(order.*)`, a preview of
+just 20,000 took 9 s.
+
+### For the owner to decide
+Each was tried, and could hurt a user.
+1. **May one large redo make later undos and `history` cost gigabytes?** Load 100,000 prices, and then
+   200 lines of `set price.* = it + 1`, which takes 83 MB. A redo of the first update takes 61 s and
+   8.5 GB to preview, even with `--brief 0`, and 9.8 GB to confirm. After it, the preview for an
+   unrelated `set note = 1` takes 17 s and 7.3 GB, up from 0.04 s and 24 MB. `history note` takes 4 GB.
+2. **Should a pattern depend on values that it never uses?** After a bad `set price.* = it * 100`,
+   `delete price.old.*` is a dependent, though it would have deleted the same keys. So a plain undo
+   brings those records back. NOTES.md has this rule, and the full preview shows it.
+3. **Should `load` question a file that's cut short, or that ends its lines with CR alone?** A last
+   line of `set price.tea = 1250` that's cut after `12` commits 12. And
+   `printf '# sales\rset a = 1\r'` is all one comment, so it runs nothing, and exits with 0.
+4. **Should a copy that's made with hard links be safe to write?** After `cp -al shop trial`, an undo
+   that's confirmed in `trial` is also done in `shop`, where `verify` says `ok`.
+5. **Should new files be as private as the old ones?** After `chmod 600 shop/*`, the next seal makes
+   an index with that log's values, and a new log, both with mode 644.
+6. **Should a stray file be named as such?** One like `shop/202701081200.log`, from output that's
+   saved under the date and time, makes `list` and `verify` call the healthy `000000000001.log`
+   damaged. Someone might then put an older backup in its place. Removing the stray file is enough.
