@@ -146,6 +146,15 @@ test "--skip needs --redo, and takes only the numbers of dependents" with scenar
   })
 }
 
+test "a second --skip is refused, and doesn't replace the first" with scenarios {
+  work = "set tea = 3; set jam = 5\nset * = it * 100\nset tea = it / 100\nset jam = it / 100"
+  with_history(large, work, () => {
+    result = run_command("db undo 2 --redo --skip 3 --skip 4")
+    expect result.exit_code == 2 and result.stdout == "" and result.stderr.contains("--skip")
+    expect output_of("run 'get *'") == "jam = 5\ntea = 3\ncommitted #5\n"
+  })
+}
+
 const omitted_from_till = """
   Transactions to enter again: 2
     #4: check till >= 500; set till = it - 500; set bank = 500
