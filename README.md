@@ -121,7 +121,8 @@ Each follows `retract STORE`, where STORE is a folder.
 | `verify` | Checks every file, runs the surviving transactions again, and compares the records |
 
 The exit code is 1 if the store refuses, 2 if the request is malformed or names no store, and 3 if a
-file is damaged or can't be read or written.
+file is damaged or can't be read or written. It's malformed to repeat an option that takes a value,
+so give all of `--skip`'s numbers in one list.
 
 ## Scripts
 A script is statements with `;` between them, and it commits whole or not at all.

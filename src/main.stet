@@ -132,7 +132,7 @@ fn complain(exit_code: u8, message: Str) -> u8 {
 }
 
 fn main() -> u8 {
-  options = cli.read<Options>("retract") catch e { return cli.report(e) }
+  options = cli.read<Options>("retract", reject_repeats: true) catch e { return cli.report(e) }
   perform(options.store.path(), options.command) catch e {
     return match e {
       scan.ParseError(error) => complain(invalid, "{error}")

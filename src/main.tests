@@ -179,6 +179,29 @@ test "only init makes a store, and only once" with scenarios {
   })
 }
 
+test "an option that takes a value can't be repeated, though a flag can" with scenarios {
+  with_store(large, () => {
+    write_file("work", "set a = 2")
+    _ = output_of("run 'set a = 1'")
+    (before, code) = (contents_of(first_log), confirmation_of(1).last_bytes(16))
+    for (command, option, first, second) in [
+      ("new init", "--segment-size", "1", "2"),
+      ("db run 'set tea = 9'", "--by", "ann", "bob"),
+      ("db load work", "--by", "ann", "ann"),
+      ("db undo 1 --redo", "--skip", "2", "3"),
+      ("db undo 1", "--brief", "1", "2"),
+      ("db undo 1", "--confirm", "0", code[..]),
+      ("db undo 1 --confirm {code}", "--by", "ann", "bob"),
+    ] {
+      expect run_command("{command} {option} {first} {option}={second}")
+        == failure(2, "{option} was given twice (see --help)")
+    }
+
+    expect contents_of(first_log) == before and read_file_bytes("new/settings") is none
+    expect output_of("undo 1 --redo --redo") == output_of("undo 1 --redo")
+  })
+}
+
 test "a file that's given as the store names no store" with scenarios {
   path = each("work", "work/db", "db/settings")
   command = each("list", "verify", "undo 1", "run 'get a'", "load work", "undo 1 --confirm 0")
