@@ -146,9 +146,16 @@ test "--skip needs --redo, and takes only the numbers of dependents" with scenar
   })
 }
 
+// Transaction 2 is the mistake, and 3 and 4 put it right by hand.
+const tea_and_jam = """
+  set tea = 3; set jam = 5
+  set * = it * 100
+  set tea = it / 100
+  set jam = it / 100
+  """
+
 test "a second --skip is refused, and doesn't replace the first" with scenarios {
-  work = "set tea = 3; set jam = 5\nset * = it * 100\nset tea = it / 100\nset jam = it / 100"
-  with_history(large, work, () => {
+  with_history(large, tea_and_jam, () => {
     result = run_command("db undo 2 --redo --skip 3 --skip 4")
     expect result.exit_code == 2 and result.stdout == "" and result.stderr.contains("--skip")
     expect output_of("run 'get *'") == "jam = 5\ntea = 3\ncommitted #5\n"
@@ -202,6 +209,22 @@ test "a code confirms only the preview that it came from" with scenarios {
     }
 
     expect contents_of(first_log) == before
+  })
+}
+
+test "a stale confirmation names the undo that was asked for, with its options" with scenarios {
+  (given, named) = each(
+    ("--redo --skip 4,3 --brief 1", " --redo --skip 3,4 --brief 1"),
+    ("--redo", " --redo"),
+    ("--brief 0 --by ann", " --brief 0"),
+    ("--by ann", ""),
+  )
+
+  refusal = "the preview has changed, or that isn't its code, so nothing was undone"
+  with_history(large, tea_and_jam, () => {
+    expect run_command("db undo 2 {given} --confirm 0000000000000000")
+      == failure(1, "{refusal}; see undo 2{named} again")
+    expect output_of("run 'get *'") == "jam = 5\ntea = 3\ncommitted #5\n"
   })
 }
 
