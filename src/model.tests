@@ -436,7 +436,12 @@ fn Pair.undo(edit self, choice: Choice, meanwhile: Operations?) {
 
   result = run_command("db {request.command()} {option} --confirm {code_in(seen)}")
   expect result.exit_code == if is_stale { 1 } else { 0 }
-  if is_stale { return }
+  if is_stale {
+    // Whoever follows the advice sees the very undo that they asked for.
+    advised = result.stderr.cut_text("; see ").1?.trim_suffix(" again\n") else panic("no advice")
+    expect output_of(advised) == output_of("{request.command()} {option}")
+    return
+  }
 
   shown = output_of("show {@next_id}")
   expect listed_in(shown) == expected.rerun_ids() + expected.dependents
