@@ -24,6 +24,7 @@ None.
 11. Each count in a preview or a receipt is the true total, and every list that's shortened says how
     many it left out.
 12. `--brief` never changes what an undo does to my records or my log.
+13. Following a message's advice never leads to a different undo from the one I asked for.
 
 ## Other rules
 - An undo can't be undone, with or without `--redo`. The way back is to enter the work again.
@@ -46,7 +47,8 @@ None.
   each was omitted is only in the preview.
 - In `show` and `history`, what a rerun did is indented below its mark. `history` gives all of a
   transaction's marks, even for a rerun that didn't touch the key.
-- A preview's last line has `--skip` in order and without repeats, and never has `--by`.
+- A preview's last line has `--skip` in order and without repeats, and never has `--by`. A stale
+  confirmation's message names the same command, less `--confirm` and its code.
 - A number in `--skip` that doesn't fit in 64 bits is malformed, as it is for any ID.
 - The N of `--brief` has no sign, so it goes up to 18446744073709551615. A preview's last line has it
   without leading zeros.

@@ -213,7 +213,9 @@ pub fn confirm(folder: Path, bad_id: Int, plan: Plan, length: Length, code: Str,
 
   var writer = Writer.open(folder)
   current = Preview.of(writer.store, bad_id, plan)
-  if current.code() != code { fail Obstacle.preview_changed(bad_id) }
+  if current.code() != code {
+    fail Obstacle.preview_changed(preview.command(bad_id, plan, length))
+  }
 
   omitted = current.to_enter_again()
   undo = Undo { bad: bad_id, dependents: omitted.map(each => each.id) }

@@ -114,7 +114,7 @@ pub fn history(folder: Path, key_text: Str) {
 
 pub fn preview_undo(folder: Path, id: Int, plan: Plan, length: Length) {
   previewed = Preview.of(store.open(folder), id, plan)
-  command = "undo {id}{plan.options()}{length.option()} --confirm {previewed.code()}"
+  command = "{preview.command(id, plan, length)} --confirm {previewed.code()}"
   io.with_stdout(print => {
     print(previewed.text(length))
     print("\nNothing has changed yet. To go ahead: {command}\n")

@@ -21,12 +21,17 @@ import ./transaction { Action, Footprint, Transaction }
 pub type Plan = omit | redo(skipped: Set<Int>)
 
 // Returns what follows `undo ID` on a command line.
-pub fn Plan.options(self) -> Text {
+fn Plan.options(self) -> Text {
   match self {
     :omit => ""
     :redo(skipped) if skipped.is_empty() => " --redo"
     :redo(skipped) => " --redo --skip {skipped.keys().sorted().map(id => "{id}").join(",")}"
   }
+}
+
+// Returns the command that previews an undo.
+pub fn command(bad_id: Int, plan: Plan, length: Length) -> Text {
+  "undo {bad_id}{plan.options()}{length.option()}"
 }
 
 // A transaction, as a preview names it.
@@ -166,15 +171,15 @@ pub spec fn Preview.is_done_by(self, action: Action, footprint: Footprint) -> Bo
 pub type Obstacle =
   | is_an_undo(id: Int)
   | already_undone(id: Int, by: Int)
-  | preview_changed(id: Int)
+  | preview_changed(command: Text)
 
 pub Obstacle is Shown {
   fn text(self) -> Text {
     match self {
       :is_an_undo(id) => "#{id} is an undo, which can't be undone; enter its work again instead"
       :already_undone(id, by) => "#{id} was already undone by #{by}"
-      :preview_changed(id) => {
-        "the preview has changed, or that isn't its code, so nothing was undone; see undo {id} again"
+      :preview_changed(request) => {
+        "the preview has changed, or that isn't its code, so nothing was undone; see {request} again"
       }
     }
   }
