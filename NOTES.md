@@ -24,7 +24,8 @@ None.
 11. Each count in a preview or a receipt is the true total, and every list that's shortened says how
     many it left out.
 12. `--brief` never changes what an undo does to my records or my log.
-13. Following a message's advice never leads to a different undo from the one I asked for.
+13. Following a message's advice never loses me a record, or leads to a different undo from the one
+    I asked for.
 
 ## Other rules
 - An undo can't be undone, with or without `--redo`. The way back is to enter the work again.
@@ -80,7 +81,11 @@ None.
 - Other commands wait while one is writing, and that includes the whole of a `load`. They never wait
   for its output to be read, so a command can be piped into others on the same store.
 - A `load` keeps its unread receipts in memory. If its output is closed, it still runs to its end.
-- An index file may be removed. Reads then use its log, and the next write makes it again.
+- An index file may be removed if its log is sound. Reads then use that log, and the next write
+  makes the index again. If the log can't be read, the write goes ahead without that, and says nothing.
+- I'm only told to remove a damaged index if its log can be read to its end, and agrees with the
+  index's intact blocks. If the log is damaged, that's what is named. If they disagree, I'm told to
+  keep both, since either may be from another store.
 - A store whose newest log has lost committed transactions refuses every command, until that log is
   restored or its `N.committed` file is removed. After a removal, their numbers are used again.
 - A store that has an index without its log refuses every command too. Other damage to a sealed

@@ -1,7 +1,7 @@
 // These tests harm a sealed segment's log and its index together, on a simulated machine.
 import file_details
 import server/scenarios { main_host, read_file_bytes, remove_file, run_command, write_file }
-import ./helpers { contents_of, first_log, output_of, tiny, with_store }
+import ./helpers { contents_of, failure, first_log, output_of, tiny, with_store }
 
 const first_index = "db/000000000001.index"
 const sealed_keys = ["a", "b", "c"]
@@ -57,6 +57,25 @@ test "whatever a segment has suffered, a message's advice loses no record" with 
     _ = output_of("run 'set new = 2'")
     expect read_file_bytes(first_index) is not none and output_of("verify").starts_with("ok")
     expect Set.of(readable_keys()).has_all(Set.of(before))
+  })
+}
+
+test "an intact log and index that disagree are both named, and both kept" with scenarios {
+  with_two_stores(() => {
+    do_harm(each(first_log, first_index), :from_another_store)
+    advice = "either it or 000000000001.log may be from another store, so keep both"
+    expect run_command("db verify")
+      == failure(3, "000000000001.index is damaged: it doesn't match its log; {advice}")
+  })
+}
+
+test "an index that its log can replace is to be removed, wherever it's damaged" with scenarios {
+  harm = each(Harm.bad_start, Harm.bad_middle, Harm.bad_end, Harm.cut_short)
+  with_two_stores(() => {
+    do_harm(first_index, harm)
+    advice = "it doesn't match its log; remove it, and it's made again"
+    expect run_command(each("db list", "db verify"))
+      == failure(3, "000000000001.index is damaged: {advice}")
   })
 }
 

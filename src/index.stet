@@ -276,6 +276,16 @@ fn Reader.entries_in(self, block: Block) -> List<Entry> {
   entries
 }
 
+// Returns true if a block that's still intact doesn't have what the transactions give.
+pub fn Reader.contradicts(self, transactions: [Transaction]) -> Bool {
+  expected = entries_of(transactions, (_, _) => true)
+  @directory.blocks.any(block => {
+    found = @entries_in(block) catch Damage {} { return false }
+    rest = expected[expected.partition_point(entry => entry.key < block.first_key)..]
+    rest.first_items(found.size) != found
+  })
+}
+
 spec fn Block.spans(self, key: Str) -> Bool { @first_key <= key <= @last_key }
 
 // What the proofs take on trust: that each part of an index file which has been read so far is as

@@ -229,12 +229,22 @@ pub fn Store.with_transactions<R: Owned, E>(
   if segment.span == @active_span() { use(@recent) } else { use(@read_sealed(segment.span)) }
 }
 
-fn damaged_index(span: Span) -> Problem {
-  :damaged(index_name(span.first_id), "it doesn't match its log; remove it, and it's made again")
-}
-
 fn Store.open_index(self, span: Span) -> index.Reader {
   index.Reader.open(io.open("{@folder}/{index_name(span.first_id)}"), span)
+}
+
+// A bad index may still be the only copy of some records, so its removal is only advised if the log
+// has all that it does. If the log is damaged too, this fails with that.
+fn Store.damaged_index(self, span: Span) -> Problem {
+  transactions = @read_sealed(span)
+  is_disputed = @open_index(span).contradicts(transactions) catch index.Damage {} { false }
+  advice = if is_disputed {
+    "either it or {log_name(span.first_id)} may be from another store, so keep both"
+  } else {
+    "remove it, and it's made again"
+  }
+
+  :damaged(index_name(span.first_id), "it doesn't match its log; {advice}")
 }
 
 // Returns a segment's index entries for the wanted keys, as `index.entries_of` does.
@@ -250,7 +260,7 @@ pub fn Store.entries(self, segment: Segment, wants: fn(Str, Str) -> Bool) -> Lis
   }
 
   @open_index(segment.span).entries(wants) catch index.Damage {} {
-    fail damaged_index(segment.span)
+    fail @damaged_index(segment.span)
   }
 }
 
@@ -260,14 +270,14 @@ pub fn Store.overview(self, segment: Segment) -> Overview {
   }
 
   if not segment.has_index { return @with_transactions(segment, index.overview_of) }
-  @open_index(segment.span).overview() catch index.Damage {} { fail damaged_index(segment.span) }
+  @open_index(segment.span).overview() catch index.Damage {} { fail @damaged_index(segment.span) }
 }
 
 // Fails unless a segment's index is the one that its transactions give.
 pub fn Store.check_index(self, segment: Segment, transactions: [Transaction]) {
   is_right = @overview(segment) == index.overview_of(transactions)
     and @entries(segment, (_, _) => true) == index.entries_of(transactions, (_, _) => true)
-  if not is_right { fail damaged_index(segment.span) }
+  if not is_right { fail @damaged_index(segment.span) }
 }
 
 // The transactions that aren't part of the history that a replay would run, and those whose
@@ -517,9 +527,12 @@ fn Store.restore_indexes(edit self) {
     Segment { span, has_index } = @sealed[at]
     if has_index { continue }
 
+    // A log that can't be read is left for the commands that need it to report.
+    transactions = @read_sealed(span) catch _ { continue }
+
     // An index says that there's a later log, so that log's name has to be durable first.
     io.sync(@folder)
-    save_index(@folder, span, @read_sealed(span))
+    save_index(@folder, span, transactions)
     @sealed[at].has_index = true
   }
 }
