@@ -14,7 +14,8 @@ None.
    preview that it came from, so if new transactions or other options change that, I'm refused, even
    if the change is in a part that `--brief` left out.
 5. What I was told is committed is never lost or rewritten, even by an undo or a redo. After a
-   crash, any transaction is there whole or not at all, and a redo is one transaction.
+   crash, any transaction is there whole or not at all, and a redo is one transaction. A command
+   never changes a store that takes the place of the one it started on.
 6. If a file is damaged, I'm told so, and don't get a wrong answer, within README.md's two limits.
 7. A script with one of README.md's slips changes nothing, and I'm told where the slip is.
 8. Every script that's still accepted means just what it did before slips were refused.
@@ -90,5 +91,8 @@ None.
   restored or its `N.committed` file is removed. After a removal, their numbers are used again.
 - A store that has an index without its log refuses every command too. Other damage to a sealed
   segment only stops the commands that read the damaged part, and `verify`.
+- A command keeps to the folder that had the store's name when it started, which for a `load` is
+  before it reads its input. If that folder is moved, it carries on there. If it's removed, the
+  command exits with 3 once it needs a file.
 - A folder that has lost its `settings` isn't a store until `init` is run, which keeps its history.
 - History is never discarded, so a store only grows.

@@ -169,6 +169,10 @@ still take it, though a new script can't name it.
   intact index that has the same transaction numbers, commands use the other store's values, and only
   `verify` reports it. So run `verify` after you put any file back. Even `verify` can miss another
   store's log, so check where a log came from.
+- **Copying files over those of a store that's in use isn't safe.** Restore a backup by replacing
+  the whole folder, as in `mv shop old; mv backup shop`. A command that's already running then
+  carries on in `old`, or stops with 3 if its store was removed. Start no new one until the backup
+  is all there.
 
 ## What's proved, and what's tested
 **Proved for any history,** provided that what's read from the store's files is what was committed

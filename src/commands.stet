@@ -10,7 +10,7 @@ import ./records { Target, Value }
 import ./report { Length }
 import ./script
 import ./selection { Selection }
-import ./store { Writer }
+import ./store { Place, Writer }
 import ./transaction { Action, Footprint, Transaction, Undo }
 
 // Why a file of transactions wasn't run to its end.
@@ -53,7 +53,7 @@ spec fn is_latest_footprint(footprint: Footprint) -> Bool {
   last execute.run(_, _) returned outcome and identical(footprint, outcome.footprint)
 }
 
-pub fn run(folder: Path, source: Str, author: Text?) {
+pub fn run(take place: Place, source: Str, author: Text?) {
   claim before Writer.add(_, _, _, footprint) { is_latest_footprint(footprint) }
   claim before io.write_stdout(_) {
     after Writer.add returned _ { Writer.commit returned _ }
@@ -63,7 +63,7 @@ pub fn run(folder: Path, source: Str, author: Text?) {
   var targets = Set<Target>()
   parsed.add_reads(edit targets)
 
-  var writer = Writer.open(folder)
+  var writer = Writer.open(place)
   outcome = execute.run(parsed, writer.store.records(Selection.of(targets.keys())))
   id = writer.add(author, :script(parsed.source), outcome.footprint)
   finish(writer, report.receipt(id, outcome.results))
@@ -76,7 +76,7 @@ fn parse_line(line: Str, line_number: Int) -> script.Script {
 }
 
 // Runs each line as a transaction, up to the first one that's refused.
-pub fn load(folder: Path, input: [u8], author: Text?) {
+pub fn load(take place: Place, input: [u8], author: Text?) {
   text = input.utf8() else fail BadLine.not_utf8
   lines = text.trim_prefix("\u{feff}").lines()  // Some editors start a file with this mark.
 
@@ -88,9 +88,11 @@ pub fn load(folder: Path, input: [u8], author: Text?) {
 
   // The receipts have a task of their own, so the load never waits for whoever reads them.
   selection = Selection.of(targets.keys())
+  var unopened = some(place)
   (last_id, is_printed) = with Outbox = outbox.empty() {
     tasks.all(() => {
-      id = run_lines(folder, lines, selection, author) catch e {
+      target = unopened.take() else panic("a task only runs once")
+      id = run_lines(target, lines, selection, author) catch e {
         outbox.close()
         fail e
       }
@@ -104,7 +106,7 @@ pub fn load(folder: Path, input: [u8], author: Text?) {
 }
 
 // Returns the number of the store's latest transaction.
-fn run_lines(folder: Path, lines: [Str], selection: Selection, author: Text?) -> Int {
+fn run_lines(take place: Place, lines: [Str], selection: Selection, author: Text?) -> Int {
   claim before Writer.add(_, _, _, footprint) { is_latest_footprint(footprint) }
 
   // No receipt is posted while a transaction that has been queued is still waiting for its commit.
@@ -115,7 +117,7 @@ fn run_lines(folder: Path, lines: [Str], selection: Selection, author: Text?) ->
   // It holds the lock throughout, so it mustn't wait for a reader.
   claim never uses Stdout
 
-  var writer = Writer.open(folder)
+  var writer = Writer.open(place)
   var stored = writer.store.records(selection), receipts = ""
   for index, line in lines {
     if not is_transaction(line) { continue }
@@ -149,7 +151,14 @@ fn rerun_line(done: Preview) -> Text {
 
 // Appends the compensating transaction, if `code` is that of the preview as it stands now. The lock
 // is held from the new preview to the commit, so nothing can come in between.
-pub fn confirm(folder: Path, bad_id: Int, plan: Plan, length: Length, code: Str, author: Text?) {
+pub fn confirm(
+  take place: Place,
+  bad_id: Int,
+  plan: Plan,
+  length: Length,
+  code: Str,
+  author: Text?,
+) {
   // At most one transaction is added. It writes just the changes of a preview that has this code.
   claim Writer.add.calls.size <= 1
   claim before Writer.add(_, _, _, footprint) {
@@ -211,7 +220,7 @@ pub fn confirm(folder: Path, bad_id: Int, plan: Plan, length: Length, code: Str,
           + report.work_to_redo(previewed.to_enter_again().map(each => each.headline), length)
   }
 
-  var writer = Writer.open(folder)
+  var writer = Writer.open(place)
   current = Preview.of(writer.store, bad_id, plan)
   if current.code() != code {
     fail Obstacle.preview_changed(preview.command(bad_id, plan, length))

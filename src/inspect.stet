@@ -4,19 +4,19 @@ import ./preview { Plan, Preview }
 import ./report { Length }
 import ./script
 import ./selection { Selection }
-import ./store { Retracted, Store }
+import ./store { Place, Retracted, Store }
 import ./transaction { Footprint }
 
-pub fn list(folder: Path, pattern: Str) {
+pub fn list(take place: Place, pattern: Str) {
   selection = Selection.of([script.parse_target(pattern)])
-  found = store.open(folder).records(selection)
+  found = store.open(place).records(selection)
   io.with_stdout(
     print => for entry in found.iter() { print(report.record(entry.key, entry.value)) }
   )
 }
 
-pub fn log(folder: Path, from: Int) {
-  opened = store.open(folder)
+pub fn log(take place: Place, from: Int) {
+  opened = store.open(place)
   retracted = opened.retracted()
   io.with_stdout(
     print => for segment in opened.segments() {
@@ -49,8 +49,8 @@ fn for_each_rerun(opened: Store, redo_ids: [Int], use: fn(Int, Int, Footprint)) 
   })
 }
 
-pub fn show(folder: Path, id: Int) {
-  opened = store.open(folder)
+pub fn show(take place: Place, id: Int) {
+  opened = store.open(place)
   transaction = opened.transaction(id)
   retracted = opened.retracted()
   var text = report.headline(transaction) + report.fate(retracted.undone_by.get(id))
@@ -84,9 +84,9 @@ fn reruns_on(opened: Store, retracted: Retracted, key: Str) -> Map<(Int, Int), T
   found
 }
 
-pub fn history(folder: Path, key_text: Str) {
+pub fn history(take place: Place, key_text: Str) {
   key = script.parse_key(key_text)
-  opened = store.open(folder)
+  opened = store.open(place)
   retracted = opened.retracted()
   rerun_lines = reruns_on(opened, retracted, key)
   rerun_ids = rerun_lines.map(((id, _), _) => id).sorted()
@@ -112,8 +112,8 @@ pub fn history(folder: Path, key_text: Str) {
   )
 }
 
-pub fn preview_undo(folder: Path, id: Int, plan: Plan, length: Length) {
-  previewed = Preview.of(store.open(folder), id, plan)
+pub fn preview_undo(take place: Place, id: Int, plan: Plan, length: Length) {
+  previewed = Preview.of(store.open(place), id, plan)
   command = "{preview.command(id, plan, length)} --confirm {previewed.code()}"
   io.with_stdout(print => {
     print(previewed.text(length))

@@ -9,12 +9,37 @@ import ./inspect
 import ./outbox
 import ./preview
 import ./report
-import ./store
+import ./store { Place }
 import ./verify
 
 // Receipts leave in just these two ways, whose callers claim that the commit comes first.
 claim never uses io.write_stdout except [commands.finish, outbox.print_all]
 claim never uses outbox.post except [commands.run_lines]
+
+// A path only leads to the store's folder, or to a load's input. The store's files are read and
+// changed through the open folder, so no command can reach a store that has taken its name.
+claim never uses files except [
+  store.open_folder,
+  store.is_at,
+  io.make_folders,
+  io.reader_or_stdin,
+  io.Reader.read_all,
+  io.Folder.lock,
+  io.Folder.exists,
+  io.Folder.list_names,
+  io.Folder.read,
+  io.Folder.open,
+  io.Folder.open_to_write,
+  io.Folder.open_appender,
+  io.Folder.save,
+  io.Folder.rename,
+  io.Folder.sync,
+  io.File.size,
+  io.File.read_exact,
+  io.Appender.cut_to,
+  io.Appender.add,
+  io.Appender.sync,
+]
 
 // A store that logs what each transaction reads and writes, and can undo an old one.
 data Options { store: cli.File, command: Command }
@@ -105,25 +130,25 @@ const invalid: u8 = 2
 // A file couldn't be read or written, or is damaged.
 const broken: u8 = 3
 
-fn perform(folder: Path, command: Command) {
+fn perform(take place: Place, command: Command) {
   match command {
-    :init(layout) => store.create(folder, layout.segment_size)
-    :run(source, signature) => commands.run(folder, source, signature.author)
+    :init(layout) => store.create(place, layout.segment_size)
+    :run(source, signature) => commands.run(place, source, signature.author)
     :load(file, signature) => {
-      commands.load(folder, io.reader_or_stdin(file.path()).read_all(), signature.author)
+      commands.load(place, io.reader_or_stdin(file.path()).read_all(), signature.author)
     }
-    :list(pattern) => inspect.list(folder, pattern else "*")
-    :log(from) => inspect.log(folder, from else 1)
-    :show(id) => inspect.show(folder, id)
-    :history(key) => inspect.history(folder, key)
+    :list(pattern) => inspect.list(place, pattern else "*")
+    :log(from) => inspect.log(place, from else 1)
+    :show(id) => inspect.show(place, id)
+    :history(key) => inspect.history(place, key)
     :undo(id, confirmation) => {
       (plan, length) = (confirmation.plan(), confirmation.length())
       match confirmation.confirm {
-        none => inspect.preview_undo(folder, id, plan, length)
-        some(code) => commands.confirm(folder, id, plan, length, code, confirmation.author)
+        none => inspect.preview_undo(place, id, plan, length)
+        some(code) => commands.confirm(place, id, plan, length, code, confirmation.author)
       }
     }
-    :verify => verify.verify(folder)
+    :verify => verify.verify(place)
   }
 }
 
@@ -133,7 +158,7 @@ fn complain(exit_code: u8, message: Str) -> u8 {
 
 fn main() -> u8 {
   options = cli.read<Options>("retract", reject_repeats: true) catch e { return cli.report(e) }
-  perform(options.store.path(), options.command) catch e {
+  perform(Place.of(options.store.path()), options.command) catch e {
     return match e {
       scan.ParseError(error) => complain(invalid, "{error}")
       execute.Refusal(refusal) => complain(refused, "rolled back: {refusal}")

@@ -1,7 +1,6 @@
 // These tests put another store in the place of one that's in use, on a simulated machine.
 import io
 import sim
-
 import server/scenarios {
   CommandResult, main_host, remove_file, run_command, start_command, wait, write_file,
 }
@@ -42,7 +41,8 @@ fn restore(fate: Fate) -> List<(Text, List<u8>)> {
 test "a load that's still reading its input doesn't go on in a restored store" with scenarios {
   fate = each(Fate.all)
   with_backup(large, () => {
-    load = start_command("db load -", piped_input: "set c = 3\n".bytes)
+    load = start_command("db load -")
+    load.type_text("set c = 3\n")
     wait(1s)
     restored = restore(fate)
     load.close_input()
@@ -76,7 +76,8 @@ fn interrupt(command: Str, fate: Fate) -> CommandResult? {
     _ => restore(fate),
   )
   if operation == most_operations { expect restored is none }
-  expect files() == try restored
+  newcomer = try restored
+  expect files() == newcomer
   result
 }
 

@@ -46,7 +46,7 @@ pub data Segment { span: Span, has_index: Bool }
 
 // The store as it was when it was opened. The active segment is in memory.
 pub type Store {
-  folder: Path,
+  folder: io.Folder,
   settings: Settings,
   sealed: List<Segment>,
   recent: List<Transaction>,
@@ -85,37 +85,57 @@ pub spec fn divides(segments: [Segment], history: [Transaction]) -> Bool {
     }
 }
 
-pub fn create(folder: Path, segment_size: SegmentSize) {
-  io.make_folders(folder)
-  _lock = io.lock("{folder}/")
-  if io.exists("{folder}/{settings_name}") { fail Problem.already_a_store }
+// The folder that a path led to when the command started. It's held open, and every file is reached
+// through it, so a command never strays into a store that later takes its name.
+pub type Place { path: Path, folder: io.Folder? }
+
+fn open_folder(path: Path) -> io.Folder {
+  io.Folder.open_to_edit(path) catch io.Error { reason: :missing | :not_folder, .. } {
+    fail Problem.not_a_store
+  }
+}
+
+// If no folder can be opened, that's tried again when it's needed. So a request's own faults are
+// reported first.
+pub fn Place.of(path: Path) -> Place {
+  Place { path, folder: open_folder(path) catch _ { none } }
+}
+
+fn is_at(folder: io.Folder, path: Path) -> Bool {
+  folder.stat() is some(held) and io.stat(path) is some(named) and held.is_same_file(named)
+}
+
+// A store that has been removed since the command started is left to fail as a missing file.
+fn Place.into_store_folder(take self) -> io.Folder {
+  folder = take @folder else open_folder(@path)
+  if not folder.exists(settings_name) and is_at(folder, @path) { fail Problem.not_a_store }
+  folder
+}
+
+pub fn create(take place: Place, segment_size: SegmentSize) {
+  // Even if the folder is there, an earlier try may have left its name unsynced.
+  io.make_folders(place.path)
+  folder = take place.folder else open_folder(place.path)
+  _lock = folder.lock()
+  if folder.exists(settings_name) { fail Problem.already_a_store }
 
   // The settings come last, so that a store always has a log.
-  _ = io.open_to_write("{folder}/{log_name(1)}")
+  _ = folder.open_to_write(log_name(1))
   var data = List<u8>()
   _ = frame.put(edit data, bytes.encode(Settings { segment_size }), 0)
-  io.save("{folder}/{settings_name}", data)
+  folder.save(settings_name, data)
 }
 
-fn lock(folder: Path, shared: Bool) -> io.Lock {
-  io.lock("{folder}/", shared: shared) catch io.Error { reason: :missing | :not_folder, .. } {
-    fail Problem.not_a_store
-  }
-}
-
-fn read_settings(folder: Path) -> Settings {
-  data = io.read("{folder}/{settings_name}") catch io.Error { reason: :missing, .. } {
-    fail Problem.not_a_store
-  }
-
+fn read_settings(folder: io.Folder) -> Settings {
+  data = folder.read(settings_name)
   found = frame.first(data, 0) else fail Problem.damaged(settings_name, "its checksum is wrong")
   bytes.try_decode<Settings>(found.payload)
     else fail Problem.damaged(settings_name, "it isn't in this version's format")
 }
 
-fn read_log(folder: Path, first_id: Int) -> log.Contents {
+fn read_log(folder: io.Folder, first_id: Int) -> log.Contents {
   name = log_name(first_id)
-  log.parse(io.read("{folder}/{name}"), first_id) catch log.Damage(damage) {
+  log.parse(folder.read(name), first_id) catch log.Damage(damage) {
     fail Problem.damaged(name, "the transaction at byte {damage.offset} can't be read")
   }
 }
@@ -131,9 +151,9 @@ fn numbers_of(names: [Text], name_of: fn(Int) -> Text) -> List<Int> {
 }
 
 // The caller has to hold the lock.
-fn load(folder: Path) -> Store {
+fn load(take folder: io.Folder) -> Store {
   settings = read_settings(folder)
-  names = io.list_names(folder)
+  names = folder.list_names()
   logs = numbers_of(names, log_name)
   indexes = Set.of(numbers_of(names, index_name))
   if logs.first() != 1 { fail Problem.damaged(log_name(1), "it's missing") }
@@ -167,32 +187,36 @@ fn Store.is_witnessed(self) -> Bool { @recent.is_empty() or @witnessed_id == @la
 
 // Like `load`, but first makes safe what a writer that was killed, or that failed, may have left
 // unsynced. The caller has to hold the lock alone.
-fn recover(folder: Path) -> Store {
+fn recover(take folder: io.Folder) -> Store {
   found = load(folder)
   if found.is_witnessed() { return found }
 
   // Bytes whose sync has failed still read back, and only a copy can save them.
-  path = found.active_log()
-  io.save(path, io.read(path)) catch io.Error { reason: :denied | :read_only | :full, .. } {
-    io.sync(path)
-    io.sync(folder)
+  name = found.active_log()
+  found.folder.save(name, found.folder.read(name)) catch io.Error {
+    reason: :denied | :read_only | :full,
+    ..,
+  } {
+    found.folder.sync(name)
+    found.folder.sync()
     return found
   }
 
-  var saved = load(folder)
+  var saved = load(take found.folder)
   saved.note_latest_commit()
   saved
 }
 
 // Opens a store to read. That only holds writers up for a moment.
-pub fn open(folder: Path) -> Store {
-  shared_lock = lock(folder, true)
+pub fn open(take place: Place) -> Store {
+  folder = place.into_store_folder()
+  shared_lock = folder.lock(shared: true)
   found = load(folder)
   if found.is_witnessed() { return found }
 
   _ = take shared_lock
-  _lock = lock(folder, false)
-  recover(folder)
+  _lock = found.folder.lock()
+  recover(take found.folder)
 }
 
 // Returns the number of the latest transaction, or 0 if there's none.
@@ -202,7 +226,7 @@ fn Store.active_span(self) -> Span {
   Span { first_id: @tail.next_id - @recent.size, last_id: @last_id() }
 }
 
-fn Store.active_log(self) -> Path { "{@folder}/{log_name(@active_span().first_id)}" }
+fn Store.active_log(self) -> Text { log_name(@active_span().first_id) }
 
 // Returns all the segments, with the oldest first.
 pub fn Store.segments(self) -> List<Segment> {
@@ -230,7 +254,7 @@ pub fn Store.with_transactions<R: Owned, E>(
 }
 
 fn Store.open_index(self, span: Span) -> index.Reader {
-  index.Reader.open(io.open("{@folder}/{index_name(span.first_id)}"), span)
+  index.Reader.open(@folder.open(index_name(span.first_id)), span)
 }
 
 // A bad index may still be the only copy of some records, so its removal is only advised if the log
@@ -518,8 +542,8 @@ pub unique type Writer {
   tail: log.Tail,
 }
 
-fn save_index(folder: Path, span: Span, transactions: [Transaction]) {
-  io.save("{folder}/{index_name(span.first_id)}", index.encode(span, transactions))
+fn save_index(folder: io.Folder, span: Span, transactions: [Transaction]) {
+  folder.save(index_name(span.first_id), index.encode(span, transactions))
 }
 
 fn Store.restore_indexes(edit self) {
@@ -531,14 +555,15 @@ fn Store.restore_indexes(edit self) {
     transactions = @read_sealed(span) catch _ { continue }
 
     // An index says that there's a later log, so that log's name has to be durable first.
-    io.sync(@folder)
+    @folder.sync()
     save_index(@folder, span, transactions)
     @sealed[at].has_index = true
   }
 }
 
-pub fn Writer.open(folder: Path) -> Writer {
-  held = lock(folder, false)
+pub fn Writer.open(take place: Place) -> Writer {
+  folder = place.into_store_folder()
+  held = folder.lock()
   var store = recover(folder)
   store.restore_indexes()
   Writer { tail: store.tail, store, lock: held }
@@ -563,10 +588,10 @@ pub fn Writer.add(edit self, author: Text?, take action: Action, take footprint:
 
 // This isn't synced, since each commit would then wait for the disk once more.
 fn Store.move_witness(edit self) {
-  path: Path = "{@folder}/{witness_name(@last_id())}"
+  name = witness_name(@last_id())
   match @witnessed_id {
-    some(id) => io.rename("{@folder}/{witness_name(id)}", path, durable: false)
-    none => _ = io.open_to_write(path, durable: false)
+    some(id) => @folder.rename(witness_name(id), name, durable: false)
+    none => _ = @folder.open_to_write(name, durable: false)
   }
 
   @witnessed_id = @last_id()
@@ -598,7 +623,7 @@ pub fn Writer.commit(edit self) {
   claim before io.Appender.add(_, _) { not io.Appender.add called or io.Appender.sync returned _ }
 
   if @pending.is_empty() { return }
-  var file = io.open_appender(@store.active_log())
+  var file = @store.folder.open_appender(@store.active_log())
 
   // A crash may have left a torn end. The last mark is written again too, since it wasn't synced:
   // a sync that failed would lose it, and only what this turn has added is then cut back.
@@ -626,7 +651,7 @@ pub fn Writer.seal(edit self) {
   require @pending.is_empty(), not @store.recent.is_empty()
 
   span = @store.active_span()
-  _ = io.open_to_write("{@store.folder}/{log_name(@tail.next_id)}")
+  _ = @store.folder.open_to_write(log_name(@tail.next_id))
   save_index(@store.folder, span, @store.recent)
 
   @tail = log.Tail.of_empty_log(@tail.next_id)

@@ -5,7 +5,7 @@ import ./execute
 import ./records { Records, Target }
 import ./script
 import ./selection { Selection }
-import ./store { Retracted }
+import ./store { Place, Retracted }
 import ./timeline { Timeline }
 import ./transaction { Footprint, Transaction }
 
@@ -33,8 +33,8 @@ fn check_reruns(logged: Transaction, retracted: Retracted) {
   }
 }
 
-pub fn verify(folder: Path) {
-  opened = store.open(folder)
+pub fn verify(take place: Place) {
+  opened = store.open(place)
   retracted = opened.retracted()
   undone_by = retracted.undone_by
   timeline = Timeline.of(opened)
