@@ -81,6 +81,9 @@ None.
   crash. A `run` exits with 3.
 - Other commands wait while one is writing, and that includes the whole of a `load`. They never wait
   for its output to be read, so a command can be piped into others on the same store.
+- A write waits for the commands that were already looking, and later ones wait for it. Those still
+  run side by side. Several writes that are waiting go in no fixed order.
+- An `init` is refused at once if there's already a store, even one that's in use.
 - A `load` keeps its unread receipts in memory. If its output is closed, it still runs to its end.
 - An index file may be removed if its log is sound. Reads then use that log, and the next write
   makes the index again. If the log can't be read, the write goes ahead without that, and says nothing.

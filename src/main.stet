@@ -34,6 +34,7 @@ claim never uses files except [
   io.Folder.save,
   io.Folder.rename,
   io.Folder.sync,
+  io.File.lock,
   io.File.size,
   io.File.read_exact,
   io.Appender.cut_to,

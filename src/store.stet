@@ -1,6 +1,6 @@
 // The files of a store. No other module opens them.
 //
-//   settings                makes the folder a store
+//   settings                makes the folder a store, and is the gate to its lock
 //   000000000001.log        a sealed segment, named after its first transaction
 //   000000000001.index      its index, which is made again from the log if it's missing
 //   000000004711.log        the active segment, which is the last one and has no index file
@@ -116,6 +116,9 @@ pub fn create(take place: Place, segment_size: SegmentSize) {
   // Even if the folder is there, an earlier try may have left its name unsynced.
   io.make_folders(place.path)
   folder = take place.folder else open_folder(place.path)
+
+  // This is also asked before the wait, since a store's readers may never leave it free.
+  if folder.exists(settings_name) { fail Problem.already_a_store }
   _lock = folder.lock()
   if folder.exists(settings_name) { fail Problem.already_a_store }
 
@@ -207,16 +210,38 @@ fn recover(take folder: io.Folder) -> Store {
   saved
 }
 
+// The folder's lock doesn't go to waiters in order, so overlapping readers could keep a writer out
+// for ever. So everyone first comes through a gate, which is a lock on the settings. A reader only
+// passes through, and a writer keeps it shut until the result is dropped.
+fn enter_gate(folder: io.Folder, shared: Bool) -> io.File {
+  // A long wait is reported by this name.
+  gate = io.File.of(folder.open(settings_name).into_handle(), "{folder.name}/")
+
+  // Only fairness depends on the gate, so a disk that refuses this lock can still be used.
+  gate.lock(shared: shared) catch _ {}
+  gate
+}
+
 // Opens a store to read. That only holds writers up for a moment.
 pub fn open(take place: Place) -> Store {
-  folder = place.into_store_folder()
-  shared_lock = folder.lock(shared: true)
-  found = load(folder)
-  if found.is_witnessed() { return found }
+  var folder = place.into_store_folder(), patience = 1s
+  loop {
+    _ = enter_gate(folder, shared: true)
+    shared_lock = folder.lock(shared: true)
+    found = load(folder)
+    if found.is_witnessed() { return found }
 
-  _ = take shared_lock
-  _lock = found.folder.lock()
-  recover(take found.folder)
+    // If someone else recovers the store first, readers may never leave it free, so this looks
+    // again after a while. It doesn't shut the gate, since it may be unable to recover anything.
+    _ = take shared_lock
+    folder = take found.folder
+    _lock = folder.lock(wait: patience) catch io.Error { reason: :busy, .. } {
+      patience = patience * 2
+      continue
+    }
+
+    return recover(folder)
+  }
 }
 
 // Returns the number of the latest transaction, or 0 if there's none.
@@ -535,6 +560,7 @@ pub fn Store.versions_without(
 // it may be behind the files, so don't use it again.
 pub unique type Writer {
   pub readonly store: Store,
+  gate: io.File,
   lock: io.Lock,
   // The transactions that wait for `commit`, their bytes, and the log's tail after them.
   pending: List<Transaction> = [],
@@ -563,10 +589,11 @@ fn Store.restore_indexes(edit self) {
 
 pub fn Writer.open(take place: Place) -> Writer {
   folder = place.into_store_folder()
+  gate = enter_gate(folder, shared: false)
   held = folder.lock()
   var store = recover(folder)
   store.restore_indexes()
-  Writer { tail: store.tail, store, lock: held }
+  Writer { tail: store.tail, store, gate, lock: held }
 }
 
 // Queues a transaction for the next commit, and returns its number.
