@@ -16,7 +16,7 @@ None.
 5. What I was told is committed is never lost or rewritten, even by an undo or a redo. After a
    crash, any transaction is there whole or not at all, and a redo is one transaction. A command
    never changes a store that takes the place of the one it started on.
-6. If a file is damaged, I'm told so, and don't get a wrong answer, within README.md's two limits.
+6. If a file is damaged, I'm told so, and don't get a wrong answer, within README.md's limits.
 7. A script with one of README.md's slips changes nothing, and I'm told where the slip is.
 8. Every script that's still accepted means just what it did before slips were refused.
 9. Whatever is already in my log means what it did when it was committed, even if it's run again.
@@ -34,7 +34,8 @@ None.
 - Writing the same value taints a record. A transaction depends on whoever last wrote what it read,
   and values aren't compared.
 - A commit gets no second sync, so the renaming of `N.committed` isn't synced.
-- A file from another store, or from a copy that has diverged, needn't be noticed before `verify`.
+- A file from another store, or from a copy that has diverged, needn't be noticed. Even `verify` can
+  miss such a log.
 - A transaction that only reads is logged, and is listed as a dependent if it saw something tainted.
 - `list`, `log`, `show`, `history`, `verify` and a preview aren't transactions, and aren't logged.
 - A transaction that's rolled back isn't logged, so an undo doesn't list one that bad data blocked,
@@ -86,7 +87,7 @@ None.
 - An `init` is refused at once if there's already a store, even one that's in use.
 - A `load` keeps its unread receipts in memory. If its output is closed, it still runs to its end.
 - An index file may be removed if its log is sound. Reads then use that log, and the next write
-  makes the index again. If the log can't be read, the write goes ahead without that, and says nothing.
+  makes the index again. If the log can't be read, the write goes ahead without it, and is silent.
 - I'm only told to remove a damaged index if its log can be read to its end, and agrees with the
   index's intact blocks. If the log is damaged, that's what is named. If they disagree, I'm told to
   keep both, since either may be from another store.

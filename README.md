@@ -173,6 +173,20 @@ still take it, though a new script can't name it.
   the whole folder, as in `mv shop old; mv backup shop`. A command that's already running then
   carries on in `old`, or stops with 3 if its store was removed. Start no new one until the backup
   is all there.
+- **A redo costs about what its scripts first did, patterns included.** 100,000 dependents that each
+  used `sum(order.*)` took 6 minutes to load, and 7 each to preview and to confirm. Other commands
+  wait for a confirmation.
+- **A large redo makes later undos and `history` cost seconds and gigabytes.** After one of 200 bulk
+  updates over 100,000 records, the preview of an unrelated undo took 17 s and 7 GB.
+- **`load` believes a last line that's cut short,** so `set price.tea = 1250` that's cut after `12`
+  commits 12. **CR alone doesn't end a line,** so a file that has only those is all one line, and
+  one comment if it starts with `#`.
+- **A hard-linked copy isn't a separate store.** After `cp -al shop trial`, a write to one can change
+  the other.
+- **New files don't inherit permissions.** A new log or index gets what your umask allows, whatever
+  the other files have. To keep a store private, restrict its folder.
+- **No other files belong in the folder.** One that's named like a log can make a healthy log be
+  called damaged. The store may be a symbolic link, but a file in it may not.
 
 ## What's proved, and what's tested
 **Proved for any history,** provided that what's read from the store's files is what was committed
@@ -205,10 +219,17 @@ place.
 - A commit only succeeds once its bytes have been written and then synced, and no receipt is printed
   before the commit.
 
+**Checked by the compiler:** a store's files are only reached through an open folder, and never by
+their paths (src/main.stet). That a command keeps to one folder is only tested.
+
 **Only tested:**
 - The condition above: that logs and indexes are written, found and read back correctly.
 - Noticing a damaged file, or a log that has lost its end, within the limits above.
-- Reading the command line, including `--skip` and `--brief`.
+- That the advice to remove an index loses no record, and that a damaged sealed log stops only the
+  commands that need it.
+- That a command never changes a store that takes the place of its own, and that what it
+  acknowledged is in the store that was moved.
+- Reading the command line, including `--skip`, `--brief` and repeated options.
 - That a script works out the right values: parsing it, fetching the records that it needs, and using
   no others. Also that each line of a `load` sees what the lines before it wrote.
 - What a rerun writes, and that its reads are logged, which later undos rely on. That includes its
@@ -226,9 +247,11 @@ place.
   full one's counts, first entries and code, and says how many it left out.
 - That a preview's code is accepted, and that you're refused once the preview has changed. A code is
   64 bits of the preview's SHA-256, so two previews could share one, at odds of 1 in 2^64.
+- That the message for a stale code names the undo that you asked for.
 - That a kill, a power cut or a failing disk loses nothing that was acknowledged or shown, and leaves
   no part of a transaction.
 - That commands which run at once take turns, and that none waits for another's output to be read.
+  Also that a write isn't kept out by commands that start to look after it.
 
 src/model.tests compares the whole program with a model that runs the surviving history again, and
 works out each preview for itself. Its histories have every kind of statement, rollbacks, loads,
@@ -238,5 +261,6 @@ overlapping undos and redos, skips, short previews, stale confirmations and inde
 latest commit, whenever a store is opened.
 
 With a million transactions (210 MB), a `get` took about 10 ms, and an undo with 64,000 dependents
-2 s to preview and 2 s to confirm. A redo of 95,000 took 3 s for each, and left `get` as quick. After
-it, `history`, an undo or `show` of a rerun takes 0.1 to 0.2 s longer, to read the reruns.
+2 s to preview and 2 s to confirm. A redo of 95,000 small scripts took 3 s for each, and left `get` as
+quick. After it, `history`, an undo or `show` of a rerun takes 0.1 to 0.2 s longer, to read the
+reruns.
