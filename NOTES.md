@@ -16,7 +16,8 @@ None.
 5. What I was told is committed is never lost or rewritten, even by an undo or a redo. After a
    crash, any transaction is there whole or not at all, and a redo is one transaction. A command
    never changes a store that takes the place of the one it started on.
-6. If a file is damaged, I'm told so, and don't get a wrong answer, within README.md's limits.
+6. If a file is damaged, I'm told so, and don't get a wrong answer, within README.md's first two
+   limits.
 7. A script with one of README.md's slips changes nothing, and I'm told where the slip is.
 8. Every script that's still accepted means just what it did before slips were refused.
 9. Whatever is already in my log means what it did when it was committed, even if it's run again.
