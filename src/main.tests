@@ -20,6 +20,32 @@ test "what one run commits, the next one reads" with scenarios {
   })
 }
 
+test "a session keeps just what it committed, through each kind of refusal" with scenarios {
+  work = """
+    set price.tea = 3; set price.jam = 5; set sign = "say \\"hi\\""
+    set price.* = it + sum(price.*); set new.* = 1
+    set debt = -7 / 2; set nil = sum(gone) + count(gone.*); delete price.jam; get price.jam; get debt
+    set price.tea = 0; check price.tea > 0
+    set late = 1
+
+    """
+
+  with_store(tiny, () => {
+    stopped = failure(1, "line 4 was rolled back, and no later one was run: a check failed: 0 > 0")
+    receipts = "committed #1\ncommitted #2\nprice.jam is absent\ndebt = -3\ncommitted #3\n"
+    expect run_command("db load -", input: work) == CommandResult { ..stopped, stdout: receipts }
+    expect run_command("db run 'set debt = 0; set big = 9223372036854775807 + 1'")
+      == failure(1, "rolled back: a number doesn't fit in 64 bits")
+    expect run_command("db init") == failure(1, "there's already a store here")
+
+    expect output_of("list") == "debt = -3\nnil = 0\nprice.tea = 11\nsign = \"say \\\"hi\\\"\"\n"
+    expect output_of("list 'price.*'") == "price.tea = 11\n"
+    expect output_of("verify")
+      == "ok: 3 transactions, 0 undone, and every record equals a replay of the rest\n"
+    expect run_command("bd list") == failure(2, "there's no store here; make one with init")
+  })
+}
+
 test "a transaction that's refused leaves nothing behind" with scenarios {
   with_store(large, () => {
     expect run_command("db run 'set a = 1; check a > 1'")
