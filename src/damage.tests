@@ -1,9 +1,10 @@
 // These tests harm a sealed segment's log and its index together, on a simulated machine.
 import file_details
-import server/scenarios { main_host, read_file_bytes, remove_file, run_command, write_file }
-import ./helpers { contents_of, failure, first_log, output_of, tiny, with_store }
+import server/scenarios { read_file_bytes, remove_file, run_command, write_file }
+import ./helpers {
+  contents_of, failure, first_index, first_log, on_disk, output_of, tiny, with_store,
+}
 
-const first_index = "db/000000000001.index"
 const sealed_keys = ["a", "b", "c"]
 
 // Each of these values fills a block of the index.
@@ -85,10 +86,7 @@ test "a log that can't be read only stops the commands that need it" with scenar
   has_index = each(true, false)
   with_two_stores(() => {
     do_harm(first_log, log_harm)
-    if log_harm is :unharmed {
-      main_host()
-        .run_function(() => file_details.chmod("db/000000000001.log", 0) catch e { panic("{e}") })
-    }
+    if log_harm is :unharmed { on_disk(() => file_details.chmod("db/000000000001.log", 0)) }
 
     if has_index { do_harm(first_index, :bad_start) } else { remove_file(first_index) }
     for command in commands {

@@ -1,5 +1,6 @@
 // For the tests that run the real main on a simulated machine.
-import server/scenarios { CommandResult, read_file_bytes, run_command, write_file }
+import io
+import server/scenarios { CommandResult, main_host, read_file_bytes, run_command, write_file }
 import ./main
 
 // Runs a command on the store db, which has to succeed, and returns what it printed.
@@ -26,7 +27,13 @@ pub fn failure(exit_code: Int, message: Str) -> CommandResult {
 
 pub fn contents_of(path: Str) -> List<u8> { read_file_bytes(path) else panic("{path} is missing") }
 
+// Does some work on the simulated machine's files.
+pub fn on_disk<R>(work: fn() -> R fails io.Error) -> R {
+  main_host().run_function(() => work() catch e { panic("{e}") })
+}
+
 pub const first_log = "db/000000000001.log"
+pub const first_index = "db/000000000001.index"
 
 // Leaves the times out of what a command prints.
 pub fn timeless(output: Str) -> Text {
@@ -38,12 +45,44 @@ pub fn timeless(output: Str) -> Text {
     .join("\n")
 }
 
-pub fn with_history(segment_size: Int, scripts: Str, scene: fn()) {
+// Makes a store, and loads a script from each line.
+pub fn with_history(segment_size: Int, scripts: Str, options: Str = "", scene: fn()) {
   with_store(segment_size, () => {
     write_file("work", scripts)
-    _ = output_of("load work")
+    _ = output_of("load work {options}")
     scene()
   })
+}
+
+// Makes three sealed segments, and an empty active one.
+pub fn with_sealed_store(scene: fn()) {
+  with_history(tiny, "set a = 1; set b = 1; set c = 1\nset a = 2\ndelete b", scene)
+}
+
+// A store that the program wrote while it still accepted slips, with some of each kind in its log.
+// It's never made again.
+const old_store = embed "golden/old_store/"
+
+pub fn with_old_store(scene: fn()) {
+  scenarios.run(main.main, autostart: false, () => {
+    for (name, contents) in old_store { write_file("db/{name}", contents) }
+    scene()
+  })
+}
+
+// Transaction 2 is the mistake.
+const shop_week = """
+  set price.tea = 3; set price.jam = 5; set stock = 9
+  set price.* = it * 100
+  set order.1 = price.tea * 2
+  set price.jam = 6
+  set order.2 = price.jam
+  set stock = it - 1
+  set takings = sum(order.*)
+  """
+
+pub fn with_shop(segment_size: Int, scene: fn()) {
+  with_history(segment_size, shop_week, options: "--by ann", scene)
 }
 
 // Transaction 2 is the mistake, and 5 puts some of it right by hand.

@@ -1,10 +1,13 @@
 // These tests run the real main on a simulated machine.
 import file_details
 import server/scenarios {
-  CommandResult, becomes_true, set_disk_fault, check_all_or_nothing, check_concurrent, main_host,
-  power_loss, read_file_bytes, remove_file, run_command, start_command, write_file,
+  CommandResult, becomes_true, set_disk_fault, check_all_or_nothing, check_concurrent, power_loss,
+  read_file_bytes, remove_file, run_command, start_command, write_file,
 }
-import ./helpers { contents_of, failure, first_log, large, output_of, timeless, tiny, with_store }
+import ./helpers {
+  confirmation_of, contents_of, failure, first_index, first_log, large, on_disk, output_of,
+  timeless, tiny, with_old_store, with_sealed_store, with_shop, with_store,
+}
 import ./index { Span }
 import ./log
 import ./transaction { Action, Footprint, Transaction, Undo }
@@ -209,7 +212,7 @@ test "an option that takes a value can't be repeated, though a flag can" with sc
   with_store(large, () => {
     write_file("work", "set a = 2")
     _ = output_of("run 'set a = 1'")
-    (before, code) = (contents_of(first_log), confirmation_of(1).last_bytes(16))
+    (before, code) = (contents_of(first_log), confirmation_of("1").last_bytes(16))
     for (command, option, first, second) in [
       ("new init", "--segment-size", "1", "2"),
       ("db run 'set tea = 9'", "--by", "ann", "bob"),
@@ -328,13 +331,9 @@ test "a witness that's behind is caught up by a command that only looks" with sc
 }
 
 fn forbid_writes() {
-  main_host().run_function(() => {
-    {
-      for name in io.list_names("db") { file_details.chmod("db/{name}", 0o444) }
-      file_details.chmod("db", 0o555)
-    } catch e {
-      panic("{e}")
-    }
+  on_disk(() => {
+    for name in io.list_names("db") { file_details.chmod("db/{name}", 0o444) }
+    file_details.chmod("db", 0o555)
   })
 }
 
@@ -370,17 +369,6 @@ test "someone who may only read a store can look at it, even after a crash" with
     expect contents_of(first_log) == before
   })
 }
-
-// Makes three sealed segments, and an empty active one.
-fn with_sealed_store(scene: fn()) {
-  with_store(tiny, () => {
-    write_file("work", "set a = 1; set b = 1; set c = 1\nset a = 2\ndelete b")
-    _ = output_of("load work")
-    scene()
-  })
-}
-
-const first_index = "db/000000000001.index"
 
 test "a read of sealed segments only needs their indexes" with scenarios {
   with_sealed_store(() => {
@@ -565,25 +553,6 @@ test "two commands that both find the witness behind take turns too" with scenar
   })
 }
 
-// Transaction 2 is the mistake.
-const shop_week = """
-  set price.tea = 3; set price.jam = 5; set stock = 9
-  set price.* = it * 100
-  set order.1 = price.tea * 2
-  set price.jam = 6
-  set order.2 = price.jam
-  set stock = it - 1
-  set takings = sum(order.*)
-  """
-
-fn with_shop(segment_size: Int, scene: fn()) {
-  with_store(segment_size, () => {
-    write_file("work", shop_week)
-    _ = output_of("load work --by ann")
-    scene()
-  })
-}
-
 test "a preview shows the dependents, the writes that stay, and the changes" with scenarios {
   with_shop(each(large, 400, tiny), () => {
     before = output_of("list")
@@ -623,11 +592,6 @@ test "a trace doesn't read the log of a segment that the taint never reached" wi
   })
 }
 
-// Previews an undo, and returns the command that confirms it.
-fn confirmation_of(id: Int) -> Text {
-  output_of("undo {id}").cut_text("To go ahead: ").1?.trim() else panic("there's no code")
-}
-
 test "a confirmed undo appends one transaction, and lists the work to enter again" with scenarios {
   with_shop(each(large, 400, tiny), () => {
     log_before = contents_of(first_log)
@@ -637,7 +601,7 @@ test "a confirmed undo appends one transaction, and lists the work to enter agai
         #7 by ann: set takings = sum(order.*)
 
       """
-    expect timeless(output_of("{confirmation_of(2)} --by bo"))
+    expect timeless(output_of("{confirmation_of("2")} --by bo"))
       == "committed #8, which undoes #2\n{to_redo}"
     expect output_of("list") == "order.2 = 6\nprice.jam = 6\nprice.tea = 3\nstock = 8\n"
     expect contents_of(first_log).starts_with(log_before)
@@ -655,7 +619,7 @@ test "a confirmed undo appends one transaction, and lists the work to enter agai
 test "a confirmation is refused once a new transaction has changed the preview" with scenarios {
   newer = each("set x = price.tea", "get order.*", "set price.tea = 4", "set price.tea = 300")
   with_shop(each(large, tiny), () => {
-    confirmation = confirmation_of(2)
+    confirmation = confirmation_of("2")
     _ = output_of("run '{newer}'")
     before = output_of("log")
     expect run_command("db {confirmation}") == failure(
@@ -663,13 +627,13 @@ test "a confirmation is refused once a new transaction has changed the preview" 
       "the preview has changed, or that isn't its code, so nothing was undone; see undo 2 again",
     )
     expect output_of("log") == before
-    expect output_of(confirmation_of(2)).starts_with("committed #9,")
+    expect output_of(confirmation_of("2")).starts_with("committed #9,")
   })
 }
 
 test "only the whole code confirms an undo" with scenarios {
   with_shop(large, () => {
-    code = confirmation_of(2).last_bytes(16)
+    code = confirmation_of("2").last_bytes(16)
     for at in 0..16 {
       altered = "{code[..at]}{if code[at] == '0' { 1 } else { 0 }}{code[at + 1..]}"
       for wrong in [altered, copy code[..at], "{code}0"] {
@@ -690,7 +654,7 @@ test "a survivor is shown with every tainted record that it overwrote" with scen
 
 test "a new transaction that leaves the preview alone doesn't get in the way" with scenarios {
   with_shop(each(large, tiny), () => {
-    confirmation = confirmation_of(2)
+    confirmation = confirmation_of("2")
     _ = output_of("run 'set price.jam = it + stock'")
     expect run_command("db {confirmation.replace("undo 2", "undo 3")}").exit_code == 1
     expect output_of(confirmation).starts_with("committed #9,")
@@ -700,7 +664,7 @@ test "a new transaction that leaves the preview alone doesn't get in the way" wi
 
 test "nothing is undone twice, and an undo isn't undone" with scenarios {
   with_shop(each(large, tiny), () => {
-    confirmation = confirmation_of(2)
+    confirmation = confirmation_of("2")
     _ = output_of(confirmation)
     expect run_command("db {confirmation}") == failure(1, "#2 was already undone by #8")
     expect run_command("db undo 3") == failure(1, "#3 was already undone by #8")
@@ -711,15 +675,15 @@ test "nothing is undone twice, and an undo isn't undone" with scenarios {
 
 test "a second undo sees through the first" with scenarios {
   with_shop(each(large, tiny), () => {
-    _ = output_of(confirmation_of(2))
+    _ = output_of(confirmation_of("2"))
 
     // The value that #4 overwrote came from #2, so it mustn't come back.
-    _ = output_of(confirmation_of(4))
+    _ = output_of(confirmation_of("4"))
     expect output_of("list") == "price.jam = 5\nprice.tea = 3\nstock = 8\n"
 
     // This reads what #8 restored, which #1 had written.
     _ = output_of("run 'set order.3 = price.tea'")
-    _ = output_of(confirmation_of(1))
+    _ = output_of(confirmation_of("1"))
     expect output_of("list") == ""
   })
 }
@@ -727,7 +691,7 @@ test "a second undo sees through the first" with scenarios {
 test "whatever fails, an undo is there whole or not at all" with scenarios {
   with_shop(
     each(large, tiny),
-    () => check_all_or_nothing("db {confirmation_of(2)}", reads: ["db list"], ignored_files: [
+    () => check_all_or_nothing("db {confirmation_of("2")}", reads: ["db list"], ignored_files: [
       "db/000000000008.log", "db/000000000008.index",
       // The witness isn't synced, so a power cut may leave it one commit behind.
       "db/000000000007.committed", "db/000000000008.committed",
@@ -739,7 +703,7 @@ test "whatever fails in a write, what the next command says outlasts a power cut
   with_store(each(large, tiny), () => {
     _ = output_of("run 'set a = 1'")
     write_file("work", "set a = 2\nset a = 3")
-    write = each("run 'set a = 2'", "load work", confirmation_of(1))
+    write = each("run 'set a = 2'", "load work", confirmation_of("1"))
     simulate(() => _ = run_command("db {write}"))
 
     // One only looks. The other opens the store to write, and says what it found as it rolls back.
@@ -753,7 +717,7 @@ test "whatever fails in a write, what the next command says outlasts a power cut
 
 test "a transaction can't slip in between a confirmation's check and its commit" with scenarios {
   with_shop(large, () => {
-    confirmation = "db {confirmation_of(2)}"
+    confirmation = "db {confirmation_of("2")}"
     rival = each("db run 'set x = price.tea'", "db run 'set price.tea = 4'", confirmation)
     (first, second) = each((confirmation, rival), (rival, confirmation))
     check_concurrent(first, second, reads: ["db list"])
@@ -762,7 +726,7 @@ test "a transaction can't slip in between a confirmation's check and its commit"
 
 test "verify replays what's left after an undo" with scenarios {
   with_shop(each(large, 400, tiny), () => {
-    _ = output_of(confirmation_of(2))
+    _ = output_of(confirmation_of("2"))
     expect output_of("verify")
       == "ok: 8 transactions, 3 undone, and every record equals a replay of the rest\n"
   })
@@ -808,15 +772,12 @@ test "verify notices an index that's intact but wrong" with scenarios {
   })
 }
 
-// A store that the program wrote while it still accepted slips, with some of each kind in its log.
-// The transcript has commands, each after "$ ", and what that program printed. Neither is ever made
-// again.
-const old_store = embed "golden/old_store/"
+// Commands, each after "$ ", and what the program that wrote the old store printed for them. This
+// is never made again.
 const old_transcript: [u8] = embed "golden/old_store.txt"
 
 test "a store with slips in its log reads, verifies and undoes as it always did" with scenarios {
-  scenarios.run(main, autostart: false, () => {
-    for (name, contents) in old_store { write_file("db/{name}", contents) }
+  with_old_store(() => {
     for exchange in old_transcript.utf8_lossy().trim_prefix("$ ").split_text("$ ") {
       (command, printed) = exchange.cut('\n')
       expect output_of(command) == printed
@@ -825,8 +786,7 @@ test "a store with slips in its log reads, verifies and undoes as it always did"
 }
 
 test "a pattern matches an old key that has a no-break space" with scenarios {
-  scenarios.run(main, autostart: false, () => {
-    for (name, contents) in old_store { write_file("db/{name}", contents) }
+  with_old_store(() => {
     expect output_of("run 'set stock.* = it + 1; get stock.tea*'")
       .ends_with("\nstock.tea\u{a0} = 8\ncommitted #13\n")
     expect output_of("run 'delete stock.*; get stock*'") == "committed #14\n"

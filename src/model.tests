@@ -2,6 +2,7 @@
 // log and no compensation. It has a list of transactions, drops some, and runs the rest again.
 import random
 import server/scenarios { read_file_bytes, run_command }
+import ./helpers { output_of }
 import ./main
 
 // The keys that a history uses, in order, and the prefixes of its patterns.
@@ -258,12 +259,6 @@ fn forecast(world: World, history: [Work], request: Request) -> Forecast {
   }
 
   expected
-}
-
-fn output_of(command: Str) -> Text {
-  result = run_command("db {command}")
-  expect result.stderr == "" and result.exit_code == 0
-  result.stdout
 }
 
 fn code_in(preview: Str) -> Text { preview.words().last() else panic("there's no code") }

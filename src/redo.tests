@@ -2,10 +2,9 @@
 import server/scenarios { check_all_or_nothing, check_concurrent, run_command, write_file }
 import ./helpers {
   confirm, confirmation_of, contents_of, failure, first_log, large, output_of, preview_of,
-  till_week, timeless, tiny, with_history, with_store, with_till,
+  till_week, timeless, tiny, with_history, with_old_store, with_till,
 }
 import ./log
-import ./main
 
 // Returns the records that an undo would change, on one line.
 fn changes_of(request: Str) -> Text {
@@ -262,12 +261,8 @@ test "nothing slips in between a redo's check and its commit" with scenarios {
   })
 }
 
-const old_store = embed "golden/old_store/"
-
 test "an old store can be redone, and its slips keep their meaning" with scenarios {
-  scenarios.run(main.main, autostart: false, () => {
-    for (name, contents) in old_store { write_file("db/{name}", contents) }
-
+  with_old_store(() => {
     // This runs `set order.*=it + 1` again. `set price.*=5` stays undone.
     expect confirm("2 --redo").ends_with("run again: 2\nTransactions to enter again: 0\n")
     expect output_of("list 'order.*'") == "order.1 = 81\n"

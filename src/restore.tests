@@ -1,14 +1,8 @@
 // These tests put another store in the place of one that's in use, on a simulated machine.
 import io
 import sim
-import server/scenarios {
-  CommandResult, main_host, remove_file, run_command, start_command, wait, write_file,
-}
-import ./helpers { confirmation_of, contents_of, large, tiny, with_store }
-
-fn on_disk<R>(work: fn() -> R fails io.Error) -> R {
-  main_host().run_function(() => work() catch e { panic("{e}") })
-}
+import server/scenarios { CommandResult, remove_file, run_command, start_command, wait, write_file }
+import ./helpers { confirmation_of, contents_of, large, on_disk, tiny, with_store }
 
 // Returns the name and contents of each file in db.
 fn files() -> List<(Text, List<u8>)> {

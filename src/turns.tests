@@ -1,7 +1,7 @@
 // These tests check who waits for whom, on a simulated machine.
 import io
-import server/scenarios { main_host, remove_file, start_command, wait, write_file }
-import ./helpers { confirmation_of, large, output_of, with_history }
+import server/scenarios { remove_file, start_command, wait, write_file }
+import ./helpers { confirmation_of, large, on_disk, output_of, with_history }
 
 const looks = ["list", "log", "show 2", "history a", "undo 1", "verify"]
 const witness = "db/000000000002.committed"
@@ -9,9 +9,7 @@ const witness = "db/000000000002.committed"
 fn with_two_commits(scene: fn()) { with_history(large, "set a = 1\nset a = it + 1", scene) }
 
 // Stands in for a command that's in the middle of looking, until the result is dropped.
-fn start_looking() -> io.Lock {
-  main_host().run_function(() => io.lock("db/", shared: true) catch e { panic("{e}") })
-}
+fn start_looking() -> io.Lock { on_disk(() => io.lock("db/", shared: true)) }
 
 test "a write waits for those who were looking, and later ones wait for it" with scenarios {
   with_two_commits(() => {
