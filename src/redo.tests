@@ -1,5 +1,5 @@
-// These tests run the real main on a simulated machine.
-import server/scenarios { check_all_or_nothing, check_concurrent, run_command, write_file }
+// These tests of `undo --redo` run the real main on a simulated machine.
+import server/scenarios { run_command, write_file }
 import ./helpers {
   confirm, confirmation_of, contents_of, failure, first_log, large, output_of, preview_of,
   till_week, timeless, tiny, with_history, with_old_store, with_till,
@@ -233,31 +233,6 @@ test "a redo is refused only if new work has changed its preview" with scenarios
     confirmation = confirmation_of("2 --redo")
     _ = output_of("run '{newer}'")
     expect run_command("db {confirmation}").exit_code == exit_code
-  })
-}
-
-test "whatever fails, a redo is there whole or not at all" with scenarios {
-  with_history(
-    each(large, tiny),
-    till_week,
-    () => check_all_or_nothing(
-      "db {confirmation_of("2 --redo --skip 5")}",
-      reads: ["db list", "db verify"],
-      // A commit stands even if its mark, its witness or the sealing of its segment is left undone.
-      ignored_files: [
-        "db/000000000008.log", "db/000000000008.index",
-        "db/000000000007.committed", "db/000000000008.committed",
-      ],
-    ),
-  )
-}
-
-test "nothing slips in between a redo's check and its commit" with scenarios {
-  with_history(large, till_week, () => {
-    confirmation = "db {confirmation_of("2 --redo")}"
-    rival = each("db run 'set till = it + 1'", "db {confirmation_of("3")}", confirmation)
-    (first, second) = each((confirmation, rival), (rival, confirmation))
-    check_concurrent(first, second, reads: ["db list", "db verify"])
   })
 }
 

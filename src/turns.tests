@@ -1,7 +1,50 @@
-// These tests check who waits for whom, on a simulated machine.
+// These tests run commands at once, and check who waits for whom, on a simulated machine.
 import io
-import server/scenarios { remove_file, start_command, wait, write_file }
-import ./helpers { confirmation_of, large, on_disk, output_of, with_history }
+import server/scenarios { check_concurrent, remove_file, start_command, wait, write_file }
+import ./helpers {
+  confirmation_of, large, on_disk, output_of, till_week, tiny, with_history, with_shop, with_store,
+}
+
+table Concurrent | arguments: Str {
+  add            | "db run 'set a = it + 1'"
+  double         | "db run 'set a = it * 2; get a'"
+  list           | "db list"
+}
+
+test "two commands at once act as if one ran after the other" with scenarios {
+  (first, second) = (each(Concurrent.all), each(Concurrent.all))
+  with_store(each(large, tiny), () => {
+    _ = output_of("run 'set a = 1'")
+    check_concurrent(first.arguments, second.arguments, reads: ["db list"])
+  })
+}
+
+test "two commands that both find the witness behind take turns too" with scenarios {
+  second = each(Concurrent.add, Concurrent.list)
+  with_store(large, () => {
+    _ = output_of("run 'set a = 1'")
+    remove_file("db/000000000001.committed")
+    check_concurrent(Concurrent.list.arguments, second.arguments, reads: ["db list"])
+  })
+}
+
+test "a transaction can't slip in between a confirmation's check and its commit" with scenarios {
+  with_shop(large, () => {
+    confirmation = "db {confirmation_of("2")}"
+    rival = each("db run 'set x = price.tea'", "db run 'set price.tea = 4'", confirmation)
+    (first, second) = each((confirmation, rival), (rival, confirmation))
+    check_concurrent(first, second, reads: ["db list"])
+  })
+}
+
+test "nothing slips in between a redo's check and its commit" with scenarios {
+  with_history(large, till_week, () => {
+    confirmation = "db {confirmation_of("2 --redo")}"
+    rival = each("db run 'set till = it + 1'", "db {confirmation_of("3")}", confirmation)
+    (first, second) = each((confirmation, rival), (rival, confirmation))
+    check_concurrent(first, second, reads: ["db list", "db verify"])
+  })
+}
 
 const looks = ["list", "log", "show 2", "history a", "undo 1", "verify"]
 const witness = "db/000000000002.committed"
