@@ -1,10 +1,119 @@
-// These tests harm a sealed segment's log and its index together, on a simulated machine.
+// These tests damage or remove a store's files, on a simulated machine.
 import file_details
 import server/scenarios { read_file_bytes, remove_file, run_command, write_file }
 import ./helpers {
-  contents_of, failure, first_index, first_log, on_disk, output_of, tiny, with_store,
+  contents_of, failure, first_index, first_log, large, on_disk, output_of, tiny, with_sealed_store,
+  with_store,
 }
 
+test "damage to the latest transaction is reported, and not taken for a torn end" with scenarios {
+  with_store(large, () => {
+    _ = output_of("run 'set a = 1'")
+    var data = contents_of(first_log)
+    data[30] ^= 1
+    write_file(first_log, data)
+    expect run_command(each("db list", "db run 'set b = 1'"))
+      == failure(3, "000000000001.log is damaged: the transaction at byte 0 can't be read")
+    expect contents_of(first_log) == data
+  })
+}
+
+test "a newest log that has lost its end is reported, wherever the loss starts" with scenarios {
+  is_zeroed = each(true, false)
+  with_store(large, () => {
+    _ = output_of("run 'set a = 1'")
+    _ = output_of("run 'set a = 2'")
+    intact = contents_of(first_log)
+    last_mark = intact.size - 16
+    for kept in 0..=intact.size {
+      zeros = List.filled(if is_zeroed { intact.size - kept } else { 0 }, u8(0))
+      damaged = intact[..kept] + zeros
+      write_file(first_log, damaged)
+
+      // The last mark holds no transaction, so nothing is lost with it.
+      if damaged.starts_with(intact[..last_mark]) {
+        expect output_of("list") == "a = 2\n"
+      } else {
+        result = run_command("db list")
+        expect result.exit_code == 3 and result.stdout == ""
+        expect result.stderr.starts_with("retract: 000000000001.log is damaged")
+      }
+    }
+  })
+}
+
+test "every command refuses a store that has lost a commit, until that's accepted" with scenarios {
+  with_store(large, () => {
+    _ = output_of("run 'set a = 1'")
+    older = contents_of(first_log)
+    _ = run_command("db load -", input: "set a = 2\nset a = 3")
+    zeroed = older + List.filled(contents_of(first_log).size - older.size, u8(0))
+    write_file(first_log, zeroed)
+
+    loss = "000000000001.log is damaged: it ends at #1, but #3 was committed"
+    advice = "restore it, or remove 000000000003.committed to go on without what's lost"
+    every_kind = "list,log,show 1,history a,undo 1,verify,run 'get a',load -,undo 1 --confirm 0"
+    for command in every_kind.split(',') {
+      expect run_command("db {command}") == failure(3, "{loss}; {advice}")
+    }
+
+    expect contents_of(first_log) == zeroed
+
+    // A store with no witness, as an older version left it, gets one at its next command.
+    remove_file("db/000000000003.committed")
+    expect output_of("run 'get a'") == "a = 1\ncommitted #2\n"
+    write_file(first_log, older)
+    expect run_command("db list").exit_code == 3
+  })
+}
+
+test "the loss of the newest segments is reported, though what's left is whole" with scenarios {
+  with_sealed_store(() => {
+    for name in ["3.log", "3.index", "4.log", "2.index"] { remove_file("db/00000000000{name}") }
+    result = run_command("db list")
+    expect result.exit_code == 3 and result.stderr.contains("it ends at #2, but #3 was committed")
+  })
+}
+
+test "a missing segment is reported" with scenarios {
+  name = "db/00000000000{each(1..=4)}"
+  with_sealed_store(() => {
+    remove_file("{name}.log")
+    if read_file_bytes("{name}.index") is not none { remove_file("{name}.index") }
+    result = run_command("db list")
+    expect result.exit_code == 3 and result.stdout == "" and result.stderr.contains("is damaged")
+  })
+}
+
+test "a missing log isn't blamed on the index before it" with scenarios {
+  with_sealed_store(() => {
+    remove_file("db/000000000002.log")
+    expect run_command("db verify") == failure(3, "000000000002.log is damaged: it's missing")
+  })
+}
+
+test "a read of sealed segments only needs their indexes" with scenarios {
+  with_sealed_store(() => {
+    write_file(first_log, "")
+    expect output_of("list") == "a = 2\nc = 1\n"
+  })
+}
+
+test "a damaged index is reported, and one that's removed is made again" with scenarios {
+  with_sealed_store(() => {
+    intact = contents_of(first_index)
+    write_file(first_index, intact[..intact.size - 1])
+    advice = "it doesn't match its log; remove it, and it's made again"
+    expect run_command("db list") == failure(3, "000000000001.index is damaged: {advice}")
+
+    remove_file(first_index)
+    expect output_of("list") == "a = 2\nc = 1\n"
+    _ = output_of("run 'get a'")
+    expect contents_of(first_index) == intact
+  })
+}
+
+// The rest harm a sealed segment's log and its index together.
 const sealed_keys = ["a", "b", "c"]
 
 // Each of these values fills a block of the index.

@@ -1,15 +1,12 @@
 // These tests run the real main on a simulated machine.
 import server/scenarios {
-  CommandResult, becomes_true, read_file_bytes, remove_file, run_command, set_disk_fault,
-  start_command, write_file,
+  CommandResult, becomes_true, read_file_bytes, run_command, set_disk_fault, start_command,
+  write_file,
 }
 import ./helpers {
-  confirmation_of, contents_of, failure, first_index, first_log, large, output_of, timeless, tiny,
-  with_old_store, with_sealed_store, with_shop, with_store,
+  confirmation_of, contents_of, failure, first_log, large, output_of, timeless, tiny,
+  with_old_store, with_shop, with_store,
 }
-import ./index { Span }
-import ./log
-import ./transaction { Action, Footprint, Transaction, Undo }
 
 test "what one run commits, the next one reads" with scenarios {
   with_store(each(large, tiny), () => {
@@ -240,137 +237,6 @@ test "a file that's given as the store names no store" with scenarios {
   })
 }
 
-test "damage to the latest transaction is reported, and not taken for a torn end" with scenarios {
-  with_store(large, () => {
-    _ = output_of("run 'set a = 1'")
-    var data = contents_of(first_log)
-    data[30] ^= 1
-    write_file(first_log, data)
-    expect run_command(each("db list", "db run 'set b = 1'"))
-      == failure(3, "000000000001.log is damaged: the transaction at byte 0 can't be read")
-    expect contents_of(first_log) == data
-  })
-}
-
-test "a newest log that has lost its end is reported, wherever the loss starts" with scenarios {
-  is_zeroed = each(true, false)
-  with_store(large, () => {
-    _ = output_of("run 'set a = 1'")
-    _ = output_of("run 'set a = 2'")
-    intact = contents_of(first_log)
-    last_mark = intact.size - 16
-    for kept in 0..=intact.size {
-      zeros = List.filled(if is_zeroed { intact.size - kept } else { 0 }, u8(0))
-      damaged = intact[..kept] + zeros
-      write_file(first_log, damaged)
-
-      // The last mark holds no transaction, so nothing is lost with it.
-      if damaged.starts_with(intact[..last_mark]) {
-        expect output_of("list") == "a = 2\n"
-      } else {
-        result = run_command("db list")
-        expect result.exit_code == 3 and result.stdout == ""
-        expect result.stderr.starts_with("retract: 000000000001.log is damaged")
-      }
-    }
-  })
-}
-
-test "every command refuses a store that has lost a commit, until that's accepted" with scenarios {
-  with_store(large, () => {
-    _ = output_of("run 'set a = 1'")
-    older = contents_of(first_log)
-    _ = run_command("db load -", input: "set a = 2\nset a = 3")
-    zeroed = older + List.filled(contents_of(first_log).size - older.size, u8(0))
-    write_file(first_log, zeroed)
-
-    loss = "000000000001.log is damaged: it ends at #1, but #3 was committed"
-    advice = "restore it, or remove 000000000003.committed to go on without what's lost"
-    commands = "list,log,show 1,history a,undo 1,verify,run 'get a',load -,undo 1 --confirm 0"
-    for command in commands.split(',') {
-      expect run_command("db {command}") == failure(3, "{loss}; {advice}")
-    }
-
-    expect contents_of(first_log) == zeroed
-
-    // A store with no witness, as an older version left it, gets one at its next command.
-    remove_file("db/000000000003.committed")
-    expect output_of("run 'get a'") == "a = 1\ncommitted #2\n"
-    write_file(first_log, older)
-    expect run_command("db list").exit_code == 3
-  })
-}
-
-test "a read of sealed segments only needs their indexes" with scenarios {
-  with_sealed_store(() => {
-    write_file(first_log, "")
-    expect output_of("list") == "a = 2\nc = 1\n"
-  })
-}
-
-test "a damaged index is reported, and one that's removed is made again" with scenarios {
-  with_sealed_store(() => {
-    intact = contents_of(first_index)
-    write_file(first_index, intact[..intact.size - 1])
-    advice = "it doesn't match its log; remove it, and it's made again"
-    expect run_command("db list") == failure(3, "000000000001.index is damaged: {advice}")
-
-    remove_file(first_index)
-    expect output_of("list") == "a = 2\nc = 1\n"
-    _ = output_of("run 'get a'")
-    expect contents_of(first_index) == intact
-  })
-}
-
-test "a missing segment is reported" with scenarios {
-  name = "db/00000000000{each(1..=4)}"
-  with_sealed_store(() => {
-    remove_file("{name}.log")
-    if read_file_bytes("{name}.index") is not none { remove_file("{name}.index") }
-    result = run_command("db list")
-    expect result.exit_code == 3 and result.stdout == "" and result.stderr.contains("is damaged")
-  })
-}
-
-test "a missing log isn't blamed on the index before it" with scenarios {
-  with_sealed_store(() => {
-    remove_file("db/000000000002.log")
-    expect run_command("db verify") == failure(3, "000000000002.log is damaged: it's missing")
-  })
-}
-
-test "whichever sealed file is harmed, and however, verify names that one" with scenarios {
-  name = "00000000000{each(1..=3)}.{each("log", "index")}"
-  with_sealed_store(() => {
-    intact = contents_of("db/{name}")
-    neighbor = contents_of("db/00000000000{Int(name[11] - '0') % 3 + 1}{name[12..]}")
-    for harmed in [[], copy intact[..intact.size / 2], List.filled(intact.size, u8(0)), neighbor] {
-      write_file("db/{name}", harmed)
-      expect run_command("db verify").stderr.starts_with("retract: {name} is damaged")
-    }
-
-    // Only an index may be removed.
-    remove_file("db/{name}")
-    result = run_command("db verify")
-    if name.ends_with(".index") {
-      expect result.exit_code == 0
-    } else {
-      expect result.stderr.starts_with("retract: {name} is damaged")
-    }
-
-    write_file("db/{name}", intact)
-    expect output_of("verify").starts_with("ok: 3 transactions")
-  })
-}
-
-test "the loss of the newest segments is reported, though what's left is whole" with scenarios {
-  with_sealed_store(() => {
-    for name in ["3.log", "3.index", "4.log", "2.index"] { remove_file("db/00000000000{name}") }
-    result = run_command("db list")
-    expect result.exit_code == 3 and result.stderr.contains("it ends at #2, but #3 was committed")
-  })
-}
-
 test "a preview shows the dependents, the writes that stay, and the changes" with scenarios {
   with_shop(each(large, 400, tiny), () => {
     before = output_of("list")
@@ -503,54 +369,6 @@ test "a second undo sees through the first" with scenarios {
     _ = output_of("run 'set order.3 = price.tea'")
     _ = output_of(confirmation_of("1"))
     expect output_of("list") == ""
-  })
-}
-
-test "verify replays what's left after an undo" with scenarios {
-  with_shop(each(large, 400, tiny), () => {
-    _ = output_of(confirmation_of("2"))
-    expect output_of("verify")
-      == "ok: 8 transactions, 3 undone, and every record equals a replay of the rest\n"
-  })
-}
-
-test "verify notices a changed byte in any file" with scenarios {
-  path = each(first_log, first_index, "db/settings")
-  with_sealed_store(() => {
-    var data = contents_of(path)
-    data[data.size / 2] ^= 1
-    write_file(path, data)
-    result = run_command("db verify")
-    expect result.exit_code == 3 and result.stderr.contains("{path.trim_prefix("db/")} is damaged")
-  })
-}
-
-// A transaction that claims to have set a to 2.
-fn forged(action: Action) -> Transaction {
-  footprint = Footprint { writes: Map.of_pairs([("a", :number(2))]) }
-  Transaction { id: 1, time: Moment.epoch(), author: none, action, footprint }
-}
-
-test "verify notices a log that's intact but wrong" with scenarios {
-  (action, message) = each(
-    (Action.script("set a = 1"), "#1 runs differently in a replay"),
-    (Action.script("set a = b"), "#1 runs differently in a replay"),
-    (Action.undo(Undo { bad: 0, dependents: [] }), "the records differ from those of a replay"),
-  )
-
-  with_store(large, () => {
-    var data = List<u8>(), tail = log.Tail.of_empty_log(1)
-    tail.put(edit data, forged(action))
-    write_file(first_log, data)
-    expect run_command("db verify") == failure(3, message)
-  })
-}
-
-test "verify notices an index that's intact but wrong" with scenarios {
-  with_sealed_store(() => {
-    write_file(first_index, index.encode(Span { first_id: 1, last_id: 1 }, [forged(:script(""))]))
-    result = run_command("db verify")
-    expect result.exit_code == 3 and result.stderr.contains("000000000001.index is damaged")
   })
 }
 

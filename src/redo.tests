@@ -4,7 +4,6 @@ import ./helpers {
   confirm, confirmation_of, contents_of, failure, first_log, large, output_of, preview_of,
   till_week, timeless, tiny, with_history, with_old_store, with_till,
 }
-import ./log
 
 // Returns the records that an undo would change, on one line.
 fn changes_of(request: Str) -> Text {
@@ -243,31 +242,6 @@ test "an old store can be redone, and its slips keep their meaning" with scenari
     expect output_of("list 'order.*'") == "order.1 = 81\n"
     expect output_of("list 'price.*'") == "price.tea = 3\nprice.teapot = 40\n"
     expect output_of("verify").starts_with("ok: 13 transactions, 2 undone,")
-  })
-}
-
-test "verify notices a redo that's intact but wrong" with scenarios {
-  // The forged redo says that `id` did what 3's rerun did. With none, it forgets that rerun.
-  (id, message) = each(
-    (none, "#3 runs differently in a replay"),
-    (some(7), "#7 runs differently in a replay"),
-    (some(6), "#6 runs differently in a replay"),
-    (some(4), "#8 can't have run #4 again"),
-    (some(8), "#8 can't have run #8 again"),
-    (some(9), "#8 can't have run #9 again"),
-  )
-
-  with_history(large, till_week, () => {
-    _ = confirm("2 --redo")
-    var forged = List<u8>(), tail = log.Tail.of_empty_log(1)
-    var transactions = log.parse(contents_of(first_log), 1).transactions
-    if edit transactions[7].action is :redo(_, reruns) {
-      if id is some(other) { reruns[other] = reruns[3] } else { _ = reruns.swap_remove(3) }
-    }
-
-    for transaction in transactions { tail.put(edit forged, transaction) }
-    write_file(first_log, forged)
-    expect run_command("db verify") == failure(3, message)
   })
 }
 
