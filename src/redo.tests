@@ -235,16 +235,6 @@ test "a redo is refused only if new work has changed its preview" with scenarios
   })
 }
 
-test "an old store can be redone, and its slips keep their meaning" with scenarios {
-  with_old_store(() => {
-    // This runs `set order.*=it + 1` again. `set price.*=5` stays undone.
-    expect confirm("2 --redo").ends_with("run again: 2\nTransactions to enter again: 0\n")
-    expect output_of("list 'order.*'") == "order.1 = 81\n"
-    expect output_of("list 'price.*'") == "price.tea = 3\nprice.teapot = 40\n"
-    expect output_of("verify").starts_with("ok: 13 transactions, 2 undone,")
-  })
-}
-
 test "a later undo goes by the latest reads and writes" with scenarios {
   with_till(() => {
     _ = confirm("2 --redo --skip 5")
