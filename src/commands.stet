@@ -4,6 +4,7 @@ import scan
 import tasks
 import ./execute { Refusal }
 import ./history { is_as_last_run }
+import ./lookup
 import ./outbox { Outbox }
 import ./preview { Obstacle, Plan, Preview }
 import ./records { Target, Value }
@@ -64,7 +65,7 @@ pub fn run(take place: Place, source: Str, author: Text?) {
   parsed.add_reads(edit targets)
 
   var writer = Writer.open(place)
-  outcome = execute.run(parsed, writer.store.records(Selection.of(targets.keys())))
+  outcome = execute.run(parsed, lookup.current_records(writer.store, Selection.of(targets.keys())))
   id = writer.add(author, :script(parsed.source), outcome.footprint)
   finish(writer, report.receipt(id, outcome.results))
 }
@@ -118,7 +119,7 @@ fn run_lines(take place: Place, lines: [Str], selection: Selection, author: Text
   claim never uses Stdout
 
   var writer = Writer.open(place)
-  var stored = writer.store.records(selection), receipts = ""
+  var stored = lookup.current_records(writer.store, selection), receipts = ""
   for index, line in lines {
     if not is_transaction(line) { continue }
     if writer.is_due_to_seal() {

@@ -1,5 +1,6 @@
 // The commands that only look. They aren't transactions, so they aren't logged.
 import io
+import ./lookup
 import ./preview { Plan, Preview }
 import ./report { Length }
 import ./script
@@ -9,7 +10,7 @@ import ./transaction { Footprint }
 
 pub fn list(take place: Place, pattern: Str) {
   selection = Selection.of([script.parse_target(pattern)])
-  found = store.open(place).records(selection)
+  found = lookup.current_records(store.open(place), selection)
   io.with_stdout(
     print => for entry in found.iter() { print(report.record(entry.key, entry.value)) }
   )

@@ -4,9 +4,10 @@ import ./history {
   is_as_last_run, is_revised, is_revision, is_version, latest_rerun, record, writer, written,
 }
 import ./index { Span, Version }
+import ./lookup { records_in, versions_without }
 import ./records { Records }
 import ./selection { Selection }
-import ./store { Segment, Store, count_in, records_in }
+import ./store { Segment, Store, count_in }
 import ./transaction { Footprint, Reruns, Transaction }
 
 pub data Timeline { store: read Store, reruns: Reruns }
@@ -168,7 +169,7 @@ pub fn Timeline.records_without(
   claim if succeeds { result.is_valid() }
 
   // The indexes only have what a transaction first wrote, which a rerun replaces.
-  var latest = @store.versions_without(selection, omitted.union(Set.of(@reruns.keys())), upto)
+  var latest = versions_without(@store, selection, omitted.union(Set.of(@reruns.keys())), upto)
   for id, rerun in @reruns {
     // Each selected key has a live write, and there's no later one but in the reruns that remain.
     invariant every logged: List<Transaction>, history: List<Transaction>, key: Text {

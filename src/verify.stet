@@ -2,6 +2,7 @@
 import io
 import sorted { SortedMap }
 import ./execute
+import ./lookup
 import ./records { Records, Target }
 import ./script
 import ./selection { Selection }
@@ -51,7 +52,7 @@ pub fn verify(take place: Place) {
     })
   }
 
-  current = opened.records(Selection.of([Target { name: "", is_prefix: true }]))
+  current = lookup.current_records(opened, Selection.of([Target { name: "", is_prefix: true }]))
   is_same =
     current.size == replayed.size and current.iter().all((key, value) => replayed.get(key) == value)
   if not is_same { fail Mismatch.records }

@@ -1,5 +1,21 @@
-// Lemmas for the claims in store.stet.
-part of store
+// Terms and lemmas for the claims in lookup.stet.
+part of lookup
+
+// A key's latest version in a span, if a transaction there that isn't left out wrote it.
+spec fn latest_in(
+  history: [Transaction],
+  span: Span,
+  left_out: [Int],
+  key: Str,
+  upto: Int,
+) -> Version? {
+  id = writer(history, left_out, key, min(span.last_id, upto))
+  if id >= span.first_id and written(history, id, key) is some(value) {
+    Version { id, value }
+  } else {
+    none
+  }
+}
 
 proof fn versions_are_writes(history: [Transaction], span: Span, key: Str) {
   require is_numbered(history), span.is_in(history)
