@@ -1,11 +1,12 @@
 // The commands that only look. They aren't transactions, so they aren't logged.
 import io
+import ./amendments { Amendments }
 import ./lookup
 import ./preview { Plan, Preview }
 import ./report { Length }
 import ./script
 import ./selection { Selection }
-import ./store { Place, Retracted, Store }
+import ./store { Place, Store }
 import ./transaction { Footprint }
 
 pub fn list(take place: Place, pattern: Str) {
@@ -18,7 +19,7 @@ pub fn list(take place: Place, pattern: Str) {
 
 pub fn log(take place: Place, from: Int) {
   opened = store.open(place)
-  retracted = opened.retracted()
+  amendments = Amendments.of(opened)
   io.with_stdout(
     print => for segment in opened.segments() {
       if segment.span.last_id < from { continue }
@@ -27,8 +28,8 @@ pub fn log(take place: Place, from: Int) {
         transactions => for transaction in transactions {
           if transaction.id < from { continue }
           print(report.headline(transaction))
-          for redo_id in retracted.redos_of(transaction.id) { print(report.rerun(redo_id)) }
-          print(report.fate(retracted.undone_by.get(transaction.id)))
+          for redo_id in amendments.redos_of(transaction.id) { print(report.rerun(redo_id)) }
+          print(report.fate(amendments.undone_by.get(transaction.id)))
         },
       )
     }
@@ -53,10 +54,10 @@ fn for_each_rerun(opened: Store, redo_ids: [Int], use: fn(Int, Int, Footprint)) 
 pub fn show(take place: Place, id: Int) {
   opened = store.open(place)
   transaction = opened.transaction(id)
-  retracted = opened.retracted()
-  var text = report.headline(transaction) + report.fate(retracted.undone_by.get(id))
+  amendments = Amendments.of(opened)
+  var text = report.headline(transaction) + report.fate(amendments.undone_by.get(id))
   text.add(report.footprint(transaction.footprint))
-  for_each_rerun(opened, retracted.redos_of(id), (redo_id, rerun_id, rerun) => {
+  for_each_rerun(opened, amendments.redos_of(id), (redo_id, rerun_id, rerun) => {
     if rerun_id == id { text.add(report.rerun(redo_id, report.footprint(rerun))) }
   })
 
@@ -74,9 +75,9 @@ pub fn show(take place: Place, id: Int) {
 
 // Returns the lines for each rerun that touched a key, by the numbers of its transaction and its
 // redo.
-fn reruns_on(opened: Store, retracted: Retracted, key: Str) -> Map<(Int, Int), Text> {
+fn reruns_on(opened: Store, amendments: Amendments, key: Str) -> Map<(Int, Int), Text> {
   var redo_ids = Set<Int>(), found = Map<(Int, Int), Text>()
-  for _, each in retracted.rerun_by { redo_ids.extend(each) }
+  for _, each in amendments.rerun_by { redo_ids.extend(each) }
   for_each_rerun(opened, redo_ids.keys().sorted(), (redo_id, id, rerun) => {
     lines = report.footprint_on(rerun, key)
     if not lines.is_empty() { found[(id, redo_id)] = lines }
@@ -88,8 +89,8 @@ fn reruns_on(opened: Store, retracted: Retracted, key: Str) -> Map<(Int, Int), T
 pub fn history(take place: Place, key_text: Str) {
   key = script.parse_key(key_text)
   opened = store.open(place)
-  retracted = opened.retracted()
-  rerun_lines = reruns_on(opened, retracted, key)
+  amendments = Amendments.of(opened)
+  rerun_lines = reruns_on(opened, amendments, key)
   rerun_ids = rerun_lines.map(((id, _), _) => id).sorted()
   io.with_stdout(
     print => for segment in opened.segments() {
@@ -103,9 +104,9 @@ pub fn history(take place: Place, key_text: Str) {
         transactions => for transaction in transactions {
           id = transaction.id
           lines = report.footprint_on(transaction.footprint, key)
-          redo_ids = retracted.redos_of(id)
+          redo_ids = amendments.redos_of(id)
           if lines.is_empty() and not redo_ids.any(by => rerun_lines.has((id, by))) { continue }
-          print(report.headline(transaction) + report.fate(retracted.undone_by.get(id)) + lines)
+          print(report.headline(transaction) + report.fate(amendments.undone_by.get(id)) + lines)
           for by in redo_ids { print(report.rerun(by, rerun_lines.get((id, by)) else "")) }
         },
       )

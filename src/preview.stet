@@ -3,6 +3,7 @@ part proofs/preview
 
 import codec
 import sha256
+import ./amendments { Amendments }
 import ./history {
   a_revision_retracts_the_same, is_as_last_run, is_numbered, is_retracted, is_revision, record,
   retracted, source, was_read, writer, written,
@@ -12,7 +13,7 @@ import ./records { Records, Value }
 import ./redo { Fate, Redo }
 import ./report { Length }
 import ./selection { Selection }
-import ./store { Retracted, Segment, Store, count_in }
+import ./store { Segment, Store, count_in }
 import ./timeline { Timeline }
 import ./trace { Cause, Change, Taint, Trace }
 import ./transaction { Action, Footprint, Transaction }
@@ -217,13 +218,13 @@ fn is_touched(timeline: Timeline, segment: Segment, traced: Trace) -> Bool {
 // A preview in the making. It has no changes yet.
 type Search { found: Preview, traced: Trace, omitted: Set<Int> }
 
-fn Search.from(bad: Transaction, earlier: Retracted) -> Search {
+fn Search.from(bad: Transaction, earlier: Amendments) -> Search {
   claim result.found.bad.id == bad.id
   claim every history: List<Transaction> {
     if is_numbered(history)
         and history.has(bad)
-        and not earlier.has(bad.id)
-        and every id: Int { earlier.has(id) == is_retracted(history, id) } {
+        and not earlier.is_retracted(bad.id)
+        and every id: Int { earlier.is_retracted(id) == is_retracted(history, id) } {
       result.has_reached(history, bad.id)
     }
   }
@@ -350,7 +351,7 @@ fn affected_keys(traced: Trace, redo: Redo) -> List<Text> {
 fn Search.corrections(
   self,
   take timeline: Timeline,
-  earlier: Retracted,
+  earlier: Amendments,
   redo: Redo,
 ) -> Map<Text, Change> {
   claim every logged: List<Transaction>, history: List<Transaction>, corrected: List<Transaction> {
@@ -364,14 +365,15 @@ fn Search.corrections(
   keys = affected_keys(@traced, redo)
   affected = Selection.of_keys(keys)
   last_id = timeline.store.last_id()
-  (omitted_before, omitted_after) = (earlier.ids(), @omitted.difference(Set.of(redo.reruns.keys())))
+  (omitted_before, omitted_after) =
+    (earlier.retracted_ids(), @omitted.difference(Set.of(redo.reruns.keys())))
   before = timeline.records_without(affected, omitted_before, last_id)
   redone = timeline.with_reruns(redo.reruns)
   after = redone.records_without(affected, omitted_after, last_id)
   changes = changes_between(before, after, keys)
 
   spec done = Preview { ..@found, changes, redo }
-  prove every id: Int { omitted_before.keys().has(id) == earlier.has(id) }
+  prove every id: Int { omitted_before.keys().has(id) == earlier.is_retracted(id) }
   prove every id: Int {
     omitted_after.keys().has(id) == (@omitted.has(id) and not redo.reruns.has(id))
   }
@@ -394,7 +396,7 @@ fn Search.corrections(
     spec left_out = done.left_out_of_redo(history)
 
     // Each lookup left out just what its replay does.
-    prove every id: Int { retracted(history).has(id) == earlier.has(id) }
+    prove every id: Int { retracted(history).has(id) == earlier.is_retracted(id) }
     prove every id: Int {
       left_out.has(id) == (@omitted.has(id) and not redo.reruns.has(id))
     }
@@ -415,7 +417,7 @@ fn Search.corrections(
 fn Search.finish_redo(
   take self,
   take timeline: Timeline,
-  earlier: Retracted,
+  earlier: Amendments,
   skipped: Set<Int>,
 ) -> Preview {
   claim if succeeds {
@@ -435,7 +437,7 @@ fn Search.finish_redo(
         and @has_reached(history, history.size)
         and not is_retracted(history, @found.bad.id)
         and result.corrects(history, corrected)
-        and every id: Int { earlier.has(id) == is_retracted(history, id) } {
+        and every id: Int { earlier.is_retracted(id) == is_retracted(history, id) } {
       result.is_exact_redo(history, corrected)
     }
   }
@@ -489,7 +491,7 @@ pub fn Preview.of(opened: Store, bad_id: Int, plan: Plan) -> Preview {
   }
 
   bad = opened.transaction(bad_id)
-  earlier = opened.retracted()
+  earlier = Amendments.of(opened)
   if earlier.undos.has(bad_id) { fail Obstacle.is_an_undo(bad_id) }
   if earlier.undone_by.get(bad_id) is some(by) { fail Obstacle.already_undone(bad_id, by) }
 
@@ -497,7 +499,8 @@ pub fn Preview.of(opened: Store, bad_id: Int, plan: Plan) -> Preview {
   timeline = Timeline.of(opened)
   prove every logged: List<Transaction>, history: List<Transaction> {
     if timeline.holds(logged, history) {
-      is_numbered(history) and every id: Int { earlier.has(id) == is_retracted(history, id) }
+      is_numbered(history)
+        and every id: Int { earlier.is_retracted(id) == is_retracted(history, id) }
     }
   } by {
     a_revision_retracts_the_same(history, logged, timeline.reruns)

@@ -14,10 +14,10 @@
 import bytes { Bytes }
 import io
 import ./frame
-import ./history { is_numbered, is_retracted, retracts }
+import ./history { is_numbered }
 import ./index { Entry, Overview, Span }
 import ./log
-import ./transaction { Action, Footprint, Transaction, Undo }
+import ./transaction { Action, Footprint, Transaction }
 
 pub type Problem =
   | not_a_store
@@ -322,68 +322,6 @@ pub fn Store.check_index(self, segment: Segment, transactions: [Transaction]) {
   is_right = @overview(segment) == index.overview_of(transactions)
     and @entries(segment, (_, _) => true) == index.entries_of(transactions, (_, _) => true)
   if not is_right { fail @damaged_index(segment.span) }
-}
-
-// The transactions that aren't part of the history that a replay would run, and those whose
-// earlier runs aren't.
-pub data Retracted {
-  undone_by: Map<Int, Int> = Map(),  // Each omitted transaction, and the undo that omitted it.
-  undos: Set<Int> = Set(),
-  rerun_by: Map<Int, List<Int>> = Map(),  // The redos that ran each one again, in order.
-}
-
-pub spec fn Retracted.has(self, id: Int) -> Bool { @undos.has(id) or @undone_by.has(id) }
-
-pub fn Retracted.ids(self) -> Set<Int> {
-  claim every id: Int { result.has(id) == @has(id) }
-
-  Set.of(@undone_by.keys() + @undos.keys())
-}
-
-fn Retracted.add(edit self, undos: Map<Int, Undo>) {
-  claim every each: Int {
-    @has(each)
-      == ((old self).has(each)
-        or any id, undo in undos { each == id or each == undo.bad or undo.dependents.has(each) })
-  }
-
-  for id, undo in undos {
-    @undos.add(id)
-    @undone_by[undo.bad] = id
-    for dependent in undo.dependents { @undone_by[dependent] = id }
-  }
-}
-
-fn add_redos(edit rerun_by: Map<Int, List<Int>>, redos: Map<Int, List<Int>>) {
-  for redo_id, ids in redos {
-    for id in ids { rerun_by.get_or_insert(id, []).push(redo_id) }
-  }
-}
-
-pub fn Retracted.redos_of(self, id: Int) -> [Int] {
-  if @rerun_by.get(id) is some(redo_ids) { redo_ids } else { [] }
-}
-
-pub fn Store.retracted(self) -> Retracted {
-  claim every history: List<Transaction>, id: Int {
-    if succeeds and @holds(history) { result.has(id) == is_retracted(history, id) }
-  }
-
-  segments = @segments()
-  var retracted = Retracted {}
-  for at, segment in segments {
-    invariant every history: List<Transaction>, id: Int {
-      if @holds(history) {
-        retracted.has(id) == any i in 0..count_in(segments, at) { retracts(history[i], id) }
-      }
-    }
-
-    overview = @overview(segment)
-    retracted.add(overview.undos)
-    add_redos(edit retracted.rerun_by, overview.redos)
-  }
-
-  retracted
 }
 
 pub fn Store.transaction(self, id: Int) -> Transaction {

@@ -1,12 +1,13 @@
 // Checks a whole store: every checksum, every index, and that its records are those of a replay.
 import io
 import sorted { SortedMap }
+import ./amendments { Amendments }
 import ./execute
 import ./lookup
 import ./records { Records, Target }
 import ./script
 import ./selection { Selection }
-import ./store { Place, Retracted }
+import ./store { Place }
 import ./timeline { Timeline }
 import ./transaction { Footprint, Transaction }
 
@@ -24,11 +25,11 @@ fn replay(edit replayed: Records, logged: Transaction, latest: Footprint) {
 }
 
 // A redo can only have run a script between the bad one and itself, which it didn't leave undone.
-fn check_reruns(logged: Transaction, retracted: Retracted) {
+fn check_reruns(logged: Transaction, amendments: Amendments) {
   :redo(undo, reruns) = logged.action else return
   for id, _ in reruns {
-    was_undone = retracted.undone_by.get(id) is some(by) and by <= logged.id
-    if was_undone or retracted.undos.has(id) or not (undo.bad < id < logged.id) {
+    was_undone = amendments.undone_by.get(id) is some(by) and by <= logged.id
+    if was_undone or amendments.undos.has(id) or not (undo.bad < id < logged.id) {
       fail Mismatch.rerun(id, logged.id)
     }
   }
@@ -36,15 +37,15 @@ fn check_reruns(logged: Transaction, retracted: Retracted) {
 
 pub fn verify(take place: Place) {
   opened = store.open(place)
-  retracted = opened.retracted()
-  undone_by = retracted.undone_by
+  amendments = Amendments.of(opened)
+  undone_by = amendments.undone_by
   timeline = Timeline.of(opened)
   var replayed: Records = SortedMap.new()
   for segment in opened.segments() {
     opened.with_transactions(segment, transactions => {
       opened.check_index(segment, transactions)
       for logged in transactions {
-        check_reruns(logged, retracted)
+        check_reruns(logged, amendments)
         if not undone_by.has(logged.id) {
           replay(edit replayed, logged, timeline.footprint_of(logged))
         }

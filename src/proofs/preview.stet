@@ -113,12 +113,12 @@ spec fn Search.is_redone(
   self,
   history: [Transaction],
   corrected: [Transaction],
-  earlier: Retracted,
+  earlier: Amendments,
   redo: Redo,
 ) -> Bool {
   @has_reached(history, history.size)
     and is_revision(corrected, history, redo.reruns)
-    and (every id: Int { earlier.has(id) == is_retracted(history, id) })
+    and (every id: Int { earlier.is_retracted(id) == is_retracted(history, id) })
     and every id: Int { not redo.reruns.has(id) or @found.dependent_ids().has(id) }
 }
 
@@ -132,7 +132,7 @@ proof fn is_unaffected(
   search: Search,
   history: [Transaction],
   corrected: [Transaction],
-  earlier: Retracted,
+  earlier: Amendments,
   redo: Redo,
   left_out: [Int],
   key: Str,
