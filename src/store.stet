@@ -11,6 +11,8 @@
 // A log that has lost its end looks like one that a crash tore, so only the witness can tell them
 // apart. It's renamed after each sync, so it may lag behind the log, but is never ahead of it.
 // Whoever finds it behind makes the log safe, and catches it up, before anything is shown or added.
+part store/place, store/turns
+
 import bytes { Bytes }
 import io
 import ./frame
@@ -78,50 +80,6 @@ pub spec fn divides(segments: [Segment], history: [Transaction]) -> Bool {
     and every at in 1..segments.size {
       segments[at].span.first_id == segments[at - 1].span.last_id + 1
     }
-}
-
-// The folder that a path led to when the command started. It's held open, and every file is reached
-// through it, so a command never strays into a store that later takes its name.
-pub type Place { path: Path, folder: io.Folder? }
-
-fn open_folder(path: Path) -> io.Folder {
-  io.Folder.open_to_edit(path) catch io.Error { reason: :missing | :not_folder, .. } {
-    fail Problem.not_a_store
-  }
-}
-
-// If no folder can be opened, that's tried again when it's needed. So a request's own faults are
-// reported first.
-pub fn Place.of(path: Path) -> Place {
-  Place { path, folder: open_folder(path) catch _ { none } }
-}
-
-fn is_at(folder: io.Folder, path: Path) -> Bool {
-  folder.stat() is some(held) and io.stat(path) is some(named) and held.is_same_file(named)
-}
-
-// A store that has been removed since the command started is left to fail as a missing file.
-fn Place.into_store_folder(take self) -> io.Folder {
-  folder = take @folder else open_folder(@path)
-  if not folder.exists(settings_name) and is_at(folder, @path) { fail Problem.not_a_store }
-  folder
-}
-
-pub fn create(take place: Place, segment_size: SegmentSize) {
-  // Even if the folder is there, an earlier try may have left its name unsynced.
-  io.make_folders(place.path)
-  folder = take place.folder else open_folder(place.path)
-
-  // This is also asked before the wait, since a store's readers may never leave it free.
-  if folder.exists(settings_name) { fail Problem.already_a_store }
-  _lock = folder.lock()
-  if folder.exists(settings_name) { fail Problem.already_a_store }
-
-  // The settings come last, so that a store always has a log.
-  _ = folder.open_to_write(log_name(1))
-  var data = List<u8>()
-  _ = frame.put(edit data, bytes.encode(Settings { segment_size }), 0)
-  folder.save(settings_name, data)
 }
 
 fn read_settings(folder: io.Folder) -> Settings {
@@ -203,40 +161,6 @@ fn recover(take folder: io.Folder) -> Store {
   var saved = load(take found.folder)
   saved.note_latest_commit()
   saved
-}
-
-// The folder's lock doesn't go to waiters in order, so overlapping readers could keep a writer out
-// for ever. So everyone first comes through a gate, which is a lock on the settings. A reader only
-// passes through, and a writer keeps it shut until the result is dropped.
-fn enter_gate(folder: io.Folder, shared: Bool) -> io.File {
-  // A long wait is reported by this name.
-  gate = io.File.of(folder.open(settings_name).into_handle(), "{folder.name}/")
-
-  // Only fairness depends on the gate, so a disk that refuses this lock can still be used.
-  gate.lock(shared: shared) catch _ {}
-  gate
-}
-
-// Opens a store to read. That only holds writers up for a moment.
-pub fn open(take place: Place) -> Store {
-  var folder = place.into_store_folder(), patience = 1s
-  loop {
-    _ = enter_gate(folder, shared: true)
-    shared_lock = folder.lock(shared: true)
-    found = load(folder)
-    if found.is_witnessed() { return found }
-
-    // If someone else recovers the store first, readers may never leave it free, so this looks
-    // again after a while. It doesn't shut the gate, since it may be unable to recover anything.
-    _ = take shared_lock
-    folder = take found.folder
-    _lock = folder.lock(wait: patience) catch io.Error { reason: :busy, .. } {
-      patience = patience * 2
-      continue
-    }
-
-    return recover(folder)
-  }
 }
 
 // Returns the number of the latest transaction, or 0 if there's none.
@@ -378,15 +302,6 @@ fn Store.restore_indexes(edit self) {
     save_index(@folder, span, transactions)
     @sealed[at].has_index = true
   }
-}
-
-pub fn Writer.open(take place: Place) -> Writer {
-  folder = place.into_store_folder()
-  gate = enter_gate(folder, shared: false)
-  held = folder.lock()
-  var store = recover(folder)
-  store.restore_indexes()
-  Writer { tail: store.tail, store, gate, lock: held }
 }
 
 // Queues a transaction for the next commit, and returns its number.
