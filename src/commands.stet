@@ -218,7 +218,10 @@ pub fn confirm(
       and text
         == "committed #{id}, which undoes #{bad_id}\n"
           + rerun_line(previewed)
-          + report.work_to_redo(previewed.to_enter_again().map(each => each.headline), length)
+          + report.work_to_enter_again(
+            previewed.to_enter_again().map(each => each.headline),
+            length,
+          )
   }
 
   var writer = Writer.open(place)
@@ -241,6 +244,6 @@ pub fn confirm(
   }
 
   id = writer.add(author, action, Footprint { writes })
-  to_redo = report.work_to_redo(omitted.map(each => each.headline), length)
-  finish(writer, "committed #{id}, which undoes #{bad_id}\n{rerun_line(current)}{to_redo}")
+  to_enter_again = report.work_to_enter_again(omitted.map(each => each.headline), length)
+  finish(writer, "committed #{id}, which undoes #{bad_id}\n{rerun_line(current)}{to_enter_again}")
 }

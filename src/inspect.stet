@@ -28,8 +28,8 @@ pub fn log(take place: Place, from: Int) {
         transactions => for transaction in transactions {
           if transaction.id < from { continue }
           print(report.headline(transaction))
-          for redo_id in amendments.redos_of(transaction.id) { print(report.rerun(redo_id)) }
-          print(report.fate(amendments.undone_by.get(transaction.id)))
+          for redo_id in amendments.redos_of(transaction.id) { print(report.rerun_mark(redo_id)) }
+          print(report.undone_mark(amendments.undone_by.get(transaction.id)))
         },
       )
     }
@@ -55,10 +55,12 @@ pub fn show(take place: Place, id: Int) {
   opened = store.open(place)
   transaction = opened.transaction(id)
   amendments = Amendments.of(opened)
-  var text = report.headline(transaction) + report.fate(amendments.undone_by.get(id))
+  var text = report.headline(transaction) + report.undone_mark(amendments.undone_by.get(id))
   text.add(report.footprint(transaction.footprint))
   for_each_rerun(opened, amendments.redos_of(id), (redo_id, rerun_id, rerun) => {
-    if rerun_id == id { text.add(report.rerun(redo_id, report.footprint(rerun))) }
+    if rerun_id == id {
+      text.add(report.rerun_mark(redo_id, report.footprint(rerun)))
+    }
   })
 
   if transaction.action is :redo(_, reruns) {
@@ -67,7 +69,7 @@ pub fn show(take place: Place, id: Int) {
   }
 
   if transaction.action.as_undo() is some(undo) {
-    text.add(report.work_to_redo(headlines_of(opened, undo.dependents), :full))
+    text.add(report.work_to_enter_again(headlines_of(opened, undo.dependents), :full))
   }
 
   io.with_stdout(print => print(text))
@@ -106,8 +108,12 @@ pub fn history(take place: Place, key_text: Str) {
           lines = report.footprint_on(transaction.footprint, key)
           redo_ids = amendments.redos_of(id)
           if lines.is_empty() and not redo_ids.any(by => rerun_lines.has((id, by))) { continue }
-          print(report.headline(transaction) + report.fate(amendments.undone_by.get(id)) + lines)
-          for by in redo_ids { print(report.rerun(by, rerun_lines.get((id, by)) else "")) }
+          print(
+            report.headline(transaction) + report.undone_mark(amendments.undone_by.get(id)) + lines
+          )
+          for by in redo_ids {
+            print(report.rerun_mark(by, rerun_lines.get((id, by)) else ""))
+          }
         },
       )
     }

@@ -53,7 +53,7 @@ type Command =
   | log(from: Int?)  // print a line for each transaction, or for those from a number on
   | show(id: Int)  // print what a transaction read and wrote
   | history(key: Text)  // print the transactions that read or wrote a key
-  | undo(id: Int, Confirmation)  // preview the undoing of a transaction, or confirm it
+  | undo(id: Int, UndoOptions)  // preview the undoing of a transaction, or confirm it
   | verify  // check every file, and compare the records with a replay
 
 data Layout {
@@ -64,7 +64,7 @@ data Signature {
   author: Author?,  // who to ask, if this work has to be entered again
 }
 
-data Confirmation {
+data UndoOptions {
   redo: Bool,       // run the dependent transactions again, each in its original place
   skip: Ids?,       // with --redo, omit these dependents
   brief: Count?,    // give each count in full, but only the first N entries of each list
@@ -72,11 +72,11 @@ data Confirmation {
   author: Author?,  // who is undoing it
 } where redo or skip is none, "--skip needs --redo"
 
-fn Confirmation.plan(self) -> preview.Plan {
+fn UndoOptions.plan(self) -> preview.Plan {
   if @redo { :redo(@skip?.all else Set()) } else { :omit }
 }
 
-fn Confirmation.length(self) -> report.Length {
+fn UndoOptions.length(self) -> report.Length {
   if @brief is some(count) { :brief(count.value) } else { :full }
 }
 
@@ -116,7 +116,7 @@ type Author = Text
 Options is cli.Cli { store as "STORE", command as "COMMAND" }
 Layout is cli.Cli { segment_size as "--segment-size BYTES" }
 
-Confirmation is cli.Cli {
+UndoOptions is cli.Cli {
   skip as "--skip IDS", brief as "--brief N", confirm as "--confirm CODE", author as "--by NAME"
 }
 
@@ -142,11 +142,11 @@ fn perform(take place: Place, command: Command) {
     :log(from) => inspect.log(place, from else 1)
     :show(id) => inspect.show(place, id)
     :history(key) => inspect.history(place, key)
-    :undo(id, confirmation) => {
-      (plan, length) = (confirmation.plan(), confirmation.length())
-      match confirmation.confirm {
+    :undo(id, options) => {
+      (plan, length) = (options.plan(), options.length())
+      match options.confirm {
         none => inspect.preview_undo(place, id, plan, length)
-        some(code) => commands.confirm(place, id, plan, length, code, confirmation.author)
+        some(code) => commands.confirm(place, id, plan, length, code, options.author)
       }
     }
     :verify => verify.verify(place)

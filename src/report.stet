@@ -47,12 +47,12 @@ pub fn headline(transaction: Transaction) -> Text {
 }
 
 // Returns the line that goes below a headline, if an undo has omitted that transaction.
-pub fn fate(undone_by: Int?) -> Text {
+pub fn undone_mark(undone_by: Int?) -> Text {
   if undone_by is some(id) { "  undone by #{id}\n" } else { "" }
 }
 
 // Marks a transaction as run again. What that run did goes below the mark, further in.
-pub fn rerun(redo_id: Int, details: Str = "") -> Text {
+pub fn rerun_mark(redo_id: Int, details: Str = "") -> Text {
   "  run again by #{redo_id}\n" + details.lines().map(line => "  {line}\n").join("")
 }
 
@@ -61,7 +61,7 @@ pub fn rerun_count(count: Int) -> Text { "Transactions run again: {count}\n" }
 // Each of the lines once, in order and indented.
 spec fn listing(lines: [Text]) -> [u8] { lines.flat_map(line => "  {line}".bytes) }
 
-pub fn work_to_redo(headlines: [Text], length: Length) -> Text {
+pub fn work_to_enter_again(headlines: [Text], length: Length) -> Text {
   claim result
     == "Transactions to enter again: {headlines.size}\n"
       + if length is :brief(most) and most < headlines.size {

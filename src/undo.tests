@@ -53,14 +53,14 @@ test "a trace doesn't read the log of a segment that the taint never reached" wi
 test "a confirmed undo appends one transaction, and lists the work to enter again" with scenarios {
   with_shop(each(large, 400, tiny), () => {
     log_before = contents_of(first_log)
-    to_redo = """
+    to_enter_again = """
       Transactions to enter again: 2
         #3 by ann: set order.1 = price.tea * 2
         #7 by ann: set takings = sum(order.*)
 
       """
     expect timeless(output_of("{confirmation_of("2")} --by bo"))
-      == "committed #8, which undoes #2\n{to_redo}"
+      == "committed #8, which undoes #2\n{to_enter_again}"
     expect output_of("list") == "order.2 = 6\nprice.jam = 6\nprice.tea = 3\nstock = 8\n"
     expect contents_of(first_log).starts_with(log_before)
 
@@ -70,7 +70,7 @@ test "a confirmed undo appends one transaction, and lists the work to enter agai
     expect timeless(output_of("history takings"))
       == "{undone}  wrote 606\n{headline}  wrote absent\n"
     expect timeless(output_of("show 8"))
-      == "{headline}  wrote order.1: absent\n  wrote price.tea: 3\n  wrote takings: absent\n{to_redo}"
+      == "{headline}  wrote order.1: absent\n  wrote price.tea: 3\n  wrote takings: absent\n{to_enter_again}"
   })
 }
 
