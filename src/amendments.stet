@@ -25,14 +25,15 @@ pub fn Amendments.redos_of(self, id: Int) -> [Int] {
 fn Amendments.add(edit self, undos: Map<Int, Undo>) {
   claim every each: Int {
     @is_retracted(each)
-      == ((old self).is_retracted(each)
-        or any id, undo in undos { each == id or each == undo.bad or undo.dependents.has(each) })
+      == ((old self).is_retracted(each) or any id, undo in undos {
+        each == id or each == undo.bad or undo.omitted_dependents.has(each)
+      })
   }
 
   for id, undo in undos {
     @undos.add(id)
     @undone_by[undo.bad] = id
-    for dependent in undo.dependents { @undone_by[dependent] = id }
+    for dependent in undo.omitted_dependents { @undone_by[dependent] = id }
   }
 }
 

@@ -176,7 +176,7 @@ pub fn confirm(
     last Preview.of(_, _, _) returned previewed
       and action.as_undo() is some(undo)
       and undo.bad == bad_id
-      and undo.dependents == previewed.to_enter_again().map(each => each.id)
+      and undo.omitted_dependents == previewed.to_enter_again().map(each => each.id)
   }
 
   // Every dependent is either run again or omitted, and never both. The reruns are the preview's.
@@ -185,7 +185,7 @@ pub fn confirm(
       and action.as_undo() is some(undo)
       and (every id: Int { identical(action.rerun_of(id), previewed.rerun_of(id)) })
       and every id in previewed.dependent_ids() {
-        undo.dependents.has(id) == (action.rerun_of(id) is none)
+        undo.omitted_dependents.has(id) == (action.rerun_of(id) is none)
       }
   }
 
@@ -231,7 +231,7 @@ pub fn confirm(
   }
 
   omitted = current.to_enter_again()
-  undo = Undo { bad: bad_id, dependents: omitted.map(each => each.id) }
+  undo = Undo { bad: bad_id, omitted_dependents: omitted.map(each => each.id) }
   action = if current.redo is some(redo) { Action.redo(undo, redo.reruns) } else { :undo(undo) }
   var writes = Map<Text, Value>()
   for key, change in current.changes {

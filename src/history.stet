@@ -56,7 +56,7 @@ pub spec fn is_retracted(history: [Transaction], id: Int) -> Bool {
 
 pub spec fn retracts(transaction: Transaction, id: Int) -> Bool {
   transaction.action.as_undo() is some(undo)
-    and (id == transaction.id or id == undo.bad or undo.dependents.has(id))
+    and (id == transaction.id or id == undo.bad or undo.omitted_dependents.has(id))
 }
 
 pub spec fn retracted(history: [Transaction]) -> [Int] {
@@ -65,7 +65,7 @@ pub spec fn retracted(history: [Transaction]) -> [Int] {
   claim every id: Int { result.has(id) == is_retracted(history, id) }
 
   history.flat_map(each => if each.action is :undo(undo) | :redo(undo, _) {
-    [each.id, undo.bad] + undo.dependents
+    [each.id, undo.bad] + undo.omitted_dependents
   } else {
     []
   })

@@ -69,7 +69,7 @@ pub fn show(take place: Place, id: Int) {
   }
 
   if transaction.action.as_undo() is some(undo) {
-    text.add(report.work_to_enter_again(headlines_of(opened, undo.dependents), :full))
+    text.add(report.work_to_enter_again(headlines_of(opened, undo.omitted_dependents), :full))
   }
 
   io.with_stdout(print => print(text))

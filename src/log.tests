@@ -70,3 +70,11 @@ test "a frame that was cut off doesn't come back behind another transaction" {
 test "another segment's log is damage" {
   expect parse(sample_log(true).0, 6) fails Damage { offset: 0 }
 }
+
+const old_log: [u8] = embed "golden/old_store/000000000010.log"
+
+test "a script and an undo are written just as they were in an old log" {
+  transactions = parse(old_log, 10).transactions
+  expect transactions[0].action is :script(_) and transactions[1].action is :undo(_)
+  for each in transactions { expect old_log.contains(bytes.encode(each)) }
+}

@@ -163,7 +163,7 @@ pub spec fn Preview.is_exact_redo(self, history: [Transaction], corrected: [Tran
 pub spec fn Preview.is_done_by(self, action: Action, footprint: Footprint) -> Bool {
   action.as_undo() is some(undo)
     and undo.bad == @bad.id
-    and undo.dependents == @dependent_ids().filter(id => @rerun_of(id) is none)
+    and undo.omitted_dependents == @dependent_ids().filter(id => @rerun_of(id) is none)
     and (every id: Int { identical(action.rerun_of(id), @rerun_of(id)) })
     and every key: Text { footprint.writes.get(key) == @changes.get(key)?.to }
 }

@@ -40,7 +40,7 @@ pub fn headline(transaction: Transaction) -> Text {
   what = match transaction.action {
     :script(source) => source
     :undo(undo) | :redo(undo, _) =>
-      "undo #{undo.bad} and {undo.dependents.size.with_noun("dependent", "dependents")}"
+      "undo #{undo.bad} and {undo.omitted_dependents.size.with_noun("dependent", "dependents")}"
   }
 
   "#{transaction.id} {when}{who}: {what}\n"

@@ -36,7 +36,10 @@ pub type Action =
   | redo(Undo, Reruns)  // An undo that ran the dependents again, apart from those that it omits.
 
 // What a compensating transaction omits from the history.
-pub data Undo { bad: Int, dependents: List<Int> }
+pub data Undo { bad: Int, omitted_dependents: List<Int> }
+
+// The files keep the name from before a dependent could be run again.
+pub Undo is Bytes { omitted_dependents as "dependents" }
 
 // What transactions read and wrote when they were run again, by their numbers.
 pub type Reruns = Map<Int, Footprint>

@@ -61,7 +61,10 @@ test "verify notices a log that's intact but wrong" with scenarios {
   (action, message) = each(
     (Action.script("set a = 1"), "#1 runs differently in a replay"),
     (Action.script("set a = b"), "#1 runs differently in a replay"),
-    (Action.undo(Undo { bad: 0, dependents: [] }), "the records differ from those of a replay"),
+    (
+      Action.undo(Undo { bad: 0, omitted_dependents: [] }),
+      "the records differ from those of a replay",
+    ),
   )
 
   with_store(large, () => {
