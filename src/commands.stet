@@ -8,11 +8,12 @@ import ./lookup
 import ./outbox { Outbox }
 import ./preview { Obstacle, Plan, Preview }
 import ./records { Target, Value }
-import ./report { Length }
+import ./report
 import ./script
 import ./selection { Selection }
 import ./store { Place, Writer }
 import ./transaction { Action, Footprint, Transaction, Undo }
+import ./undo_report { Length, code_of }
 
 // Why a file of transactions wasn't run to its end.
 pub type BadLine =
@@ -145,11 +146,6 @@ fn run_lines(take place: Place, lines: [Str], selection: Selection, author: Text
   writer.close()
 }
 
-// Returns the second line of a redo's receipt. A plain undo has no such line.
-fn rerun_line(done: Preview) -> Text {
-  if done.redo is some(redo) { report.rerun_count(redo.reruns.size) } else { "" }
-}
-
 // Appends the compensating transaction, if `code` is that of the preview as it stands now. The lock
 // is held from the new preview to the commit, so nothing can come in between.
 pub fn confirm(
@@ -166,7 +162,7 @@ pub fn confirm(
     last Preview.of(_, previewed_id, previewed_plan) returned previewed
       and previewed_id == bad_id
       and identical(previewed_plan, plan)
-      and previewed.code() == code
+      and code_of(previewed) == code
       and every key: Text { footprint.writes.get(key) == previewed.changes.get(key)?.to }
   }
 
@@ -215,19 +211,13 @@ pub fn confirm(
   claim before io.write_stdout(text) {
     last Preview.of(_, _, _) returned previewed
       and last Writer.add(_, _, _, _) returned id
-      and text
-        == "committed #{id}, which undoes #{bad_id}\n"
-          + rerun_line(previewed)
-          + report.work_to_enter_again(
-            previewed.to_enter_again().map(each => each.headline),
-            length,
-          )
+      and text == undo_report.receipt(id, bad_id, previewed, length)
   }
 
   var writer = Writer.open(place)
   current = Preview.of(writer.store, bad_id, plan)
-  if current.code() != code {
-    fail Obstacle.preview_changed(preview.command(bad_id, plan, length))
+  if code_of(current) != code {
+    fail Obstacle.preview_changed(undo_report.command(bad_id, plan, length))
   }
 
   omitted = current.to_enter_again()
@@ -244,6 +234,5 @@ pub fn confirm(
   }
 
   id = writer.add(author, action, Footprint { writes })
-  to_enter_again = report.work_to_enter_again(omitted.map(each => each.headline), length)
-  finish(writer, "committed #{id}, which undoes #{bad_id}\n{rerun_line(current)}{to_enter_again}")
+  finish(writer, undo_report.receipt(id, bad_id, current, length))
 }

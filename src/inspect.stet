@@ -3,11 +3,12 @@ import io
 import ./amendments { Amendments }
 import ./lookup
 import ./preview { Plan, Preview }
-import ./report { Length }
+import ./report
 import ./script
 import ./selection { Selection }
 import ./store { Place, Store }
 import ./transaction { Footprint }
+import ./undo_report { Length }
 
 pub fn list(take place: Place, pattern: Str) {
   selection = Selection.of([script.parse_target(pattern)])
@@ -64,12 +65,12 @@ pub fn show(take place: Place, id: Int) {
   })
 
   if transaction.action is :redo(_, reruns) {
-    text.add(report.rerun_count(reruns.size))
+    text.add(undo_report.rerun_count(reruns.size))
     for headline in headlines_of(opened, reruns.keys().sorted()) { text.add("  {headline}") }
   }
 
   if transaction.action.as_undo() is some(undo) {
-    text.add(report.work_to_enter_again(headlines_of(opened, undo.omitted_dependents), :full))
+    text.add(undo_report.work_to_enter_again(headlines_of(opened, undo.omitted_dependents), :full))
   }
 
   io.with_stdout(print => print(text))
@@ -122,9 +123,5 @@ pub fn history(take place: Place, key_text: Str) {
 
 pub fn preview_undo(take place: Place, id: Int, plan: Plan, length: Length) {
   previewed = Preview.of(store.open(place), id, plan)
-  command = "{preview.command(id, plan, length)} --confirm {previewed.code()}"
-  io.with_stdout(print => {
-    print(previewed.text(length))
-    print("\nNothing has changed yet. To go ahead: {command}\n")
-  })
+  io.with_stdout(print => print(undo_report.preview_text(previewed, plan, length)))
 }

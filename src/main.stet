@@ -8,8 +8,8 @@ import ./execute
 import ./inspect
 import ./outbox
 import ./preview
-import ./report
 import ./store { Place }
+import ./undo_report
 import ./verify
 
 // Receipts leave in just these two ways, whose callers claim that the commit comes first.
@@ -76,7 +76,7 @@ fn UndoOptions.plan(self) -> preview.Plan {
   if @redo { :redo(@skip?.all else Set()) } else { :omit }
 }
 
-fn UndoOptions.length(self) -> report.Length {
+fn UndoOptions.length(self) -> undo_report.Length {
   if @brief is some(count) { :brief(count.value) } else { :full }
 }
 

@@ -1,17 +1,15 @@
 // Works out what undoing a transaction would do, without changing anything.
 part proofs/preview
 
-import codec
-import sha256
 import ./amendments { Amendments }
 import ./history {
   a_revision_retracts_the_same, is_as_last_run, is_numbered, is_retracted, is_revision, record,
   retracted, source, was_read, writer, written,
 }
 import ./index { Span }
-import ./records { Records, Value }
-import ./redo { Fate, Redo }
-import ./report { Length }
+import ./records { Records }
+import ./redo { Redo }
+import ./report
 import ./selection { Selection }
 import ./store { Segment, Store, count_in }
 import ./timeline { Timeline }
@@ -20,20 +18,6 @@ import ./transaction { Action, Footprint, Transaction }
 
 // What an undo does with the dependents.
 pub type Plan = omit | redo(skipped: Set<Int>)
-
-// Returns what follows `undo ID` on a command line.
-fn Plan.options(self) -> Text {
-  match self {
-    :omit => ""
-    :redo(skipped) if skipped.is_empty() => " --redo"
-    :redo(skipped) => " --redo --skip {skipped.keys().sorted().map(id => "{id}").join(",")}"
-  }
-}
-
-// Returns the command that previews an undo.
-pub fn command(bad_id: Int, plan: Plan, length: Length) -> Text {
-  "undo {bad_id}{plan.options()}{length.option()}"
-}
 
 // A transaction, as a preview names it.
 pub data Mention { id: Int, headline: Text }
@@ -534,73 +518,9 @@ pub fn Preview.of(opened: Store, bad_id: Int, plan: Plan) -> Preview {
   search.finish(replayed)
 }
 
-fn side_of(write: Value?) -> Text {
-  if write is some(value) { "{value}" } else { "unwritten" }
-}
-
-fn lines_of(fate: Fate, length: Length) -> Text {
-  match fate {
-    :run_again(differences) => {
-      shown = differences[..length.shown(differences.size)]
-      lines = shown.map(each => "    {each.key}: {side_of(each.from)} -> {side_of(each.to)}\n")
-      lines.join("") + length.more_line(differences.size, indent: "    ")
-    }
-    :skipped => "    skipped\n"
-    :rolled_back(refusal) => "    rolled back: {refusal}\n"
-  }
-}
-
-fn Preview.runs_again(self, id: Int) -> Bool { @redo is some(redo) and redo.reruns.has(id) }
+pub fn Preview.runs_again(self, id: Int) -> Bool { @redo is some(redo) and redo.reruns.has(id) }
 
 // Returns the dependents that the undo omits.
 pub fn Preview.to_enter_again(self) -> List<Mention> {
   @dependents.filter(((each, _)) => not @runs_again(each.id)).map(((each, _)) => each)
-}
-
-// Lists the dependents that are run again, or those that aren't.
-fn Preview.section(self, heading: Str, is_run_again: Bool, length: Length) -> Text {
-  var count = 0, lines = ""
-  for (dependent, cause) in @dependents {
-    if @runs_again(dependent.id) != is_run_again { continue }
-    count += 1
-    if length.shown(count) < count { continue }
-    lines.add("  {dependent.headline}    read {cause.key} from #{cause.writer}\n")
-    if @redo is some(redo) { lines.add(lines_of(redo.fates[dependent.id], length)) }
-  }
-
-  "\nDependent transactions, which {heading}: {count}\n{lines}{length.more_line(count)}"
-}
-
-pub fn Preview.text(self, length: Length) -> Text {
-  var text = "To undo: {@bad.headline}"
-  if @redo is not none {
-    text.add(@section("would be run again", is_run_again: true, length))
-  }
-
-  text.add(@section("would have to be entered again", is_run_again: false, length))
-
-  text.add("\nLater transactions that overwrote a tainted record, and stay: {@survivors.size}\n")
-  for (survivor, keys) in @survivors[..length.shown(@survivors.size)] {
-    text.add("  {survivor.headline}    overwrote {keys.join(", ")}\n")
-  }
-
-  text.add(length.more_line(@survivors.size))
-
-  text.add("\nRecords that would change: {@changes.size}\n")
-  for at in 0..length.shown(@changes.size) {
-    (key, change) = (@changes.key_at(at), @changes.value_at(at))
-    text.add("  {key}: {change.from} -> {change.to}\n")
-  }
-
-  text.add(length.more_line(@changes.size))
-  text
-}
-
-// Returns the code that confirms this preview. It's a hash of all that the full preview shows, so a
-// new transaction changes the code exactly when it changes that, even where --brief leaves it out.
-pub fn Preview.code(self) -> Text {
-  // With 64 bits, a changed preview won't keep its code by chance.
-  claim result.size == 16
-
-  codec.hex(sha256.sha256(@text(:full))[..8])
 }

@@ -1,3 +1,6 @@
+import ./preview { Mention }
+import ./trace { Cause, Change }
+
 const sample = Preview {
   bad: Mention { id: 2, headline: "#2 bad\n" },
   dependents: [(Mention { id: 3, headline: "#3 reader\n" }, Cause { key: "a", writer: 2 })],
@@ -6,7 +9,7 @@ const sample = Preview {
 }
 
 test "a code is the first 64 bits of the SHA-256 of all that the preview shows" {
-  expect sample.text(:full) == """
+  expect findings(sample, :full) == """
     To undo: #2 bad
 
     Dependent transactions, which would have to be entered again: 1
@@ -23,5 +26,5 @@ test "a code is the first 64 bits of the SHA-256 of all that the preview shows" 
     """
 
   // Another implementation of SHA-256 gave this for the text above.
-  expect sample.code() == "e36583bd0e269291"
+  expect code_of(sample) == "e36583bd0e269291"
 }
