@@ -3,7 +3,7 @@ import codec
 import sha256
 import ./preview { Plan, Preview }
 import ./records { Value }
-import ./redo { Fate }
+import ./redo { Difference, Fate }
 
 // How much of each list an undo prints: all of it, or at most this many entries.
 pub type Length = full | brief(u64)
@@ -13,15 +13,18 @@ pub fn Length.option(self) -> Text {
   if self is :brief(most) { " --brief {most}" } else { "" }
 }
 
-// Returns how many of a list's entries are printed.
-pub fn Length.shown(self, total: Size) -> Size {
-  if self is :brief(most) and most < u64(total) { Int(most) } else { total }
-}
-
-// Returns the line that ends a list, if any of its entries are left out.
-pub fn Length.more_line(self, total: Size, indent: Str = "  ") -> Text {
-  left_out = total - @shown(total)
-  if left_out > 0 { "{indent}... and {left_out} more\n" } else { "" }
+// Adds as many of a list's `count` entries as `length` allows, and says how many others there are.
+// `add_entry` is given an entry's position, so those that are left out are never worded.
+fn add_list(
+  edit text: Text,
+  count: Size,
+  length: Length,
+  indent: Str = "  ",
+  add_entry: fn(edit Text, Int),
+) {
+  shown = if length is :brief(most) and most < u64(count) { Int(most) } else { count }
+  for at in 0..shown { add_entry(edit text, at) }
+  if shown < count { text.add("{indent}... and {count - shown} more\n") }
 }
 
 // Returns what follows `undo ID` on a command line.
@@ -42,57 +45,57 @@ fn side_of(write: Value?) -> Text {
   if write is some(value) { "{value}" } else { "unwritten" }
 }
 
-fn lines_of(fate: Fate, length: Length) -> Text {
+fn add_fate(edit text: Text, fate: Fate, length: Length) {
   match fate {
     :run_again(differences) => {
-      shown = differences[..length.shown(differences.size)]
-      lines = shown.map(each => "    {each.key}: {side_of(each.from)} -> {side_of(each.to)}\n")
-      lines.join("") + length.more_line(differences.size, indent: "    ")
+      add_list(edit text, differences.size, length, indent: "    ", (edit list, at) => {
+        Difference { key, from, to } = differences[at]
+        list.add("    {key}: {side_of(from)} -> {side_of(to)}\n")
+      })
     }
-    :skipped => "    skipped\n"
-    :rolled_back(refusal) => "    rolled back: {refusal}\n"
+    :skipped => text.add("    skipped\n")
+    :rolled_back(refusal) => text.add("    rolled back: {refusal}\n")
   }
 }
 
 // Lists the dependents that are run again, or those that aren't.
-fn section(preview: Preview, heading: Str, is_run_again: Bool, length: Length) -> Text {
-  var count = 0, lines = ""
-  for (dependent, cause) in preview.dependents {
-    if preview.runs_again(dependent.id) != is_run_again { continue }
-    count += 1
-    if length.shown(count) < count { continue }
-    lines.add("  {dependent.headline}    read {cause.key} from #{cause.writer}\n")
-    if preview.redo is some(redo) { lines.add(lines_of(redo.fates[dependent.id], length)) }
+fn add_dependents(edit text: Text, preview: Preview, are_run_again: Bool, length: Length) {
+  var positions = List<Int>()
+  for at, (dependent, _) in preview.dependents {
+    if preview.runs_again(dependent.id) == are_run_again { positions.push(at) }
   }
 
-  "\nDependent transactions, which {heading}: {count}\n{lines}{length.more_line(count)}"
+  outcome = if are_run_again { "would be run again" } else { "would have to be entered again" }
+  text.add("\nDependent transactions, which {outcome}: {positions.size}\n")
+  add_list(edit text, positions.size, length, (edit list, at) => {
+    (dependent, cause) = preview.dependents[positions[at]]
+    list.add("  {dependent.headline}    read {cause.key} from #{cause.writer}\n")
+    if preview.redo is some(redo) { add_fate(edit list, redo.fates[dependent.id], length) }
+  })
 }
 
 // Returns all of a preview but its last line.
 fn findings(preview: Preview, length: Length) -> Text {
-  var text = "To undo: {preview.bad.headline}"
+  Preview { bad, survivors, changes, .. } = preview
+  var text = "To undo: {bad.headline}"
   if preview.redo is not none {
-    text.add(section(preview, "would be run again", is_run_again: true, length))
+    add_dependents(edit text, preview, are_run_again: true, length)
   }
 
-  text.add(section(preview, "would have to be entered again", is_run_again: false, length))
+  add_dependents(edit text, preview, are_run_again: false, length)
 
-  text.add(
-    "\nLater transactions that overwrote a tainted record, and stay: {preview.survivors.size}\n"
-  )
-  for (survivor, keys) in preview.survivors[..length.shown(preview.survivors.size)] {
-    text.add("  {survivor.headline}    overwrote {keys.join(", ")}\n")
-  }
+  text.add("\nLater transactions that overwrote a tainted record, and stay: {survivors.size}\n")
+  add_list(edit text, survivors.size, length, (edit list, at) => {
+    (survivor, keys) = survivors[at]
+    list.add("  {survivor.headline}    overwrote {keys.join(", ")}\n")
+  })
 
-  text.add(length.more_line(preview.survivors.size))
+  text.add("\nRecords that would change: {changes.size}\n")
+  add_list(edit text, changes.size, length, (edit list, at) => {
+    change = changes.value_at(at)
+    list.add("  {changes.key_at(at)}: {change.from} -> {change.to}\n")
+  })
 
-  text.add("\nRecords that would change: {preview.changes.size}\n")
-  for at in 0..length.shown(preview.changes.size) {
-    (key, change) = (preview.changes.key_at(at), preview.changes.value_at(at))
-    text.add("  {key}: {change.from} -> {change.to}\n")
-  }
-
-  text.add(length.more_line(preview.changes.size))
   text
 }
 
@@ -125,8 +128,7 @@ pub fn work_to_enter_again(headlines: [Text], length: Length) -> Text {
       }
 
   var text = "Transactions to enter again: {headlines.size}\n"
-  for line in headlines[..length.shown(headlines.size)] { text.add("  {line}") }
-  text.add(length.more_line(headlines.size))
+  add_list(edit text, headlines.size, length, (edit list, at) => list.add("  {headlines[at]}"))
   text
 }
 
