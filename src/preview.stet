@@ -356,44 +356,7 @@ fn Search.corrections(
   after = redone.records_without(affected, omitted_after, last_id)
   changes = changes_between(before, after, keys)
 
-  spec done = Preview { ..@found, changes, redo }
-  prove every id: Int { omitted_before.keys().has(id) == earlier.is_retracted(id) }
-  prove every id: Int {
-    omitted_after.keys().has(id) == (@omitted.has(id) and not redo.reruns.has(id))
-  }
-
-  prove every logged: List<Transaction>, history: List<Transaction>, corrected: List<Transaction> {
-    if (old timeline).holds(logged, history) and @is_redone(history, corrected, earlier, redo) {
-      redone.holds(logged, corrected) and last_id == history.size
-    }
-  }
-
-  prove every history: List<Transaction>, corrected: List<Transaction>, key: Text {
-    if @is_redone(history, corrected, earlier, redo) {
-      from = record(history, retracted(history), key, history.size)
-      to = record(corrected, done.left_out_of_redo(history), key, history.size)
-      from == record(history, omitted_before.keys(), key, history.size)
-        and to == record(corrected, omitted_after.keys(), key, history.size)
-        and (keys.has(key) or from == to)
-    }
-  } by {
-    spec left_out = done.left_out_of_redo(history)
-
-    // Each lookup left out just what its replay does.
-    prove every id: Int { retracted(history).has(id) == earlier.is_retracted(id) }
-    prove every id: Int {
-      left_out.has(id) == (@omitted.has(id) and not redo.reruns.has(id))
-    }
-
-    leaves_out_the_same(history, retracted(history), omitted_before.keys(), key)
-    leaves_out_the_same(corrected, left_out, omitted_after.keys(), key)
-
-    // A key that wasn't looked up is the same in both replays.
-    if not keys.has(key) {
-      is_unaffected(self, history, corrected, earlier, redo, left_out, key)
-    }
-  }
-
+  proof lookups_are_replays(self, earlier, redo, keys, omitted_before, omitted_after, changes)
   changes
 }
 

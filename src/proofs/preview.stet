@@ -152,6 +152,57 @@ proof fn is_unaffected(
   prove not search.found.omits(source(history, history.size + 1, key))
 }
 
+// The two lookups in `Search.corrections` give the replays before and after the redo, and those
+// only differ in `keys`.
+proof fn lookups_are_replays(
+  search: Search,
+  earlier: Amendments,
+  redo: Redo,
+  keys: [Text],
+  omitted_before: Set<Int>,
+  omitted_after: Set<Int>,
+  changes: Map<Text, Change>,
+) {
+  require every id: Int { omitted_before.has(id) == earlier.is_retracted(id) }
+  require every id: Int {
+    omitted_after.has(id) == (search.omitted.has(id) and not redo.reruns.has(id))
+  }
+
+  require every key: Text { search.traced.taint_of(key) is none or keys.has(key) }
+  require every id: Int, key: Text {
+    if redo.reruns.get(id) is some(rerun) and rerun.writes.has(key) { keys.has(key) }
+  }
+
+  spec done = Preview { ..search.found, changes, redo }
+  claim every history: List<Transaction>, corrected: List<Transaction>, key: Text {
+    if search.is_redone(history, corrected, earlier, redo) {
+      from = record(history, retracted(history), key, history.size)
+      to = record(corrected, done.left_out_of_redo(history), key, history.size)
+      from == record(history, omitted_before.keys(), key, history.size)
+        and to == record(corrected, omitted_after.keys(), key, history.size)
+        and (keys.has(key) or from == to)
+    }
+  } by {
+    spec left_out = done.left_out_of_redo(history)
+
+    // Each lookup left out just what its replay does.
+    prove every id: Int { retracted(history).has(id) == earlier.is_retracted(id) }
+    prove every id: Int {
+      left_out.has(id) == (search.omitted.has(id) and not redo.reruns.has(id))
+    }
+
+    prove every id: Int { omitted_before.keys().has(id) == retracted(history).has(id) }
+    prove every id: Int { omitted_after.keys().has(id) == left_out.has(id) }
+    leaves_out_the_same(history, retracted(history), omitted_before.keys(), key)
+    leaves_out_the_same(corrected, left_out, omitted_after.keys(), key)
+
+    // A key that wasn't looked up is the same in both replays.
+    if not keys.has(key) {
+      is_unaffected(search, history, corrected, earlier, redo, left_out, key)
+    }
+  }
+}
+
 proof fn stays_traced(search: Search, done: Preview, history: [Transaction]) {
   require search.has_reached(history, history.size), not is_retracted(history, search.found.bad.id)
   require identical(done, Preview { ..search.found, changes: done.changes, redo: done.redo })
