@@ -138,7 +138,7 @@ pub proof fn a_survivor_reads_the_same(
   id: Int,
   key: Str,
 ) {
-  require preview.is_exact(history),
+  require preview.has_the_dependents(history, history.size),
     not preview.left_out(history).has(id),
     was_read(history, id, key)
   claim writer(history, preview.left_out(history), key, id - 1) == source(history, id, key)

@@ -2,8 +2,9 @@
 //
 // A key is tainted while its latest write is from a transaction that the undo omits: the bad one,
 // or one that read a tainted key. Any other write makes the key clean again.
-part proofs/trace
-
+//
+// The claims here say what one step does to the taint. preview.stet and replay.stet say what that
+// comes to over a whole history.
 import sorted { SortedMap }
 import ./records { Records, Value, prefix_selects }
 import ./transaction { Footprint, Scan, has_read, has_scanned }
@@ -11,34 +12,8 @@ import ./transaction { Footprint, Scan, has_read, has_scanned }
 // A tainted key's latest write.
 pub data Taint { writer: Int, value: Value }
 
-// The history from the bad transaction on. Only the proofs keep it.
-data Step { footprint: Footprint, is_omitted: Bool }
-
-spec fn is_tainted(steps: [Step], key: Str) -> Bool {
-  last = steps.last() else return false
-  if last.footprint.writes.has(key) { return last.is_omitted }
-  is_tainted(steps[..steps.size - 1], key)
-}
-
-// A key's value after all the steps, if it was `start` before them.
-spec fn actual(steps: [Step], key: Str, start: Value) -> Value {
-  last = steps.last() else return start
-  last.footprint.writes.get(key) else actual(steps[..steps.size - 1], key, start)
-}
-
-// The same, in a replay that leaves out the omitted steps.
-spec fn in_replay(steps: [Step], key: Str, start: Value) -> Value {
-  last = steps.last() else return start
-  before = in_replay(steps[..steps.size - 1], key, start)
-  if last.is_omitted { before } else { last.footprint.writes.get(key) else before }
-}
-
-pub type Trace { tainted: SortedMap<Text, Taint>, steps: ProofOnly<List<Step>> }
+pub type Trace { tainted: SortedMap<Text, Taint> }
   claim @tainted.is_valid()
-  claim every key: Text { @tainted.has(key) == is_tainted(@steps, key) }
-  claim every key: Text, start: Value {
-    if @tainted.get(key) is some(latest) { latest.value == actual(@steps, key, start) }
-  }
 
 pub spec fn Trace.taint_of(self, key: Str) -> Taint? { @tainted.get(key) }
 
@@ -109,7 +84,6 @@ fn clean(edit tainted: SortedMap<Text, Taint>, writes: Map<Text, Value>) -> List
 }
 
 pub fn Trace.from(bad_id: Int, bad: Footprint) -> Trace {
-  claim identical(result.steps, [Step { footprint: bad, is_omitted: true }])
   claim every key: Text {
     result.taint_of(key)
       == if bad.writes.get(key) is some(value) {
@@ -121,7 +95,7 @@ pub fn Trace.from(bad_id: Int, bad: Footprint) -> Trace {
 
   var tainted = SortedMap<Text, Taint>.new()
   taint(edit tainted, bad_id, bad.writes)
-  Trace { tainted, steps: proof_only([Step { footprint: bad, is_omitted: true }]) }
+  Trace { tainted }
 }
 
 fn Trace.cause_in_scan(self, scan: Scan) -> Cause? {
@@ -176,25 +150,11 @@ fn Trace.cause_in(self, footprint: Footprint) -> Cause? {
 
 // Takes in the next transaction. One that neither reads nor writes a tainted key may be left out.
 pub fn Trace.follow(edit self, id: Int, footprint: Footprint) -> Verdict {
-  claim identical(@steps, old @steps + [Step { footprint, is_omitted: result is :depends(_) }])
-
-  // A transaction is only omitted if it read something tainted.
-  claim if result is :depends(cause) {
-    has_read(footprint, cause.key) and is_tainted(old @steps, cause.key)
-  }
-
-  // One that survives read nothing tainted, and so would read just the same values in the replay.
-  claim if result is :survives(_) {
-    every key: Text {
-      not (has_read(footprint, key) and is_tainted(old @steps, key))
-    }
-  }
-
-  claim if result is :survives(_) {
-    every key: Text, start: Value {
-      if has_read(footprint, key) {
-        actual(old @steps, key, start) == in_replay(old @steps, key, start)
-      }
+  // A transaction is only omitted if it read something tainted, and one that survives didn't.
+  claim match result {
+    :depends(cause) => has_read(footprint, cause.key) and (old self).taint_of(cause.key) is not none
+    :survives(_) => every key: Text {
+      if has_read(footprint, key) { (old self).taint_of(key) is none }
     }
   }
 
@@ -214,19 +174,11 @@ pub fn Trace.follow(edit self, id: Int, footprint: Footprint) -> Verdict {
     }
   }
 
-  prove every key: Text, start: Value {
-    is_tainted(@steps, key) or actual(@steps, key, start) == in_replay(@steps, key, start)
-  } by {
-    clean_keys_agree(@steps, key, start)
-  }
-
-  cause = @cause_in(footprint)
-  @steps = proof_only(@steps + [Step { footprint, is_omitted: cause is not none }])
-  match cause {
+  match @cause_in(footprint) {
     none => :survives(clean(edit @tainted, footprint.writes))
-    some(found) => {
+    some(cause) => {
       taint(edit @tainted, id, footprint.writes)
-      :depends(found)
+      :depends(cause)
     }
   }
 }
@@ -268,19 +220,6 @@ pub fn Trace.has_taint_under(self, prefix: Str) -> Bool {
 // Returns what the compensation has to write, in order of key. `replayed` has the tainted keys'
 // records as the surviving transactions left them.
 pub fn Trace.changes(self, replayed: Records) -> Map<Text, Change> {
-  // A record whose latest write survives is left alone.
-  claim every key: Text {
-    if result.has(key) { is_tainted(@steps, key) }
-  }
-
-  // Given the right records, the changes leave every key as it is in the replay.
-  claim every key: Text, start: Value {
-    if not is_tainted(@steps, key)
-        or (replayed.get(key) else :absent) == in_replay(@steps, key, start) {
-      (result.get(key)?.to else actual(@steps, key, start)) == in_replay(@steps, key, start)
-    }
-  }
-
   // It has just the tainted keys whose records differ, each with both values.
   claim every key: Text {
     to = replayed.get(key) else :absent
@@ -312,12 +251,6 @@ pub fn Trace.changes(self, replayed: Records) -> Map<Text, Change> {
     change = Change { from: entry.value.value, to: replayed.get(entry.key) else :absent }
     if change.to != change.from { changes[entry.key] = change }
     spec done += 1
-  }
-
-  prove every key: Text, start: Value {
-    is_tainted(@steps, key) or actual(@steps, key, start) == in_replay(@steps, key, start)
-  } by {
-    clean_keys_agree(@steps, key, start)
   }
 
   changes
