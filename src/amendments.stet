@@ -22,6 +22,13 @@ pub fn Amendments.redos_of(self, id: Int) -> [Int] {
   if @rerun_by.get(id) is some(redo_ids) { redo_ids } else { [] }
 }
 
+// Returns the redos that ran anything again, in order.
+pub fn Amendments.all_redos(self) -> List<Int> {
+  var redo_ids = Set<Int>()
+  for _, each in @rerun_by { redo_ids.extend(each) }
+  redo_ids.keys().sorted()
+}
+
 fn Amendments.add(edit self, undos: Map<Int, Undo>) {
   claim every each: Int {
     @is_retracted(each)

@@ -2,8 +2,8 @@
 import file_details
 import server/scenarios { read_file_bytes, remove_file, run_command, write_file }
 import ./helpers {
-  contents_of, failure, first_index, first_log, large, on_disk, output_of, tiny, with_sealed_store,
-  with_store,
+  contents_of, failure, first_index, first_log, large, on_disk, output_of, tiny, with_history,
+  with_sealed_store, with_store,
 }
 
 test "damage to the latest transaction is reported, and not taken for a torn end" with scenarios {
@@ -96,6 +96,16 @@ test "a read of sealed segments only needs their indexes" with scenarios {
   with_sealed_store(() => {
     write_file(first_log, "")
     expect output_of("list") == "a = 2\nc = 1\n"
+  })
+}
+
+test "history reports a key's damaged entry, even where a pattern read that key" with scenarios {
+  with_history(tiny, "set p.a = count(p.*)", () => {
+    var data = contents_of(first_index)
+    data[data.size - 1] ^= 1
+    write_file(first_index, data)
+    advice = "it doesn't match its log; remove it, and it's made again"
+    expect run_command("db history p.a") == failure(3, "000000000001.index is damaged: {advice}")
   })
 }
 

@@ -6,8 +6,8 @@ import ./preview { Plan, Preview }
 import ./report
 import ./script
 import ./selection { Selection }
-import ./store { Place, Store }
-import ./transaction { Footprint }
+import ./store { Place, Segment, Store }
+import ./transaction { Footprint, Transaction }
 import ./undo_report { Length }
 
 pub fn list(take place: Place, pattern: Str) {
@@ -76,17 +76,45 @@ pub fn show(take place: Place, id: Int) {
   io.with_stdout(print => print(text))
 }
 
-// Returns the lines for each rerun that touched a key, by the numbers of its transaction and its
-// redo.
-fn reruns_on(opened: Store, amendments: Amendments, key: Str) -> Map<(Int, Int), Text> {
-  var redo_ids = Set<Int>(), found = Map<(Int, Int), Text>()
-  for _, each in amendments.rerun_by { redo_ids.extend(each) }
-  for_each_rerun(opened, redo_ids.keys().sorted(), (redo_id, id, rerun) => {
+// What each rerun that touched a key did to it, by the numbers of its transaction and its redo.
+type RerunLines = Map<(Int, Int), Text>
+
+fn reruns_on(opened: Store, amendments: Amendments, key: Str) -> RerunLines {
+  var found: RerunLines = Map()
+  for_each_rerun(opened, amendments.all_redos(), (redo_id, id, rerun) => {
     lines = report.footprint_on(rerun, key)
     if not lines.is_empty() { found[(id, redo_id)] = lines }
   })
 
   found
+}
+
+// A key's history needs a segment's log if anything in it read or wrote that key. The key's entry
+// is asked for first, so that damage to it is always reported.
+fn needs_log(opened: Store, segment: Segment, key: Str, rerun_ids: [Int]) -> Bool {
+  opened.has_key_in(segment, (first, last) => first <= key <= last)
+    or opened.has_scan_in(segment, prefix => key.starts_with(prefix))
+    or not segment.span.part_of(rerun_ids).is_empty()
+}
+
+// Returns a transaction's part in a key's history, if any of its runs touched that key.
+fn history_entry(
+  transaction: Transaction,
+  key: Str,
+  amendments: Amendments,
+  rerun_lines: RerunLines,
+) -> Text? {
+  id = transaction.id
+  lines = report.footprint_on(transaction.footprint, key)
+  redo_ids = amendments.redos_of(id)
+  if lines.is_empty() and not redo_ids.any(by => rerun_lines.has((id, by))) { return none }
+
+  var text = report.headline(transaction) + report.undone_mark(amendments.undone_by.get(id)) + lines
+  for by in redo_ids {
+    text.add(report.rerun_mark(by, rerun_lines.get((id, by)) else ""))
+  }
+
+  text
 }
 
 pub fn history(take place: Place, key_text: Str) {
@@ -97,24 +125,11 @@ pub fn history(take place: Place, key_text: Str) {
   rerun_ids = rerun_lines.map(((id, _), _) => id).sorted()
   io.with_stdout(
     print => for segment in opened.segments() {
-      is_touched = not opened.entries(segment, (first, last) => first <= key <= last).is_empty()
-        or opened.overview(segment).scanners.any((prefix, _) => key.starts_with(prefix))
-        or not segment.span.part_of(rerun_ids).is_empty()
-      if not is_touched { continue }
-
+      if not needs_log(opened, segment, key, rerun_ids) { continue }
       opened.with_transactions(
         segment,
-        transactions => for transaction in transactions {
-          id = transaction.id
-          lines = report.footprint_on(transaction.footprint, key)
-          redo_ids = amendments.redos_of(id)
-          if lines.is_empty() and not redo_ids.any(by => rerun_lines.has((id, by))) { continue }
-          print(
-            report.headline(transaction) + report.undone_mark(amendments.undone_by.get(id)) + lines
-          )
-          for by in redo_ids {
-            print(report.rerun_mark(by, rerun_lines.get((id, by)) else ""))
-          }
+        transactions => for each in transactions {
+          if history_entry(each, key, amendments, rerun_lines) is some(entry) { print(entry) }
         },
       )
     }

@@ -183,9 +183,9 @@ fn mention(transaction: Transaction) -> Mention {
   Mention { id: transaction.id, headline: report.headline(transaction) }
 }
 
-// Asks the segment's index and its reruns whether anything in it read or wrote a key that's tainted
-// so far. If not, nothing in it can spread the taint or clean it, and its log needn't be read.
-fn is_touched(timeline: Timeline, segment: Segment, traced: Trace) -> Bool {
+// A trace needs a segment's log if anything in it read or wrote a key that's tainted so far. If
+// not, nothing in it can spread the taint or clean it.
+fn needs_log(timeline: Timeline, segment: Segment, traced: Trace) -> Bool {
   claim every logged: List<Transaction>, history: List<Transaction> {
     if succeeds and not result and timeline.holds(logged, history) and segment.span.is_in(history) {
       is_untouched(history, segment.span, traced)
@@ -193,10 +193,8 @@ fn is_touched(timeline: Timeline, segment: Segment, traced: Trace) -> Bool {
   }
 
   timeline.any_rerun_in(segment, rerun => traced.is_touched_by(rerun))
-    or timeline.store.overview(segment).scanners.any((prefix, _) => traced.has_taint_under(prefix))
-    or not timeline.store
-      .entries(segment, (first, last) => traced.has_taint_between(first, last))
-      .is_empty()
+    or timeline.store.has_scan_in(segment, prefix => traced.has_taint_under(prefix))
+    or timeline.store.has_key_in(segment, (first, last) => traced.has_taint_between(first, last))
 }
 
 // A preview in the making. It has no changes yet.
@@ -463,7 +461,7 @@ pub fn Preview.of(opened: Store, bad_id: Int, plan: Plan) -> Preview {
     }
 
     if segment.span.last_id <= bad_id { continue }
-    if is_touched(timeline, segment, search.traced) {
+    if needs_log(timeline, segment, search.traced) {
       opened.with_transactions(segment, transactions => search.follow_all(transactions, timeline))
     } else {
       prove every logged: List<Transaction>, history: List<Transaction> {

@@ -42,7 +42,7 @@ type Replay {
 }
 
 fn Replay.apply(edit self, footprint: Footprint) {
-  execute.apply(edit @corrected, footprint.writes.filter((key, _) => @selection.overlaps(key, key)))
+  execute.apply(edit @corrected, footprint.writes.filter((key, _) => @selection.has(key)))
 }
 
 fn Replay.run_again(edit self, dependent: Transaction, latest: Footprint) -> Fate {
@@ -56,15 +56,11 @@ fn Replay.run_again(edit self, dependent: Transaction, latest: Footprint) -> Fat
   :run_again(changed)
 }
 
-// Returns false if nothing in a segment writes a selected key, so that its log needn't be read.
-fn may_write(timeline: Timeline, segment: Segment, selection: Selection) -> Bool {
-  timeline.any_rerun_in(
-    segment,
-    rerun => rerun.writes.any((key, _) => selection.overlaps(key, key)),
-  )
-    or not timeline.store
-      .entries(segment, (first, last) => selection.overlaps(first, last))
-      .is_empty()
+// Apart from its dependents, a redo only needs a segment's log for writes to the selected keys. So
+// scans don't matter here.
+fn needs_log(timeline: Timeline, segment: Segment, selection: Selection) -> Bool {
+  timeline.any_rerun_in(segment, rerun => rerun.writes.any((key, _) => selection.has(key)))
+    or timeline.store.has_key_in(segment, (first, last) => selection.overlaps(first, last))
 }
 
 // `dependents` has to be in order. `omitted` has all that a plain undo's replay would leave out.
@@ -95,7 +91,7 @@ pub fn Redo.of(
 
     if segment.span.last_id < first_id or segment.span.first_id > last_id { continue }
     due = Set.of(segment.span.part_of(dependents))
-    if due.is_empty() and not may_write(timeline, segment, replay.selection) { continue }
+    if due.is_empty() and not needs_log(timeline, segment, replay.selection) { continue }
 
     opened.with_transactions(
       segment,

@@ -71,6 +71,12 @@ pub fn Selection.overlaps(self, first: Str, last: Str) -> Bool {
   nearest.name >= first or nearest.matches(first)
 }
 
+pub fn Selection.has(self, key: Str) -> Bool {
+  claim result == @selects(key)
+
+  @overlaps(key, key)  // That range has just this key.
+}
+
 // Returns true if there's nothing more to look for. `found` has to have only selected keys.
 pub fn Selection.is_all_in<V: Any>(self, found: Map<Text, V>) -> Bool {
   claim if result and every key, _ in found { @selects(key) } {

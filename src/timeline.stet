@@ -149,7 +149,7 @@ fn add_newer(edit latest: Map<Text, Version>, id: Int, footprint: Footprint, sel
 
   for key, value in footprint.writes {
     is_overwritten = latest.get(key) is some(version) and version.id > id
-    if not is_overwritten and selection.overlaps(key, key) { latest[key] = Version { id, value } }
+    if not is_overwritten and selection.has(key) { latest[key] = Version { id, value } }
   }
 }
 

@@ -31,6 +31,17 @@ pub fn Store.overview(self, segment: Segment) -> Overview {
   @open_index(segment.span).overview() catch index.Damage {} { fail @damaged_index(segment.span) }
 }
 
+// Returns true if a transaction in a segment read a wanted key by its name, or wrote one. This and
+// `has_scan_in` let a command pass over a log. Neither knows of reruns.
+pub fn Store.has_key_in(self, segment: Segment, wants: fn(Str, Str) -> Bool) -> Bool {
+  not @entries(segment, wants).is_empty()
+}
+
+// Returns true if a transaction in a segment scanned a wanted prefix.
+pub fn Store.has_scan_in(self, segment: Segment, wants: fn(Str) -> Bool) -> Bool {
+  @overview(segment).scanners.any((prefix, _) => wants(prefix))
+}
+
 // Fails unless a segment's index is the one that its transactions give.
 pub fn Store.check_index(self, segment: Segment, transactions: [Transaction]) {
   is_right = @overview(segment) == index.overview_of(transactions)
