@@ -1,7 +1,6 @@
 // The commands that add transactions.
 import io
 import scan
-import tasks
 import ./execute { Refusal }
 import ./history { is_as_last_run }
 import ./lookup
@@ -90,18 +89,8 @@ pub fn load(take place: Place, input: [u8], author: Text?) {
 
   // The receipts have a task of their own, so the load never waits for whoever reads them.
   selection = Selection.of(targets.keys())
-  var unopened = some(place)
   (last_id, is_printed) = with Outbox = outbox.empty() {
-    tasks.all(() => {
-      target = unopened.take() else panic("a task only runs once")
-      id = run_lines(target, lines, selection, author) catch e {
-        outbox.close()
-        fail e
-      }
-
-      outbox.close()
-      id
-    }, outbox.print_all)
+    outbox.print_during(place, (take target) => run_lines(target, lines, selection, author))
   }
 
   if not is_printed { fail OutputLost { last_id } }

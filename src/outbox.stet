@@ -18,7 +18,10 @@ pub fn post(take receipts: Text) {
   _ = tasks.yield_now()  // If the reader is ready, they're printed before the load goes on.
 }
 
-pub fn close() { queue.close(handle) }
+fn close() { queue.close(handle) }
+
+// Closes the outbox when it's dropped.
+unique type Closer {} cleanup close()
 
 fn next() -> Text? {
   if queue.pop(handle) is :ok(receipts) { receipts } else { none }
@@ -39,4 +42,15 @@ pub fn print_all() -> Bool {
 
     true
   })
+}
+
+// Gives `input` to `work`, while another task prints what that posts. Returns its result, and false
+// if output was lost.
+pub fn print_during<T: Owned, R, E>(take input: T, work: fn(take T) -> R fails E) -> (R, Bool) {
+  // A closure can't give away what it captures, but it can empty an optional.
+  var unused = some(input)
+  tasks.all(() => {
+    _closer = Closer {}  // Whether the work succeeds or fails, the printing then has to end.
+    work(unused.take() else panic("tasks.all calls each function once"))
+  }, print_all)
 }
