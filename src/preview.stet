@@ -483,5 +483,7 @@ pub fn Preview.runs_again(self, id: Int) -> Bool { @redo is some(redo) and redo.
 
 // Returns the dependents that the undo omits.
 pub fn Preview.to_enter_again(self) -> List<Mention> {
+  claim result.map(each => each.id) == @dependent_ids().filter(id => @rerun_of(id) is none)
+
   @dependents.filter(((each, _)) => not @runs_again(each.id)).map(((each, _)) => each)
 }
