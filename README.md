@@ -1,39 +1,82 @@
 # retract
 
-A store that can undo one old transaction, and keep the good work that came after it. It logs what
-every transaction read and wrote. Given the bad one, it follows later reads to all that's tainted,
-and shows a preview. Once that's confirmed, it appends one compensating transaction, and lists the
-work that has to be entered again. Or it can run that work again, in its place.
+`retract` is a store of keys and values that can undo one old transaction, and keep the good work
+that came after it. It's for the day when you find that someone ran a bad update on Tuesday, and
+restoring Monday's backup would throw away everything since.
 
-Build it with `stet build -o tmp/retract`, and put it on your PATH.
+The store logs what every transaction read and wrote. When you name the bad one, it finds the
+*dependents*, which are the later transactions that read something written by the bad one or by
+another dependent. What they all wrote is *tainted*. It shows you a preview, and once you confirm
+that, it appends one transaction that puts the records right, and lists the work that has to be
+entered again. It can also run that work again for you.
+
+## Undoing a mistake
+Build the program with `stet build -o tmp/retract`, and put it on your PATH. Then run these examples
+in order, in an empty folder. Only your times and confirmation codes will differ.
+
+First make a store, and enter some work. Bob's update is the mistake. Cy's order depends on it, but
+Ann's new price for jam doesn't.
 
 ```sh
 retract shop init
 retract shop run 'set price.tea = 3; set price.jam = 5' --by ann
-retract shop run 'set price.* = it * 100' --by bob        # the mistake
-retract shop run 'set order.1 = price.tea * 2' --by cy    # depends on it
-retract shop run 'set price.jam = 6' --by ann             # doesn't
-retract shop undo 2
+retract shop run 'set price.* = it * 100' --by bob
+retract shop run 'set order.1 = price.tea * 2' --by cy
+retract shop run 'set price.jam = 6' --by ann
 ```
 ```text
-To undo: #2 2027-01-07T19:39:44Z by bob: set price.* = it * 100
+committed #1
+committed #2
+committed #3
+committed #4
+```
+
+Next, preview the undoing of #2. This changes nothing in the store.
+
+```sh
+retract shop undo 2 | tee preview.txt
+```
+```text
+To undo: #2 2027-01-08T06:16:25Z by bob: set price.* = it * 100
 
 Dependent transactions, which would have to be entered again: 1
-  #3 2027-01-07T19:39:44Z by cy: set order.1 = price.tea * 2
+  #3 2027-01-08T06:16:25Z by cy: set order.1 = price.tea * 2
     read price.tea from #2
 
 Later transactions that overwrote a tainted record, and stay: 1
-  #4 2027-01-07T19:39:44Z by ann: set price.jam = 6
+  #4 2027-01-08T06:16:25Z by ann: set price.jam = 6
     overwrote price.jam
 
 Records that would change: 2
   order.1: 600 -> absent
   price.tea: 300 -> 3
 
-Nothing has changed yet. To go ahead: undo 2 --confirm bfe06e390d92a719
+Nothing has changed yet. To go ahead: undo 2 --confirm 98a426a7b9bb6430
 ```
-Your code will differ. After `retract shop undo 2 --confirm CODE`, `retract shop list` shows tea at
-3, jam at 6, and no order.
+
+To go ahead, confirm it with the code at the end of the preview. You can paste that code, or pick it
+out as this does. If new transactions have changed the preview since you saw it, you're refused, and
+have to look at it again.
+
+```sh
+code=$(tail -n 1 preview.txt | awk '{ print $NF }')
+retract shop undo 2 --confirm "$code"
+```
+```text
+committed #5, which undoes #2
+Transactions to enter again: 1
+  #3 2027-01-08T06:16:25Z by cy: set order.1 = price.tea * 2
+```
+
+Tea is back at 3, jam keeps its new price, and the order is gone until Cy enters it again.
+
+```sh
+retract shop list
+```
+```text
+price.jam = 6
+price.tea = 3
+```
 
 ## Running the dependent work again
 With `--redo`, the bad transaction is omitted, and each dependent's script runs again in its original
@@ -41,22 +84,40 @@ place. It sees the corrected records as they stood then, and its patterns match 
 surviving writes still win. A dependent that now rolls back, or that you name in `--skip`, is omitted
 whole and counts as undone.
 
-**A correction that you made by hand runs again too, unless you skip it.** Say that #4 above had been
-`set price.jam = it / 100`. Run again, it would divide the right price, and leave jam at 0.
+**A correction that you made by hand runs again too, unless you skip it.** This second store has the
+same mistake, but #4 puts the price of jam right by dividing it.
 
 ```sh
-retract shop undo 2 --redo --skip 4
+retract cafe init
+retract cafe load - <<'END'
+set price.tea = 3; set price.jam = 5
+set price.* = it * 100
+set order.1 = price.tea * 2
+set price.jam = it / 100
+END
 ```
 ```text
-To undo: #2 2027-01-07T22:46:39Z by bob: set price.* = it * 100
+committed #1
+committed #2
+committed #3
+committed #4
+```
+
+If #4 ran again, it would divide the right price, and leave jam at 0. So skip it.
+
+```sh
+retract cafe undo 2 --redo --skip 4 | tee preview.txt
+```
+```text
+To undo: #2 2027-01-08T06:16:25Z: set price.* = it * 100
 
 Dependent transactions, which would be run again: 1
-  #3 2027-01-07T22:46:39Z by cy: set order.1 = price.tea * 2
+  #3 2027-01-08T06:16:25Z: set order.1 = price.tea * 2
     read price.tea from #2
     order.1: 600 -> 6
 
 Dependent transactions, which would have to be entered again: 1
-  #4 2027-01-07T22:46:39Z by ann: set price.jam = it / 100
+  #4 2027-01-08T06:16:25Z: set price.jam = it / 100
     read price.jam from #2
     skipped
 
@@ -66,10 +127,26 @@ Records that would change: 2
   order.1: 600 -> 6
   price.tea: 300 -> 3
 
-Nothing has changed yet. To go ahead: undo 2 --redo --skip 4 --confirm 9c13b1d0c149a324
+Nothing has changed yet. To go ahead: undo 2 --redo --skip 4 --confirm b79896e782d86cb7
 ```
+
 Below each rerun are its writes that differ, with `unwritten` for a run that doesn't write that key.
-Confirming appends one transaction, and rewrites nothing.
+Confirm it with the same `--redo` and `--skip`. That appends one transaction, and rewrites nothing.
+
+```sh
+code=$(tail -n 1 preview.txt | awk '{ print $NF }')
+retract cafe undo 2 --redo --skip 4 --confirm "$code"
+retract cafe list
+```
+```text
+committed #5, which undoes #2
+Transactions run again: 1
+Transactions to enter again: 1
+  #4 2027-01-08T06:16:25Z: set price.jam = it / 100
+order.1 = 6
+price.jam = 5
+price.tea = 3
+```
 
 A transaction that was run again keeps its number, time and author. `log`, `show` and `history` mark
 it `run again by #N`, and the last two give what it first read and wrote, and then what each rerun
@@ -78,31 +155,30 @@ did. It can be undone, be a dependent or be run again, and every later undo goes
 ## A shorter preview
 With `--brief N`, each section keeps its full count, but lists only its first N entries, and then
 says how many it left out. So do a rerun's differing writes, and a receipt's work to enter again.
-`--brief 0` lists no entries. For the first example above:
+`--brief 0` lists no entries. This asks what undoing the cafe's first transaction would do.
 
 ```sh
-retract shop undo 2 --brief 1
+retract cafe undo 1 --brief 1
 ```
 ```text
-To undo: #2 2027-01-07T19:39:44Z by bob: set price.* = it * 100
+To undo: #1 2027-01-08T06:16:25Z: set price.tea = 3; set price.jam = 5
 
 Dependent transactions, which would have to be entered again: 1
-  #3 2027-01-07T19:39:44Z by cy: set order.1 = price.tea * 2
-    read price.tea from #2
+  #3 2027-01-08T06:16:25Z: set order.1 = price.tea * 2
+    read price.tea from #1
 
-Later transactions that overwrote a tainted record, and stay: 1
-  #4 2027-01-07T19:39:44Z by ann: set price.jam = 6
-    overwrote price.jam
+Later transactions that overwrote a tainted record, and stay: 0
 
-Records that would change: 2
-  order.1: 600 -> absent
-  ... and 1 more
+Records that would change: 3
+  order.1: 6 -> absent
+  ... and 2 more
 
-Nothing has changed yet. To go ahead: undo 2 --brief 1 --confirm bfe06e390d92a719
+Nothing has changed yet. To go ahead: undo 1 --brief 1 --confirm 6bc78f87b093406d
 ```
-It only changes what's printed. The code is that of the full preview, so you're refused even if a
-new transaction only changes a part that was left out. After a short receipt, `show` of the undo's
-number lists all the work to enter again.
+
+`--brief` only changes what's printed. The code is that of the full preview, so it confirms with any
+`--brief` or with none, and you're refused even if a new transaction only changes a part that was
+left out. After a short receipt, `show` of the undo's number lists all the work to enter again.
 
 ## Commands
 Each follows `retract STORE`, where STORE is a folder.
@@ -158,6 +234,12 @@ A script that was committed before these rules keeps its meaning, and can be und
 If it made a key with an invisible character, patterns still match that key, and `list` and `history`
 still take it, though a new script can't name it.
 
+## Speed
+With a million transactions (210 MB), a `get` took about 10 ms, and an undo with 64,000 dependents
+2 s to preview and 2 s to confirm. A redo of 95,000 small scripts took 3 s for each, and left `get` as
+quick. After it, `history`, an undo or `show` of a rerun takes 0.1 to 0.2 s longer, to read the
+reruns. A redo can cost much more than this, as two of the limits below say.
+
 ## Limits
 - **The loss of the latest commits can be missed, if damage follows a power cut.** A log that has
   lost its end is noticed because a file, `N.committed`, is named after the latest commit. That name
@@ -173,6 +255,9 @@ still take it, though a new script can't name it.
   the whole folder, as in `mv shop old; mv backup shop`. A command that's already running then
   carries on in `old`, or stops with 3 if its store was removed. Start no new one until the backup
   is all there.
+- **A write loses its priority on a disk that refuses the lock on `settings`,** as NFS may. Commands
+  still take turns safely, but those that only look can then keep a write waiting for as long as
+  they overlap.
 - **A redo costs about what its scripts first did, patterns included.** 100,000 dependents that each
   used `sum(order.*)` took 6 minutes to load, and 7 each to preview and to confirm. Other commands
   wait for a confirmation.
@@ -189,7 +274,13 @@ still take it, though a new script can't name it.
   called damaged. The store may be a symbolic link, but a file in it may not.
 
 ## What's proved, and what's tested
-**Proved for any history,** provided that what's read from the store's files is what was committed
+It's proved that an undo finds the right transactions and changes the right records, given what the
+log says. That the files hold the right log, and that scripts work out the right values, is only
+tested. `stet prove --thorough` checks the proofs, and `stet test --thorough --scripts` runs the
+tests.
+
+### Proved
+These hold for any history, provided that what's read from the store's files is what was committed
 (`Store.holds` in src/store.stet). A *replay* here applies the logged writes in order, and runs no
 script. A transaction that was run again counts with its latest reads and writes, in its original
 place.
@@ -206,9 +297,9 @@ place.
   skipped or was undone.
 - After any mix of scripts, undos and redos, every record equals a replay of the transactions that
   aren't undone (src/replay.stet).
-- Looking a key up in the store gives its latest value, whichever segment it's in (src/store.stet).
+- Looking a key up in the store gives its latest value, whichever segment it's in (src/lookup.stet).
 
-**Proved with no such condition:**
+These hold with no such condition.
 - In `run` and `load`, each key that a script looks up, by name or by pattern, is logged as a read,
   unless the script has already written that key itself. No other key is (src/workspace.stet).
 - A confirmation works out the preview again, and only goes ahead if that has the code that you gave.
@@ -219,48 +310,48 @@ place.
 - A commit only succeeds once its bytes have been written and then synced, and no receipt is printed
   before the commit.
 
-**Checked by the compiler:** a store's files are only reached through an open folder, and never by
-their paths (src/main.stet). That a command keeps to one folder is only tested.
+The compiler also checks that a store's files are only reached through an open folder, and never by
+their paths (src/main.stet).
 
-**Only tested:**
-- The condition above: that logs and indexes are written, found and read back correctly.
-- Noticing a damaged file, or a log that has lost its end, within the limits above.
-- That the advice to remove an index loses no record, and that a damaged sealed log stops only the
-  commands that need it.
-- That a command never changes a store that takes the place of its own, and that what it
-  acknowledged is in the store that was moved.
-- Reading the command line, including `--skip`, `--brief` and repeated options.
-- That a script works out the right values: parsing it, fetching the records that it needs, and using
-  no others. Also that each line of a `load` sees what the lines before it wrote.
-- What a rerun writes, and that its reads are logged, which later undos rely on. That includes its
-  seeing the corrected records as they stood then.
-- That a redo only omits a dependent if it's skipped or rolls back, and that the other work would
-  read the same after it.
-- So it's tested, and not proved, that every record is what running the scripts that aren't undone
-  would give. `verify` checks that for your own store.
-- That slips are refused with their place, and that other scripts keep their meaning. Old logs are
-  tested on src/golden/old_store, which was written before slips were refused.
-- That someone who may only read a store can look at it, even after a crash. That's on a simulated
-  disk, with writes denied and with a read-only disk's answer.
-- What `list`, `log`, `show` and `history` print, and a receipt's count of reruns.
-- That a preview prints the counts and entries that were worked out, and that a short one has the
-  full one's counts, first entries and code, and says how many it left out.
-- That a preview's code is accepted, and that you're refused once the preview has changed. A code is
-  64 bits of the preview's SHA-256, so two previews could share one, at odds of 1 in 2^64.
-- That the message for a stale code names the undo that you asked for.
-- That a kill, a power cut or a failing disk loses nothing that was acknowledged or shown, and leaves
-  no part of a transaction.
-- That commands which run at once take turns, and that none waits for another's output to be read.
-  Also that a write isn't kept out by commands that start to look after it.
+### Only tested
+**Scripts.** Tests check that a script is parsed correctly, fetches the records that it needs, uses
+no others and works out the right values, and that each line of a `load` sees what the lines before
+it wrote. They check that slips are refused with their place, and that other scripts keep their
+meaning. Old logs are tested on src/golden/old_store, which was written before slips were refused.
 
-src/model.tests compares the whole program with a model that runs the surviving history again, and
-works out each preview for itself. Its histories have every kind of statement, rollbacks, loads,
+**Redos.** Tests check that a rerun sees the corrected records as they stood then, that it writes the
+right values, and that its reads are logged, which later undos rely on. They check that a redo only
+omits a dependent if it's skipped or rolls back, and that the other work would read the same after
+it. So it's tested, and not proved, that every record is what running the scripts that aren't undone
+would give. `verify` checks that for your own store.
+
+**Previews.** Tests check that a preview prints the counts and entries that were worked out, and that
+a short one has the full one's counts, first entries and code, and says how many it left out. They
+check that its code is accepted, that you're refused once the preview has changed, and that the
+refusal names the undo that you asked for. A code is 64 bits of the preview's SHA-256, so two
+previews could share one, at odds of 1 in 2^64.
+
+**The command line.** Tests check how it's read, including `--skip`, `--brief` and repeated options.
+They also check what `list`, `log`, `show` and `history` print, a receipt's count of reruns, and the
+examples on this page.
+
+**Files and damage.** Tests check that logs and indexes are written, found and read back correctly,
+which is the condition of the proofs above. The program checks checksums on every read of a file,
+and checks that the newest log reaches the latest commit whenever it opens a store. It's tested that
+this notices a damaged file, or a log that has lost its end, within the limits above. It's also
+tested that the advice to remove an index loses no record, and that a damaged sealed log stops only
+the commands that need it.
+
+**Crashes.** Tests check that a kill, a power cut or a failing disk loses nothing that was
+acknowledged or shown, and leaves no part of a transaction. They check that someone who may only read
+a store can look at it, even after a crash. That's on a simulated disk, with writes denied and with a
+read-only disk's answer.
+
+**Commands that run at once.** Tests check that they take turns, that none waits for another's output
+to be read, and that a write isn't kept out by commands that start to look after it. They check that
+a command keeps to one folder, so that it never changes a store that takes the place of its own, and
+what it acknowledged is in the store that was moved.
+
+src/model.tests also compares the whole program with a model that runs the surviving history again,
+and works out each preview for itself. Its histories have every kind of statement, rollbacks, loads,
 overlapping undos and redos, skips, short previews, stale confirmations and indexes of many blocks.
-
-**Checked as it runs:** checksums, on every read of a file, and that the newest log reaches the
-latest commit, whenever a store is opened.
-
-With a million transactions (210 MB), a `get` took about 10 ms, and an undo with 64,000 dependents
-2 s to preview and 2 s to confirm. A redo of 95,000 small scripts took 3 s for each, and left `get` as
-quick. After it, `history`, an undo or `show` of a rerun takes 0.1 to 0.2 s longer, to read the
-reruns.
