@@ -235,8 +235,8 @@ If it made a key with an invisible character, patterns still match that key, and
 still take it, though a new script can't name it.
 
 ## Speed
-With a million transactions (210 MB), a `get` took about 10 ms, and an undo with 64,000 dependents
-2 s to preview and 2 s to confirm. A redo of 95,000 small scripts took 3 s for each, and left `get` as
+With a million transactions (210 MB), a `get` took about 10 ms, and an undo with 64,000 dependents 2
+s to preview and 2 s to confirm. A redo of 95,000 small scripts took 3 s for each, and left `get` as
 quick. After it, `history`, an undo or `show` of a rerun takes 0.1 to 0.2 s longer, to read the
 reruns. A redo can cost much more than this, as two of the limits below say.
 

@@ -244,6 +244,7 @@ pub fn Trace.changes(self, replayed: Records) -> Map<Text, Change> {
       }
     }
 
+    // No key so far whose record differs has been missed.
     invariant every i in 0..done {
       changes.has(all[i].key) or all[i].value.value == (replayed.get(all[i].key) else :absent)
     }
