@@ -200,7 +200,7 @@ pub fn confirm(
   claim before io.write_stdout(text) {
     last Preview.of(_, _, _) returned previewed
       and last Writer.add(_, _, _, _) returned id
-      and text == undo_report.receipt(id, bad_id, previewed, length)
+      and text == undo_report.receipt(id, bad_id, previewed, previewed.to_enter_again(), length)
   }
 
   var writer = Writer.open(place)
@@ -223,5 +223,5 @@ pub fn confirm(
   }
 
   id = writer.add(author, action, Footprint { writes })
-  finish(writer, undo_report.receipt(id, bad_id, current, length))
+  finish(writer, undo_report.receipt(id, bad_id, current, omitted, length))
 }

@@ -1,7 +1,7 @@
 // The wording of an undo: its preview, the code that confirms that, and its receipt.
 import codec
 import sha256
-import ./preview { Plan, Preview }
+import ./preview { Mention, Plan, Preview }
 import ./records { Value }
 import ./redo { Difference, Fate }
 
@@ -139,12 +139,13 @@ fn rerun_line(done: Preview) -> Text {
   if done.redo is some(redo) { rerun_count(redo.reruns.size) } else { "" }
 }
 
-pub fn receipt(id: Int, bad_id: Int, done: Preview, length: Length) -> Text {
+// `omitted` is `done.to_enter_again()`, which the caller has already copied.
+pub fn receipt(id: Int, bad_id: Int, done: Preview, omitted: [Mention], length: Length) -> Text {
   claim result
     == "committed #{id}, which undoes #{bad_id}\n"
       + rerun_line(done)
-      + work_to_enter_again(done.to_enter_again().map(each => each.headline), length)
+      + work_to_enter_again(omitted.map(each => each.headline), length)
 
-  work = work_to_enter_again(done.to_enter_again().map(each => each.headline), length)
+  work = work_to_enter_again(omitted.map(each => each.headline), length)
   "committed #{id}, which undoes #{bad_id}\n{rerun_line(done)}{work}"
 }

@@ -1,4 +1,3 @@
-import ./preview { Mention }
 import ./trace { Cause, Change }
 
 const sample = Preview {
